@@ -1,0 +1,28 @@
+# Notes
+
+## Open questions
+SPEC.md is silent on these. Each has the answer that the library gives today.
+
+- **Which format?** CMX 3600, the usual text edit list.
+- **Are wipes, keys, speed changes and split edits needed?** SPEC.md names only cuts and dissolves.
+  A list that has the others is refused at that line, since cutting them as if they were plain
+  cuts would give wrong source positions.
+- **Which end is nearer from the exact middle of a dissolve?** The earlier one, so the dissolve
+  opens the next reel.
+- **What if the nearer end is inside another track's dissolve?** Dissolves that overlap count as
+  one, and the boundary moves to the nearer end of them all.
+- **What if two boundaries move to the same frame?** The reel between them is empty, and is still
+  returned, so that the later reels keep the numbers that were asked for.
+- **Does a reel's timecode start again?** No. It keeps the episode's record timecodes, so that it
+  stays in sync with the episode's picture.
+
+## Rules that must always hold
+1. A timecode becomes a frame count and comes back unchanged, and so does a frame count.
+2. A frame number that drop-frame skips is never accepted, and never written.
+3. No reel begins or ends inside a dissolve. A boundary moves only to get out of one, and no
+   further than it has to.
+4. Together the reels play exactly what the episode did: each frame of each track once, from the
+   same frame of the same source, and at the same point of the same dissolve.
+5. Every gap and every overlap is reported, and nothing else is.
+6. A list that the library writes reads back the same, with its comments.
+7. A bad list is refused with its line number, and never crashes the studio's program.
