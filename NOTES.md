@@ -7,6 +7,10 @@ SPEC.md is silent on these. Each has the answer that the library gives today.
 - **Are wipes, keys, speed changes and split edits needed?** SPEC.md names only cuts and dissolves.
   A list that has the others is refused at that line, since cutting them as if they were plain
   cuts would give wrong source positions.
+- **Which timecodes are drop-frame?** The episode's are if its first event has a semicolon in them.
+  Otherwise an FCM line before that event decides, and otherwise the caller. A source's are if they
+  have a semicolon, and aren't if they have none while the record timecodes beside them do.
+  Otherwise the latest FCM line decides, and otherwise they follow the episode's.
 - **Which end is nearer from the exact middle of a dissolve?** The earlier one, so the dissolve
   opens the next reel.
 - **What if the nearer end is inside another track's dissolve?** Dissolves that overlap count as
@@ -26,3 +30,13 @@ SPEC.md is silent on these. Each has the answer that the library gives today.
 5. Every gap and every overlap is reported, and nothing else is.
 6. A list that the library writes reads back the same, with its comments.
 7. A bad list is refused with its line number, and never crashes the studio's program.
+
+## Other rules
+- Titles, names and comments keep their bytes, in any encoding that extends ASCII. Blank lines and
+  the spaces around a line aren't kept. Keywords and track letters are in capitals.
+- A line that isn't an event or a keyword is a comment, even without an asterisk, unless it has
+  four timecodes: that's taken for a damaged event, and refused.
+- A comment belongs to the event above it, or to the list if it comes before them all.
+- A source's name is one word, and its timecodes have to span as many frames as the record's.
+- A source's timecode may run through midnight. The episode's may not.
+- A text with a second title, or with no title, FCM line or event, is refused.

@@ -5,10 +5,22 @@ pub module
 // A panic would end the studio's program.
 must not panic
 
+import ./edl/list
+import ./edl/problem
+import ./edl/reader
 import ./edl/timecode
+import ./edl/tracks
 
+pub type BadList = problem.BadList
+pub type Channel = tracks.Channel
+pub type EditList = list.EditList
+pub type Event = list.Event
+pub type Frame = timecode.Frame
+pub type Reason = problem.Reason
+pub type Source = list.Source
 pub type Timebase = timecode.Timebase
 pub type TimecodeProblem = timecode.TimecodeProblem
+pub type Track = tracks.Track
 
 // Returns how many frames come before a timecode such as 01:00:00;00, counting from midnight.
 export fn timecode_to_frames(text: Str, timebase: Timebase) -> Int fails TimecodeProblem {
@@ -19,4 +31,10 @@ export fn timecode_to_frames(text: Str, timebase: Timebase) -> Int fails Timecod
 export fn frames_to_timecode(frames: Int, timebase: Timebase) -> Text fails TimecodeProblem {
   if not 0 <= frames < timebase.frames_per_day() { fail :out_of_range }
   timecode.format(frames, timebase)
+}
+
+// Reads a list. A list never states its frame rate, so `timebase` gives that. It also says whether
+// the timecodes are drop-frame, unless the list has an FCM line or semicolons.
+export fn parse(text: [u8], timebase: Timebase) -> EditList fails BadList {
+  reader.parse(text, timebase)
 }

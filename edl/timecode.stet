@@ -31,6 +31,23 @@ pub TimecodeProblem is Shown {
 
 pub fn Timebase.is_drop_frame(self) -> Bool { @skipped > 0 }
 
+// Returns the drop-frame timebase with the same rate, if there is one.
+pub fn Timebase.drop_frame(self) -> Timebase? {
+  match self {
+    :fps30 | :fps30_drop => :fps30_drop
+    :fps60 | :fps60_drop => :fps60_drop
+    :fps24 | :fps25 | :fps50 => none
+  }
+}
+
+pub fn Timebase.non_drop(self) -> Timebase {
+  match self {
+    :fps30_drop => :fps30
+    :fps60_drop => :fps60
+    :fps24 | :fps25 | :fps30 | :fps50 | :fps60 => self
+  }
+}
+
 pub fn Timebase.frames_per_day(self) -> Int {
   claim 0 < result <= 24 * 60 * 60 * 60
 
@@ -134,6 +151,8 @@ fn push_two_digits(edit text: Text, number: Field) {
   text.push('0' + u8(number / 10))
   text.push('0' + u8(number % 10))
 }
+
+pub fn is_well_formed(text: [u8]) -> Bool { Timecode.from_text(text) is not none }
 
 // Many lists write drop-frame with colons, so only a semicolon says anything about the timebase.
 pub fn is_marked_drop_frame(text: [u8]) -> Bool { text.has(';') }

@@ -1,0 +1,48 @@
+// An edit list and its events.
+//
+// Names, titles and comments are bytes, since a list doesn't say how it's encoded, and one from an
+// older system is seldom in UTF-8.
+
+import ./timecode { Frame, Timebase }
+import ./tracks { Track }
+
+// A place in a tape or a file. Its timebase may differ from the episode's in being drop-frame.
+pub data Source { name: List<u8>, timebase: Timebase, frame: Frame }
+  where frame < timebase.frames_per_day()
+
+// Returns the place that's some frames further on. A source's timecode may run through midnight.
+pub fn Source.after(self, frames: Frame) -> Source {
+  Source { ..self, frame: (@frame + frames) % @timebase.frames_per_day() }
+}
+
+// Fills the episode's frames from `start` up to but not including `end`, beginning at `source`.
+pub data Event {
+  number: Int,
+  tracks: List<Track>,
+  start: Frame,
+  end: Frame,
+  source: Source,
+  // The lines that followed the event, each with its asterisk if it had one.
+  comments: List<List<u8>>,
+} where start < end
+
+pub fn Event.length(self) -> Frame { @end - @start }
+
+pub type EditList {
+  pub readonly title: List<u8>,
+  pub readonly timebase: Timebase,
+  // The comments that came before the first event.
+  pub readonly comments: List<List<u8>>,
+  pub readonly events: List<Event>,
+} where every event in events { event.end < timebase.frames_per_day() }
+
+pub fn EditList.new(
+  take title: List<u8>,
+  timebase: Timebase,
+  take comments: List<List<u8>>,
+  take events: List<Event>,
+) -> EditList {
+  require every event in events { event.end < timebase.frames_per_day() }
+
+  EditList { title, timebase, comments, events }
+}

@@ -1,0 +1,39 @@
+// Why a list was refused.
+
+import ./timecode { TimecodeProblem }
+
+// Lines are counted from 1.
+pub data BadList { line: Int, reason: Reason }
+
+pub type Reason =
+  | not_text
+  | not_an_edit_list
+  | second_title
+  | bad_frame_mode
+  | no_drop_frame_at_this_rate
+  | bad_event
+  | bad_tracks
+  | bad_timecode(TimecodeProblem)
+  | unsupported_effect
+  | no_frames
+  | lengths_differ
+
+pub BadList is Shown {
+  fn text(self) -> Text { "line {@line}: {explain(@reason)}" }
+}
+
+fn explain(reason: Reason) -> Text {
+  match reason {
+    :not_text => "there's a zero byte, so this isn't plain text (is it UTF-16?)"
+    :not_an_edit_list => "there's no title, FCM line or event"
+    :second_title => "there's a second title, as if two lists were joined"
+    :bad_frame_mode => "FCM has to be DROP FRAME or NON-DROP FRAME"
+    :no_drop_frame_at_this_rate => "this frame rate has no drop-frame timecode"
+    :bad_event => "an event needs a number, a source, tracks, a transition and four timecodes"
+    :bad_tracks => "the event's tracks are missing or unknown"
+    :bad_timecode(problem) => "{problem}"
+    :unsupported_effect => "wipes, keys, speed changes and split edits aren't supported"
+    :no_frames => "the event has to end after it starts"
+    :lengths_differ => "the source and record timecodes give different lengths"
+  }
+}

@@ -1,0 +1,177 @@
+// Reads the text of a CMX 3600 list.
+
+import ./list { EditList, Event, Source }
+import ./problem { BadList, Reason }
+import ./timecode { Frame, Timebase }
+import ./tracks { Track }
+
+// One numbered line, with what the lines after it have added.
+type Row {
+  line: Int,
+  number: Int,
+  tracks: List<Track>,
+  start: Frame,
+  end: Frame,
+  source: Source,
+  comments: List<List<u8>> = [],
+}
+
+type Reader {
+  record_timebase: Timebase,
+  // What the latest FCM line said.
+  declared: Timebase? = none,
+  title: List<u8>? = none,
+  comments: List<List<u8>> = [],
+  rows: List<Row> = [],
+}
+
+pub fn parse(text: [u8], timebase: Timebase) -> EditList fails BadList {
+  var reader = Reader { record_timebase: timebase }
+  plain = with_plain_line_ends(text)
+  for index, line in plain.split('\n').list() {
+    reader.read_line(index + 1, line.trim()) catch reason {
+      fail BadList { line: index + 1, reason }
+    }
+  }
+
+  if reader.title is none and reader.declared is none and reader.rows.is_empty() {
+    fail BadList { line: 1, reason: :not_an_edit_list }
+  }
+
+  events = to_events(reader.rows)
+  EditList.new(reader.title else [], reader.record_timebase, reader.comments, events)
+}
+
+const byte_order_mark: [u8] = [0xef, 0xbb, 0xbf]
+const dos_end_of_file: [u8] = [0x1a]
+
+fn with_plain_line_ends(text: [u8]) -> List<u8> {
+  unmarked = text.strip_prefix(byte_order_mark) else text
+  body = unmarked.strip_suffix(dos_end_of_file) else unmarked
+  body.replace("\r\n", "\n").replace("\r", "\n")
+}
+
+fn Reader.read_line(edit self, line_number: Int, line: [u8]) fails Reason {
+  if line.has(0) { fail :not_text }
+
+  words = line.words().list()
+  first = words.first() else return
+  if line.strip_prefix("TITLE:") is some(title) {
+    if @title is not none { fail :second_title }
+    @title = copy title.trim()
+  } else if line.strip_prefix("FCM:") is some(mode) {
+    @read_frame_mode(mode)
+  } else if first == "AUD" {
+    @read_audio_channels(words[1..])
+  } else if first == "M2" or line.starts_with("SPLIT:") {
+    fail :unsupported_effect
+  } else if is_event(words) {
+    @read_row(line_number, words)
+  } else if edit @rows.last() is some(row) {
+    row.comments.push(copy line)
+  } else {
+    @comments.push(copy line)
+  }
+}
+
+// A comment needs no asterisk. But a line without one that has an event's four timecodes is a
+// damaged event, and taking that for a comment would lose its frames.
+fn is_event(words: [[u8]]) -> Bool {
+  first = words.first() else return false
+  if first.starts_with("*") { return false }
+  first.all(byte => byte.is_digit()) or words.count(timecode.is_well_formed) >= 4
+}
+
+fn Reader.read_frame_mode(edit self, mode: [u8]) fails Reason {
+  timebase = match mode.replace("-", " ").words().list() {
+    ["DROP", "FRAME"] => as_drop_frame(@record_timebase)
+    ["NON", "DROP", "FRAME"] => @record_timebase.non_drop()
+    else => fail :bad_frame_mode
+  }
+
+  // The first one is about the episode too, and later ones only about the sources that follow.
+  if @declared is none and @rows.is_empty() { @record_timebase = timebase }
+  @declared = timebase
+}
+
+fn as_drop_frame(timebase: Timebase) -> Timebase fails Reason {
+  timebase.drop_frame() else fail :no_drop_frame_at_this_rate
+}
+
+fn Reader.read_audio_channels(edit self, channels: [[u8]]) fails Reason {
+  edit row = @rows.last() else fail :bad_tracks
+  for digits in channels {
+    row.tracks.push(tracks.parse_channel(digits) else fail :bad_tracks)
+  }
+}
+
+fn Reader.read_row(edit self, line: Int, words: [[u8]]) fails Reason {
+  if words.size < 8 { fail :bad_event }
+  [digits, name, letters] = words[..3] else fail :bad_event
+  [source_in, source_out, record_in, record_out] = words[words.size - 4..] else fail :bad_event
+  read_transition(words[3..words.size - 4])
+
+  is_record_marked = [record_in, record_out].any(timecode.is_marked_drop_frame)
+  if is_record_marked and @rows.is_empty() { @record_timebase = as_drop_frame(@record_timebase) }
+  start = read_timecode(record_in, @record_timebase)
+  end = read_timecode(record_out, @record_timebase)
+  if end < start { fail :no_frames }
+
+  is_source_marked = [source_in, source_out].any(timecode.is_marked_drop_frame)
+  timebase = @source_timebase(is_source_marked, is_record_marked)
+  source = Source { name: copy name, timebase, frame: read_timecode(source_in, timebase) }
+  if source.after(end - start).frame != read_timecode(source_out, timebase) { fail :lengths_differ }
+
+  @rows.push(Row {
+    line,
+    number: digits.parse_digits(10) else fail :bad_event,
+    tracks: tracks.parse_letters(letters) else fail :bad_tracks,
+    start,
+    end,
+    source,
+  })
+}
+
+fn Reader.source_timebase(self, is_source_marked: Bool, is_record_marked: Bool) -> Timebase
+    fails Reason {
+  if is_source_marked { return as_drop_frame(@record_timebase) }
+
+  // A program that marks the record timecodes would have marked a drop-frame source too.
+  if is_record_marked { return @record_timebase.non_drop() }
+  @declared else @record_timebase
+}
+
+fn read_transition(words: [[u8]]) fails Reason {
+  match words {
+    ["C"] => {}
+    [kind, ..] if kind.starts_with("W") or kind.starts_with("K") => fail :unsupported_effect
+    else => fail :bad_event
+  }
+}
+
+fn read_timecode(text: [u8], timebase: Timebase) -> Frame fails Reason {
+  timecode.parse(text, timebase) catch problem { fail :bad_timecode(problem) }
+}
+
+fn to_events(rows: [Row]) -> List<Event> fails BadList {
+  var events = List<Event>()
+  for row in rows {
+    events.push(row.to_event() catch reason { fail BadList { line: row.line, reason } })
+  }
+
+  events
+}
+
+fn Row.to_event(self) -> Event fails Reason {
+  if @tracks.is_empty() { fail :bad_tracks }
+  if @end <= @start { fail :no_frames }
+
+  Event {
+    number: @number,
+    tracks: tracks.in_order(@tracks),
+    start: @start,
+    end: @end,
+    source: @source,
+    comments: @comments,
+  }
+}

@@ -1,0 +1,109 @@
+const one_second = "00:00:00:00 00:00:01:00 01:00:00:00 01:00:01:00"
+
+fn refusal(text: Str, timebase: Timebase = :fps30) -> BadList? {
+  _ = parse(text, timebase) catch problem { return problem }
+  none
+}
+
+test "a list of cuts is read with its title and comments" {
+  text = """
+    TITLE:   Episodio 12
+    FCM: DROP FRAME
+    * para doblaje
+
+    001  TAPE1  AA/V  C  00:00:59:28 00:01:00:04 01:00:00:00 01:00:00:04
+    * FROM CLIP NAME: La canción
+    no asterisk here
+    002  TAPE2  NONE  C  00:00:00:00 00:00:01:00 01:00:00:04 01:00:01:04
+    AUD  4  3
+    """
+  list = parse(text, :fps30)
+  expect list.title == "Episodio 12".bytes and list.timebase == :fps30_drop
+  expect list.comments == [copy "* para doblaje".bytes]
+  expect list.events.size == 2
+  expect list.events[0] == Event {
+    number: 1,
+    tracks: [:video, :audio(1), :audio(2)],
+    start: 107_892,
+    end: 107_896,
+    source: Source { name: copy "TAPE1".bytes, timebase: :fps30_drop, frame: 1798 },
+    comments: [copy "* FROM CLIP NAME: La canción".bytes, copy "no asterisk here".bytes],
+  }
+
+  expect list.events[1].tracks == [:audio(3), :audio(4)]
+}
+
+test "any system's line ends are read" {
+  end = each("\n", "\r\n", "\r")
+  text = "\u{feff}TITLE: T{end}001 X V C {one_second}{end}"
+  expect parse("{text}\u{1a}", :fps30).events.size == 1
+  expect parse(text, :fps30).title == "T".bytes
+  expect refusal("{text}002") == BadList { line: 3, reason: :bad_event }
+}
+
+test "a title that isn't UTF-8 keeps its bytes" {
+  expect parse(concat(["TITLE: a", [0xf1], "o"]), :fps24).title == ['a', 0xf1, 'o']
+}
+
+test "the caller's timebase applies until the list says otherwise" {
+  expect parse("001 X V C {one_second}", :fps30_drop).timebase == :fps30_drop
+  expect parse("FCM: NON-DROP FRAME", :fps30_drop).timebase == :fps30
+  expect parse("FCM: DROP FRAME", :fps60).timebase == :fps60_drop
+  expect parse("001 X V C {one_second.replace(":", ";")}", :fps30).timebase == :fps30_drop
+}
+
+test "a later FCM line is only about sources" {
+  list = parse(
+    "FCM: DROP FRAME\n1 X V C {one_second}\nFCM: NON DROP FRAME\n2 X A C {one_second}",
+    :fps30,
+  )
+  expect list.events.map(event => event.source.timebase) == [:fps30_drop, :fps30]
+  expect list.events.map(event => event.start) == [107_892, 107_892]
+}
+
+test "a source with colons beside record timecodes with semicolons is non-drop" {
+  text = "FCM: DROP FRAME\n1 X V C 00:01:00:00 00:01:01:00 01:00:00;00 01:00:01;00"
+  expect parse(text, :fps30).events[0].source.frame == 1800
+}
+
+test "a source may run through midnight" {
+  text = "1 X V C 23:59:59:00 00:00:01:00 01:00:00:00 01:00:02:00"
+  expect parse(text, :fps24).events[0].length() == 48
+}
+
+test "a bad line is refused with its number" {
+  cases: List<(Text, Reason)> = [
+    ("T\u{0}I\u{0}", :not_text),
+    ("TITLE: again", :second_title),
+    ("FCM: SOMETIMES", :bad_frame_mode),
+    ("002 X V C 00:00:00:00 00:00:01:00 01:00:00:00", :bad_event),
+    ("O02 X V C {one_second}", :bad_event),
+    ("002 X V Z {one_second}", :bad_event),
+    ("002 X Q C {one_second}", :bad_tracks),
+    ("002 X NONE C {one_second}", :bad_tracks),
+    ("AUD three", :bad_tracks),
+    ("002 X V W001 030 {one_second}", :unsupported_effect),
+    ("002 X V K B {one_second}", :unsupported_effect),
+    ("M2 X 059.9 00:00:00:00", :unsupported_effect),
+    ("SPLIT: AUDIO DELAY= 00:00:00:05", :unsupported_effect),
+    ("002 X V C 00:01:00:00 00:01:01:00 01:00:00:00 01:00:01:00", :bad_timecode(:skipped_number)),
+    ("002 X V C 00:00:00:00 00:00:01:00 01:00:59:01 01:01:00:01", :bad_timecode(:skipped_number)),
+    ("002 X V C 00:00:00:00 00:00:01:00 01:00:01:00 01:00:00:00", :no_frames),
+    ("002 X V C 00:00:00:00 00:00:00:00 01:00:01:00 01:00:01:00", :no_frames),
+    ("002 X V C 00:00:00:00 00:00:02:00 01:00:00:00 01:00:01:00", :lengths_differ),
+  ]
+  for (line, reason) in cases {
+    expect refusal("TITLE: T\n001 X V C {one_second}\n{line}", :fps30_drop)
+      == BadList { line: 3, reason }
+  }
+}
+
+test "the episode can't turn to drop-frame partway" {
+  text = "1 X V C {one_second}\n2 X V C {one_second.replace(":", ";")}"
+  expect refusal(text) == BadList { line: 2, reason: :bad_timecode(:not_drop_frame) }
+}
+
+expect refusal("FCM: DROP FRAME", :fps25)
+  == BadList { line: 1, reason: :no_drop_frame_at_this_rate }
+
+expect refusal(each("", "Dear studio,")) == BadList { line: 1, reason: :not_an_edit_list }
