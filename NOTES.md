@@ -40,3 +40,6 @@ SPEC.md is silent on these. Each has the answer that the library gives today.
 - A source's name is one word, and its timecodes have to span as many frames as the record's.
 - A source's timecode may run through midnight. The episode's may not.
 - A text with a second title, or with no title, FCM line or event, is refused.
+- A dissolve's outgoing source carries on from the line above it, which has to be on the same
+  tracks and end where the dissolve starts. A dissolve has to fit in its event, and one of no frames
+  is a cut. An event with no frames is refused, unless it's the cut that leads into a dissolve.

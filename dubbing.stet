@@ -11,6 +11,8 @@ import ./edl/reader
 import ./edl/timecode
 import ./edl/tracks
 
+pub type Dissolve = list.Dissolve
+
 pub type BadList = problem.BadList
 pub type Channel = tracks.Channel
 pub type EditList = list.EditList

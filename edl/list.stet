@@ -15,6 +15,9 @@ pub fn Source.after(self, frames: Frame) -> Source {
   Source { ..self, frame: (@frame + frames) % @timebase.frames_per_day() }
 }
 
+// The event's source fades in over its first `frames`, while `outgoing` plays on and fades out.
+pub data Dissolve { outgoing: Source, frames: Frame } where frames > 0
+
 // Fills the episode's frames from `start` up to but not including `end`, beginning at `source`.
 pub data Event {
   number: Int,
@@ -22,11 +25,16 @@ pub data Event {
   start: Frame,
   end: Frame,
   source: Source,
+  // An event without one begins with a cut.
+  dissolve: Dissolve?,
   // The lines that followed the event, each with its asterisk if it had one.
   comments: List<List<u8>>,
-} where start < end
+} where start < end, if dissolve is some(mix) { start + mix.frames <= end }
 
 pub fn Event.length(self) -> Frame { @end - @start }
+
+// Returns where its source would go on from.
+pub fn Event.source_end(self) -> Source { @source.after(@length()) }
 
 pub type EditList {
   pub readonly title: List<u8>,

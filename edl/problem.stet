@@ -17,6 +17,8 @@ pub type Reason =
   | unsupported_effect
   | no_frames
   | lengths_differ
+  | dissolve_from_nothing
+  | dissolve_too_long
 
 pub BadList is Shown {
   fn text(self) -> Text { "line {@line}: {explain(@reason)}" }
@@ -35,5 +37,8 @@ fn explain(reason: Reason) -> Text {
     :unsupported_effect => "wipes, keys, speed changes and split edits aren't supported"
     :no_frames => "the event has to end after it starts"
     :lengths_differ => "the source and record timecodes give different lengths"
+    :dissolve_from_nothing =>
+      "a dissolve has to follow a line on the same tracks that ends where it starts"
+    :dissolve_too_long => "the dissolve is longer than its event"
   }
 }

@@ -1,6 +1,6 @@
 // Reads the text of a CMX 3600 list.
 
-import ./list { EditList, Event, Source }
+import ./list { Dissolve, EditList, Event, Source }
 import ./problem { BadList, Reason }
 import ./timecode { Frame, Timebase }
 import ./tracks { Track }
@@ -13,8 +13,11 @@ type Row {
   start: Frame,
   end: Frame,
   source: Source,
+  transition: Transition,
   comments: List<List<u8>> = [],
-}
+} where start <= end
+
+type Transition = cut | dissolve(Int)
 
 type Reader {
   record_timebase: Timebase,
@@ -24,6 +27,7 @@ type Reader {
   comments: List<List<u8>> = [],
   rows: List<Row> = [],
 }
+  claim every row in @rows { row.end < @record_timebase.frames_per_day() }
 
 pub fn parse(text: [u8], timebase: Timebase) -> EditList fails BadList {
   var reader = Reader { record_timebase: timebase }
@@ -38,7 +42,7 @@ pub fn parse(text: [u8], timebase: Timebase) -> EditList fails BadList {
     fail BadList { line: 1, reason: :not_an_edit_list }
   }
 
-  events = to_events(reader.rows)
+  events = to_events(reader.rows, reader.record_timebase)
   EditList.new(reader.title else [], reader.record_timebase, reader.comments, events)
 }
 
@@ -99,17 +103,27 @@ fn as_drop_frame(timebase: Timebase) -> Timebase fails Reason {
 }
 
 fn Reader.read_audio_channels(edit self, channels: [[u8]]) fails Reason {
-  edit row = @rows.last() else fail :bad_tracks
-  for digits in channels {
-    row.tracks.push(tracks.parse_channel(digits) else fail :bad_tracks)
+  added = channels.map(digits => tracks.parse_channel(digits) else fail Reason.bad_tracks)
+  if @rows.is_empty() { fail :bad_tracks }
+
+  // One AUD line may serve both lines of a dissolve.
+  last = @rows.size - 1
+  if last > 0 and is_one_event(@rows[last - 1], @rows[last]) {
+    @rows[last - 1].tracks.extend(added)
   }
+
+  @rows[last].tracks.extend(added)
+}
+
+fn is_one_event(first: Row, second: Row) -> Bool {
+  first.number == second.number and leads_into(first, second)
 }
 
 fn Reader.read_row(edit self, line: Int, words: [[u8]]) fails Reason {
   if words.size < 8 { fail :bad_event }
   [digits, name, letters] = words[..3] else fail :bad_event
   [source_in, source_out, record_in, record_out] = words[words.size - 4..] else fail :bad_event
-  read_transition(words[3..words.size - 4])
+  transition = read_transition(words[3..words.size - 4])
 
   is_record_marked = [record_in, record_out].any(timecode.is_marked_drop_frame)
   if is_record_marked and @rows.is_empty() { @record_timebase = as_drop_frame(@record_timebase) }
@@ -129,6 +143,7 @@ fn Reader.read_row(edit self, line: Int, words: [[u8]]) fails Reason {
     start,
     end,
     source,
+    transition,
   })
 }
 
@@ -141,9 +156,10 @@ fn Reader.source_timebase(self, is_source_marked: Bool, is_record_marked: Bool) 
   @declared else @record_timebase
 }
 
-fn read_transition(words: [[u8]]) fails Reason {
+fn read_transition(words: [[u8]]) -> Transition fails Reason {
   match words {
-    ["C"] => {}
+    ["C"] => :cut
+    ["D", frames] => :dissolve(frames.parse_digits(10) else fail :bad_event)
     [kind, ..] if kind.starts_with("W") or kind.starts_with("K") => fail :unsupported_effect
     else => fail :bad_event
   }
@@ -153,25 +169,57 @@ fn read_timecode(text: [u8], timebase: Timebase) -> Frame fails Reason {
   timecode.parse(text, timebase) catch problem { fail :bad_timecode(problem) }
 }
 
-fn to_events(rows: [Row]) -> List<Event> fails BadList {
+// A dissolve takes its outgoing source from the line before it.
+fn leads_into(lead: Row, row: Row) -> Bool {
+  row.transition is :dissolve(_)
+    and lead.end == row.start
+    and tracks.in_order(lead.tracks) == tracks.in_order(row.tracks)
+}
+
+// Most dissolves follow a cut with no frames, which is only there to name the outgoing source.
+fn Row.is_only_a_lead(self) -> Bool { @transition == :cut and @start == @end }
+
+fn to_events(rows: [Row], timebase: Timebase) -> List<Event> fails BadList {
+  proved require every row in rows { row.end < timebase.frames_per_day() }
+  claim if succeeds {
+    every event in result { event.end < timebase.frames_per_day() }
+  }
+
   var events = List<Event>()
-  for row in rows {
-    events.push(row.to_event() catch reason { fail BadList { line: row.line, reason } })
+  for at, row in rows {
+    // Anywhere else, such a cut is refused, since it means that a dissolve's line has been lost.
+    if row.is_only_a_lead() and rows.get(at + 1)?.transition is some(:dissolve(_)) { continue }
+    events.push(row.to_event(rows.get(at - 1)) catch reason {
+      fail BadList { line: row.line, reason }
+    })
   }
 
   events
 }
 
-fn Row.to_event(self) -> Event fails Reason {
+fn Row.to_event(self, previous: read Row?) -> Event fails Reason {
   if @tracks.is_empty() { fail :bad_tracks }
-  if @end <= @start { fail :no_frames }
+  if @end == @start { fail :no_frames }
 
-  Event {
+  var event = Event {
     number: @number,
     tracks: tracks.in_order(@tracks),
     start: @start,
     end: @end,
     source: @source,
+    dissolve: none,
     comments: @comments,
   }
+
+  :dissolve(frames) = @transition else return event
+
+  lead = previous else fail :dissolve_from_nothing
+  if not leads_into(lead, self) { fail :dissolve_from_nothing }
+  if frames > event.length() { fail :dissolve_too_long }
+  if frames > 0 {
+    event.dissolve = Dissolve { outgoing: lead.source.after(lead.end - lead.start), frames }
+  }
+
+  if lead.is_only_a_lead() { event.comments = lead.comments + @comments }
+  event
 }

@@ -27,6 +27,7 @@ test "a list of cuts is read with its title and comments" {
     start: 107_892,
     end: 107_896,
     source: Source { name: copy "TAPE1".bytes, timebase: :fps30_drop, frame: 1798 },
+    dissolve: none,
     comments: [copy "* FROM CLIP NAME: La canción".bytes, copy "no asterisk here".bytes],
   }
 
@@ -107,3 +108,38 @@ expect refusal("FCM: DROP FRAME", :fps25)
   == BadList { line: 1, reason: :no_drop_frame_at_this_rate }
 
 expect refusal(each("", "Dear studio,")) == BadList { line: 1, reason: :not_an_edit_list }
+
+const lead = "002 OLD V C 00:00:05:00 00:00:05:00 01:00:00:00 01:00:00:00"
+
+test "a dissolve's two lines are one event" {
+  events = parse("{lead}\n* a\n002 NEW V D 012 {one_second}\n* b", :fps24).events
+  outgoing = Source { name: copy "OLD".bytes, timebase: :fps24, frame: 120 }
+  expect events.size == 1 and events[0].source.name == "NEW".bytes
+  expect events[0].dissolve == Dissolve { outgoing, frames: 12 }
+  expect events[0].comments == [copy "* a".bytes, copy "* b".bytes]
+}
+
+test "a dissolve may carry on from a cut that has frames" {
+  cut = "{each("001", "002")} OLD V C 00:00:04:00 00:00:05:00 00:59:59:00 01:00:00:00"
+  events = parse("{cut}\n002 NEW V D 024 {one_second}", :fps24).events
+  expect events.size == 2 and events[1].dissolve?.outgoing.frame == 120
+}
+
+test "an AUD line serves both lines of a dissolve" {
+  text = "{lead.replace(" V ", " NONE ")}\n{each("", "AUD 3 4")}\n002 NEW NONE D 012 {one_second}\nAUD 3 4"
+  expect parse(text, :fps24).events.map(event => event.tracks) == [[:audio(3), :audio(4)]]
+}
+
+test "a dissolve of no frames is a cut" {
+  expect parse("{lead}\n002 NEW V D 000 {one_second}", :fps24).events[0].dissolve is none
+}
+
+test "a dissolve that doesn't fit is refused" {
+  expect refusal("{lead}\n002 NEW V D 031 {one_second}")
+    == BadList { line: 2, reason: :dissolve_too_long }
+  expect refusal("{lead}\n002 NEW V D {one_second}") == BadList { line: 2, reason: :bad_event }
+
+  before = each("TITLE: T", lead.replace(" V ", " A "), lead.replace("01:00:00:00", "01:00:00:01"))
+  expect refusal("{before}\n002 NEW V D 012 {one_second}")
+    == BadList { line: 2, reason: :dissolve_from_nothing }
+}
