@@ -43,3 +43,5 @@ SPEC.md is silent on these. Each has the answer that the library gives today.
 - A dissolve's outgoing source carries on from the line above it, which has to be on the same
   tracks and end where the dissolve starts. A dissolve has to fit in its event, and one of no frames
   is a cut. An event with no frames is refused, unless it's the cut that leads into a dissolve.
+- Lists are written with CR LF, a semicolon in each drop-frame timecode, and an FCM line wherever
+  the sources' mode changes. Events keep their numbers and their order, and names aren't shortened.

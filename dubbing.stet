@@ -10,6 +10,7 @@ import ./edl/problem
 import ./edl/reader
 import ./edl/timecode
 import ./edl/tracks
+import ./edl/writer
 
 pub type Dissolve = list.Dissolve
 
@@ -40,3 +41,6 @@ export fn frames_to_timecode(frames: Int, timebase: Timebase) -> Text fails Time
 export fn parse(text: [u8], timebase: Timebase) -> EditList fails BadList {
   reader.parse(text, timebase)
 }
+
+// Returns the list as CMX 3600 text.
+export fn write(edits: EditList) -> List<u8> { writer.write(edits) }
