@@ -26,7 +26,7 @@ pub type TimecodeProblem = timecode.TimecodeProblem
 pub type Track = tracks.Track
 
 // Returns how many frames come before a timecode such as 01:00:00;00, counting from midnight.
-export fn timecode_to_frames(text: Str, timebase: Timebase) -> Int fails TimecodeProblem {
+export fn timecode_to_frames(text: [u8], timebase: Timebase) -> Int fails TimecodeProblem {
   timecode.parse(text, timebase)
 }
 
@@ -44,3 +44,13 @@ export fn parse(text: [u8], timebase: Timebase) -> EditList fails BadList {
 
 // Returns the list as CMX 3600 text.
 export fn write(edits: EditList) -> List<u8> { writer.write(edits) }
+
+// The next four borrow from the list, and are good for as long as it is.
+export fn title(edits: EditList) -> [u8] { edits.title }
+export fn timebase(edits: EditList) -> Timebase { edits.timebase }
+export fn comments(edits: EditList) -> [List<u8>] { edits.comments }
+export fn events(edits: EditList) -> [Event] { edits.events }
+
+// These put a failure into words.
+export fn explain_timecode(failure: TimecodeProblem) -> Text { "{failure}" }
+export fn explain_list(failure: BadList) -> Text { "{failure}" }

@@ -1,0 +1,80 @@
+// Tests the library as a C++ program sees it.
+#include <cstdlib>
+#include <iostream>
+#include <source_location>
+
+#include "dubbing.hpp"
+
+using namespace dubbing;
+
+namespace {
+
+void expect(bool is_true, std::source_location where = std::source_location::current()) {
+  if (is_true) return;
+  std::cerr << where.file_name() << ':' << where.line() << ": failed\n";
+  std::exit(1);
+}
+
+template <class Call>
+std::string error_of(Call call) {
+  try {
+    call();
+  } catch (const Error &error) {
+    return error.what();
+  }
+  return "no error";
+}
+
+constexpr int64_t one_hour = 107892;
+
+constexpr std::string_view sample =
+    "TITLE: Ni\xf1os\r\n"
+    "FCM: DROP FRAME\r\n"
+    "* nota\r\n"
+    "\r\n"
+    "001  UNO      B     C        00:00:00;00 00:00:10;00 01:00:00;00 01:00:10;00\r\n"
+    "\r\n"
+    "002  UNO      V     C        00:00:10;00 00:00:10;00 01:00:10;00 01:00:10;00\r\n"
+    "002  DOS      V     D    030 00:00:55;00 00:01:05;02 01:00:10;00 01:00:20;00\r\n"
+    "* toma 2\r\n";
+
+void converts_timecodes() {
+  expect(to_frames("01:00:00;00", Timebase::fps30_drop) == one_hour);
+  expect(to_timecode(1800, Timebase::fps30_drop) == "00:01:00;02");
+  expect(error_of([] { to_frames("00:01:00;01", Timebase::fps30_drop); }) ==
+         "00:01:00;01: drop-frame timecode skips this frame number");
+  expect(error_of([] { to_frames("\xff", Timebase::fps24); }) ==
+         "\xff: a timecode has to look like 01:00:00:00");
+  for (int64_t frames : {INT64_MIN, int64_t{-1}, 24 * one_hour, INT64_MAX}) {
+    expect(error_of([&] { to_timecode(frames, Timebase::fps30_drop); }) ==
+           "a day at this frame rate has no such frame");
+  }
+}
+
+void reads_and_writes() {
+  auto list = EditList::parse(sample, Timebase::fps30);
+  expect(list.title() == "Ni\xf1os" && list.timebase() == Timebase::fps30_drop);
+  expect(list.comments().size() == 1 && text(list.comments()[0]) == "* nota");
+  expect(list.events().size() == 2 && items(list.events()[0].tracks)[1].audio == 1);
+
+  const Event &event = list.events()[1];
+  expect(event.start == one_hour + 300 && text(event.source.name) == "DOS");
+  expect(event.dissolve.is_some && text(event.dissolve.value.outgoing.name) == "UNO");
+  expect(text(items(event.comments)[0]) == "* toma 2");
+  expect(list.write() == sample);
+}
+
+void refuses_bad_lists() {
+  expect(error_of([] { EditList::parse(sample, Timebase::fps24); }) ==
+         "line 2: this frame rate has no drop-frame timecode");
+  expect(error_of([] { EditList::parse({}, Timebase::fps24); }) ==
+         "line 1: there's no title, FCM line or event");
+}
+
+}  // namespace
+
+int main() {
+  converts_timecodes();
+  reads_and_writes();
+  refuses_bad_lists();
+}
