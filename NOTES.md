@@ -45,3 +45,6 @@ SPEC.md is silent on these. Each has the answer that the library gives today.
   is a cut. An event with no frames is refused, unless it's the cut that leads into a dissolve.
 - Lists are written with CR LF, a semicolon in each drop-frame timecode, and an FCM line wherever
   the sources' mode changes. Events keep their numbers and their order, and names aren't shortened.
+- Each track that a list uses is checked from the list's earliest frame to its latest, so a track
+  that starts late or stops early has a gap. An event that overlaps several earlier ones is reported
+  once for each track, against the one that lasts longest.

@@ -5,6 +5,7 @@ pub module
 // A panic would end the studio's program.
 must not panic
 
+import ./edl/coverage
 import ./edl/list
 import ./edl/problem
 import ./edl/reader
@@ -12,12 +13,17 @@ import ./edl/timecode
 import ./edl/tracks
 import ./edl/writer
 
+pub type Span = list.Span
+
+pub type Clash = coverage.Clash
 pub type Dissolve = list.Dissolve
 
 pub type BadList = problem.BadList
 pub type Channel = tracks.Channel
 pub type EditList = list.EditList
 pub type Event = list.Event
+pub type Finding = coverage.Finding
+pub type Flaw = coverage.Flaw
 pub type Frame = timecode.Frame
 pub type Reason = problem.Reason
 pub type Source = list.Source
@@ -44,6 +50,9 @@ export fn parse(text: [u8], timebase: Timebase) -> EditList fails BadList {
 
 // Returns the list as CMX 3600 text.
 export fn write(edits: EditList) -> List<u8> { writer.write(edits) }
+
+// Returns the gaps and overlaps in each track that the list uses, in order of time.
+export fn find_flaws(edits: EditList) -> List<Finding> { coverage.find_flaws(edits) }
 
 // The next four borrow from the list, and are good for as long as it is.
 export fn title(edits: EditList) -> [u8] { edits.title }

@@ -54,3 +54,20 @@ pub fn EditList.new(
 
   EditList { title, timebase, comments, events }
 }
+
+// The frames from `start` up to but not including `end`.
+pub data Span { start: Frame, end: Frame }
+
+// Returns the frames from the earliest event to the latest, or none if there are no events.
+pub fn EditList.span(self) -> Span? {
+  claim (result is none) == @events.is_empty()
+  claim if result is some(span) {
+    (every event in @events { span.start <= event.start and event.end <= span.end })
+      and @events.any(event => event.start == span.start)
+      and @events.any(event => event.end == span.end)
+  }
+
+  first = try @events.min_by(event => event.start)
+  last = try @events.max_by(event => event.end)
+  Span { start: first.start, end: last.end }
+}

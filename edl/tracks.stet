@@ -4,10 +4,15 @@
 pub type Channel = Int where it >= 1
 pub type Track = video | audio(Channel)
 
-// Returns the tracks with video first and then the channels in order, each of them once.
+// Tracks are listed with video first, and then the channels in order.
+pub fn rank(track: Track) -> Int {
+  if track is :audio(channel) { channel } else { 0 }
+}
+
+// Sorts the tracks, and removes any repeats.
 pub fn in_order(tracks: [Track]) -> List<Track> {
   var ordered = Set.of(tracks).keys()
-  ordered.sort_by(track => if track is :audio(channel) { Int(channel) } else { 0 })
+  ordered.sort_by(rank)
   ordered
 }
 

@@ -27,6 +27,7 @@ enum class Timebase : dubbing_Timebase {
 };
 
 using Event = dubbing_Event;
+using Finding = dubbing_Finding;
 
 struct Error : std::runtime_error {
   using std::runtime_error::runtime_error;
@@ -94,6 +95,11 @@ class EditList {
 
   std::string write() const {
     return std::string(text(*detail::own(dubbing_write(list_.get()), dubbing_drop_U8List)));
+  }
+
+  std::vector<Finding> find_flaws() const {
+    auto found = detail::own(dubbing_find_flaws(list_.get()), dubbing_drop_FindingList);
+    return {found->data, found->data + found->size};
   }
 
  private:

@@ -71,10 +71,18 @@ void refuses_bad_lists() {
          "line 1: there's no title, FCM line or event");
 }
 
+void reports_gaps() {
+  auto findings = EditList::parse(sample, Timebase::fps30).find_flaws();
+  expect(findings.size() == 1 && findings[0].flaw.kind == dubbing_Flaw_gap);
+  expect(findings[0].track.kind == dubbing_Track_audio && findings[0].track.audio == 1);
+  expect(findings[0].start == one_hour + 300 && findings[0].end == one_hour + 600);
+}
+
 }  // namespace
 
 int main() {
   converts_timecodes();
   reads_and_writes();
   refuses_bad_lists();
+  reports_gaps();
 }
