@@ -48,3 +48,7 @@ SPEC.md is silent on these. Each has the answer that the library gives today.
 - Each track that a list uses is checked from the list's earliest frame to its latest, so a track
   that starts late or stops early has a gap. An event that overlaps several earlier ones is reported
   once for each track, against the one that lasts longest.
+- Boundaries have to rise, and each needs some of the episode on both sides. A list with no events
+  can't be cut into reels. Gaps and overlaps don't stop a cut, and are kept as they are.
+- A reel's title is the episode's with " REEL n" after it, and it has the list's own comments. Both
+  parts of an event that's cut in two have its number and its comments.

@@ -9,16 +9,16 @@ import ./edl/coverage
 import ./edl/list
 import ./edl/problem
 import ./edl/reader
+import ./edl/reels
 import ./edl/timecode
 import ./edl/tracks
 import ./edl/writer
-
-pub type Span = list.Span
 
 pub type Clash = coverage.Clash
 pub type Dissolve = list.Dissolve
 
 pub type BadList = problem.BadList
+pub type BadSplit = reels.BadSplit
 pub type Channel = tracks.Channel
 pub type EditList = list.EditList
 pub type Event = list.Event
@@ -26,6 +26,7 @@ pub type Finding = coverage.Finding
 pub type Flaw = coverage.Flaw
 pub type Frame = timecode.Frame
 pub type Reason = problem.Reason
+pub type Reel = reels.Reel
 pub type Source = list.Source
 pub type Timebase = timecode.Timebase
 pub type TimecodeProblem = timecode.TimecodeProblem
@@ -54,6 +55,12 @@ export fn write(edits: EditList) -> List<u8> { writer.write(edits) }
 // Returns the gaps and overlaps in each track that the list uses, in order of time.
 export fn find_flaws(edits: EditList) -> List<Finding> { coverage.find_flaws(edits) }
 
+// Cuts a list into one more reel than there are boundaries. Each boundary is the record frame at
+// which a reel should begin, and one that's inside a dissolve moves to its nearer end.
+export fn split(edits: EditList, boundaries: [Int]) -> List<Reel> fails BadSplit {
+  reels.split(edits, boundaries)
+}
+
 // The next four borrow from the list, and are good for as long as it is.
 export fn title(edits: EditList) -> [u8] { edits.title }
 export fn timebase(edits: EditList) -> Timebase { edits.timebase }
@@ -63,3 +70,4 @@ export fn events(edits: EditList) -> [Event] { edits.events }
 // These put a failure into words.
 export fn explain_timecode(failure: TimecodeProblem) -> Text { "{failure}" }
 export fn explain_list(failure: BadList) -> Text { "{failure}" }
+export fn explain_split(failure: BadSplit) -> Text { "{failure}" }

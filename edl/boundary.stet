@@ -69,3 +69,14 @@ fn place(dissolves: [Span], wanted: Frame) -> Frame {
 
   if wanted - before <= after - wanted { before } else { after }
 }
+
+pub proof fn stays_between(events: [Event], wanted: Int, chosen: Int, low: Int, high: Int) {
+  require is_nearest_clear(events, wanted, chosen)
+  require is_clear(events, low), is_clear(events, high), low <= wanted <= high
+  claim low <= chosen <= high
+}
+
+pub proof fn keeps_order(events: [Event], a: Int, chosen_a: Int, b: Int, chosen_b: Int) {
+  require a <= b, is_nearest_clear(events, a, chosen_a), is_nearest_clear(events, b, chosen_b)
+  claim chosen_a <= chosen_b
+}

@@ -56,10 +56,10 @@ pub fn EditList.new(
 }
 
 // The frames from `start` up to but not including `end`.
-pub data Span { start: Frame, end: Frame }
+internal data Span { start: Frame, end: Frame }
 
 // Returns the frames from the earliest event to the latest, or none if there are no events.
-pub fn EditList.span(self) -> Span? {
+internal fn EditList.span(self) -> Span? {
   claim (result is none) == @events.is_empty()
   claim if result is some(span) {
     (every event in @events { span.start <= event.start and event.end <= span.end })

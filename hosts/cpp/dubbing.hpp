@@ -77,6 +77,8 @@ inline std::string to_timecode(int64_t frames, Timebase timebase) {
   throw Error(detail::take(dubbing_explain_timecode(result.failed)));
 }
 
+struct Reel;
+
 // A list never changes, so copies share it. What its methods view lasts as long as a copy does.
 class EditList {
  public:
@@ -102,10 +104,35 @@ class EditList {
     return {found->data, found->data + found->size};
   }
 
+  // Each boundary is the record frame at which a reel should begin.
+  std::vector<Reel> split(const std::vector<int64_t> &boundaries) const;
+
  private:
   explicit EditList(std::shared_ptr<const dubbing_EditList> list) : list_(std::move(list)) {}
 
   std::shared_ptr<const dubbing_EditList> list_;
 };
+
+// The episode's frames from `start` up to but not including `end`, after any boundary has moved.
+struct Reel {
+  int64_t start;
+  int64_t end;
+  EditList edits;
+};
+
+inline std::vector<Reel> EditList::split(const std::vector<int64_t> &boundaries) const {
+  auto result = dubbing_split(list_.get(), {boundaries.data(), boundaries.size()});
+  if (result.kind == dubbing_ReelListOrBadSplit_failed) {
+    throw Error(detail::take(dubbing_explain_split(&result.failed)));
+  }
+
+  // The library frees the reels together, so each keeps them all alive.
+  auto all = detail::own(result.ok, dubbing_drop_ReelList);
+  std::vector<Reel> reels;
+  for (const dubbing_Reel &reel : items(*all)) {
+    reels.push_back({reel.start, reel.end, EditList({all, &reel.edits})});
+  }
+  return reels;
+}
 
 }  // namespace dubbing

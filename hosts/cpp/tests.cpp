@@ -78,6 +78,24 @@ void reports_gaps() {
   expect(findings[0].start == one_hour + 300 && findings[0].end == one_hour + 600);
 }
 
+void cuts_reels_that_outlive_their_list() {
+  Reel reel = EditList::parse(sample, Timebase::fps30).split({one_hour + 320}).at(1);
+  expect(reel.start == one_hour + 330 && reel.end == one_hour + 600);
+  expect(reel.edits.title() == "Ni\xf1os REEL 2" && reel.edits.events().size() == 1);
+
+  const Event &rest = reel.edits.events()[0];
+  expect(!rest.dissolve.is_some);
+  expect(to_timecode(rest.source.frame, Timebase(rest.source.timebase)) == "00:00:56;00");
+}
+
+void refuses_bad_boundaries() {
+  auto list = EditList::parse(sample, Timebase::fps30);
+  expect(list.split({}).size() == 1);
+  expect(error_of([&] { list.split({INT64_MIN}); }) == "boundary 1 isn't inside the episode");
+  expect(error_of([&] { list.split({one_hour + 9, one_hour + 8}); }) ==
+         "boundary 2 isn't later than the one before it");
+}
+
 }  // namespace
 
 int main() {
@@ -85,4 +103,6 @@ int main() {
   reads_and_writes();
   refuses_bad_lists();
   reports_gaps();
+  cuts_reels_that_outlive_their_list();
+  refuses_bad_boundaries();
 }

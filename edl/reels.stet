@@ -1,0 +1,171 @@
+// Cuts a list into reels.
+
+import ./assignment { Assignment, assigns, times_assigned }
+import ./boundary { is_clear, is_nearest_clear, splits_dissolve }
+import ./list { EditList, Event }
+import ./timecode { Frame }
+
+// The episode's frames from `start` up to but not including `end`, and the events that fill them.
+pub data Reel { start: Frame, end: Frame, edits: EditList }
+
+// Each number is a position in the boundaries that were asked for, counting from 0.
+pub type BadSplit = no_events | outside_episode(Size) | out_of_order(Size)
+
+pub BadSplit is Shown {
+  fn text(self) -> Text {
+    match self {
+      :no_events => "the list has no events"
+      :outside_episode(at) => "boundary {at + 1} isn't inside the episode"
+      :out_of_order(at) => "boundary {at + 1} isn't later than the one before it"
+    }
+  }
+}
+
+// There has to be some of the episode on each side of a boundary.
+spec fn is_inside(events: [Event], frame: Int) -> Bool {
+  events.any(event => event.start < frame) and events.any(event => frame < event.end)
+}
+
+pub fn split(list: EditList, wanted: [Int]) -> List<Reel> fails BadSplit {
+  claim succeeds
+    == (not list.events.is_empty()
+      and (every frame in wanted { is_inside(list.events, frame) })
+      and every at in 1..wanted.size { wanted[at - 1] < wanted[at] })
+  claim if succeeds {
+    result.size == wanted.size + 1 and every at in 0..wanted.size {
+      result[at].end == result[at + 1].start
+        and is_nearest_clear(list.events, wanted[at], result[at].end)
+    }
+  }
+
+  claim if succeeds {
+    every reel in result {
+      reel.edits.timebase == list.timebase and is_share(reel, list.events)
+    }
+  }
+
+  // **Nothing is lost, repeated or made up.**
+  claim if succeeds {
+    every assignment: Assignment {
+      result.sum(reel => times_assigned(reel.edits.events, assignment))
+        == times_assigned(list.events, assignment)
+    }
+  }
+
+  span = list.span() else fail :no_events
+  for at, frame in wanted {
+    if not span.start < frame < span.end { fail :outside_episode(at) }
+    if at > 0 and frame <= wanted[at - 1] { fail :out_of_order(at) }
+  }
+
+  placed = boundary.place_all(list.events, wanted.map(frame => Frame(frame)))
+  prove is_clear(list.events, span.start) and is_clear(list.events, span.end)
+  prove every at in 0..placed.size { is_nearest_clear(list.events, wanted[at], placed[at]) }
+  prove every at in 0..placed.size { span.start <= placed[at] <= span.end } by {
+    boundary.stays_between(list.events, wanted[at], placed[at], span.start, span.end)
+  }
+
+  prove every at in 1..placed.size { placed[at - 1] <= placed[at] } by {
+    boundary.keeps_order(list.events, wanted[at - 1], placed[at - 1], wanted[at], placed[at])
+  }
+
+  ends = placed + [span.end]
+  cut_at(list, span.start, ends)
+}
+
+// The reel has the episode's assignments for its own frames, and no others.
+spec fn is_share(reel: Reel, events: [Event]) -> Bool {
+  every assignment: Assignment {
+    times_assigned(reel.edits.events, assignment)
+      == times_within(events, assignment, reel.start, reel.end)
+  }
+}
+
+spec fn times_within(events: [Event], assignment: Assignment, start: Int, end: Int) -> Int {
+  if start <= assignment.frame < end { times_assigned(events, assignment) } else { 0 }
+}
+
+fn cut_at(list: EditList, first: Frame, ends: [Frame]) -> List<Reel> {
+  proved require ends.size > 0,
+    first <= ends[0],
+    every at in 1..ends.size { ends[at - 1] <= ends[at] }
+  proved require is_clear(list.events, first), every end in ends { is_clear(list.events, end) }
+  claim result.size == ends.size
+  claim every at in 0..ends.size {
+    result[at].end == ends[at] and result[at].start == if at == 0 { first } else { ends[at - 1] }
+  }
+
+  claim every reel in result {
+    reel.edits.timebase == list.timebase and is_share(reel, list.events)
+  }
+
+  claim every assignment: Assignment {
+    result.sum(reel => times_assigned(reel.edits.events, assignment))
+      == times_within(list.events, assignment, first, ends[ends.size - 1])
+  }
+
+  var reels = List<Reel>(), start = first
+  for at, end in ends {
+    invariant reels.size == at
+      and first <= start
+      and start == if at == 0 { first } else { ends[at - 1] }
+    invariant every assignment: Assignment {
+      reels.sum(reel => times_assigned(reel.edits.events, assignment))
+        == times_within(list.events, assignment, first, start)
+    }
+
+    title = concat([list.title, " REEL {at + 1}"])
+    events = events_within(list.events, start, end)
+    reels.push(Reel {
+      start,
+      end,
+      edits: EditList.new(copy title.trim(), list.timebase, list.comments, events),
+    })
+
+    start = end
+  }
+
+  reels
+}
+
+fn events_within(events: [Event], start: Frame, end: Frame) -> List<Event> {
+  proved require is_clear(events, start), is_clear(events, end)
+  claim every piece in result { events.any(event => piece.end <= event.end) }
+  claim every assignment: Assignment {
+    times_assigned(result, assignment) == times_within(events, assignment, start, end)
+  }
+
+  var pieces = List<Event>()
+  for at, event in events {
+    invariant every assignment: Assignment {
+      times_assigned(pieces, assignment) == times_within(events[..at], assignment, start, end)
+    }
+
+    if trim(event, start, end) is some(piece) { pieces.push(piece) }
+  }
+
+  pieces
+}
+
+// Returns the part of an event that lies in a reel. A part that begins later than its event begins
+// with a cut, since the dissolve is over by then.
+fn trim(event: Event, reel_start: Frame, reel_end: Frame) -> Event? {
+  proved require not splits_dissolve(event, reel_start), not splits_dissolve(event, reel_end)
+  claim if result is some(piece) { piece.end <= event.end }
+  claim every assignment: Assignment {
+    (result is some(piece) and assigns(piece, assignment))
+      == (assigns(event, assignment) and reel_start <= assignment.frame < reel_end)
+  }
+
+  start = max(event.start, reel_start)
+  end = min(event.end, reel_end)
+  if start >= end { return none }
+
+  Event {
+    ..event,
+    start,
+    end,
+    source: event.source.after(start - event.start),
+    dissolve: if start == event.start { event.dissolve } else { none },
+  }
+}

@@ -1,0 +1,98 @@
+import ./reader
+import ./samples { Sketch }
+import ./timecode
+import ./writer
+
+const episode = """
+  TITLE: Piloto
+  FCM: DROP FRAME
+  * nota
+  001 UNO V C 00:00:00;00 00:00:10;00 01:00:00;00 01:00:10;00
+  002 UNO V C 00:00:10;00 00:00:10;00 01:00:10;00 01:00:10;00
+  002 DOS V D 030 00:00:59;00 00:01:09;02 01:00:10;00 01:00:20;00
+  * toma 2
+  003 VOZ A C 00:00:50;00 00:01:10;02 01:00:00;00 01:00:20;00
+  """
+
+fn split_episode(timecodes: [Str]) -> List<Reel> {
+  split(reader.parse(episode, :fps30), timecodes.map(text => timecode.parse(text, :fps30_drop)))
+}
+
+fn lines_of(reel: Reel) -> List<Text> {
+  text = writer.write(reel.edits).utf8_lossy()
+  text.lines().filter(line => not line.is_empty()).map(line => line.words().list().join(" "))
+}
+
+test "a boundary early in a dissolve gives the whole dissolve to the next reel" {
+  expect lines_of(split_episode(["01:00:10;14"])[1]) == [
+    "TITLE: Piloto REEL 2",
+    "FCM: DROP FRAME",
+    "* nota",
+    "002 UNO V C 00:00:10;00 00:00:10;00 01:00:10;00 01:00:10;00",
+    "002 DOS V D 030 00:00:59;00 00:01:09;02 01:00:10;00 01:00:20;00",
+    "* toma 2",
+    "003 VOZ A C 00:01:00;02 00:01:10;02 01:00:10;00 01:00:20;00",
+  ]
+}
+
+test "a boundary late in a dissolve leaves it whole, and the next reel begins with a cut" {
+  reels = split_episode(["01:00:10;16"])
+  expect lines_of(reels[0])[5] == "002 DOS V D 030 00:00:59;00 00:01:00;02 01:00:10;00 01:00:11;00"
+  expect lines_of(reels[1])[3..5]
+    == ["002 DOS V C 00:01:00;02 00:01:09;02 01:00:11;00 01:00:20;00", "* toma 2"]
+}
+
+test "boundaries that move to one frame leave an empty reel between them" {
+  reels = split_episode(["01:00:10;01", "01:00:10;02"])
+  expect reels.map(reel => (reel.end - reel.start, reel.edits.events.size))
+    == [(300, 2), (0, 0), (300, 2)]
+}
+
+test "boundaries have to be inside the episode, and in order" {
+  expect split_episode([each("00:00:05;00", "01:00:00;00", "01:00:20;00")]) fails :outside_episode(
+    0
+  )
+  expect split_episode(["01:00:05;00", each("01:00:05;00", "01:00:04;00")]) fails :out_of_order(1)
+  expect split(samples.build([]), []) fails :no_events
+}
+
+// Plays a list one frame at a time, and describes each frame of each track.
+fn play(list: EditList) -> List<Text> {
+  var frames = List<Text>()
+  for event in list.events {
+    var source = event.source.frame, outgoing = event.dissolve?.outgoing.frame else 0
+    for frame in event.start..event.end {
+      var shown = "{event.number} {event.comments} {event.source.name.utf8_lossy()} {event.source.timebase} {source}"
+      if event.dissolve is some(mix) and frame - event.start < mix.frames {
+        shown.add(
+          " {frame - event.start}/{mix.frames} {mix.outgoing.name.utf8_lossy()} {mix.outgoing.timebase} {outgoing}"
+        )
+      }
+
+      for track in event.tracks { frames.push("{frame} {track} {shown}") }
+      (source, outgoing) = (next_frame(source), next_frame(outgoing))
+    }
+  }
+
+  frames
+}
+
+fn next_frame(frame: Int) -> Int {
+  if frame == 2_589_407 { 0 } else { frame + 1 }
+}
+
+type Sketches = List<Sketch> where 1 <= it.size <= 8
+
+test "the written reels play what the episode did" (
+  sketches: Sketches,
+  offsets: List<samples.Offset>,
+) {
+  list = samples.build(sketches)
+  span = list.span() else panic("there are events")
+  wanted =
+    Set.of(offsets.map(offset => span.start + 1 + offset)).keys().filter(frame => frame < span.end)
+
+  reels = split(list, wanted.sorted())
+  played = reels.flat_map(reel => play(reader.parse(writer.write(reel.edits), :fps30)))
+  expect played.sorted() == play(list).sorted()
+}
