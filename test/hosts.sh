@@ -1,5 +1,5 @@
 #!/bin/sh
-# Builds the library for C++, and runs the C++ tests.
+# Builds the library for C++, and runs the C++ tests and the small caller.
 set -eu
 
 work=$(mktemp -d)
@@ -15,3 +15,50 @@ compile() {
 
 compile tests
 "$work/tests"
+
+compile cut_reels -O2
+
+# The example in README.md.
+"$work/cut_reels" 30 examples/episode.edl "$work/reels" '01:10:00;00' >"$work/printed"
+diff - "$work/printed" <<'END'
+overlap on A2: 01:05:00;02 to 01:05:01;00, events 5 and 6
+gap on A1: 01:15:00;02 to 01:15:02;02
+reel-1.edl: 01:00:00;00 to 01:10:01;00
+reel-2.edl: 01:10:01;00 to 01:22:00;02, start moved from 01:10:00;00
+END
+grep -q '^002  COCINA   V     C        03:00:03;00 03:12:02;02 01:10:01;00 01:22:00;02' \
+  "$work/reels/reel-2.edl"
+
+expect_refusal() {
+  message=$1
+  shift
+  status=0
+  "$work/cut_reels" "$@" >/dev/null 2>"$work/error" || status=$?
+  [ "$status" = 1 ]
+  echo "cut_reels: $message" | diff - "$work/error"
+}
+
+expect_refusal "$work/reels isn't empty" 30 examples/episode.edl "$work/reels"
+expect_refusal "can't read missing.edl" 30 missing.edl "$work/none"
+expect_refusal '01:11:00;00: drop-frame timecode skips this frame number' \
+  30 examples/episode.edl "$work/none" '01:11:00;00'
+[ ! -e "$work/none" ]
+
+# An event for every frame of a drop-frame day, numbered by counting. The reels have to hold the
+# same lines, with no gap or overlap reported.
+awk 'BEGIN {
+  for (minute = 0; minute < 24 * 60; minute++)
+    for (second = 0; second < 60; second++)
+      for (frame = (second == 0 && minute % 10 ? 2 : 0); frame < 30; frame++) {
+        now = sprintf("%02d:%02d:%02d;%02d", minute / 60, minute % 60, second, frame)
+        if (last) printf "%03d T V C %s %s %s %s\n", ++number, last, now, last, now
+        last = now
+      }
+}' >"$work/day.edl"
+"$work/cut_reels" 30 "$work/day.edl" "$work/day" '08:00:00;00' '16:01:00;02' >"$work/printed"
+diff - "$work/printed" <<'END'
+reel-1.edl: 00:00:00;00 to 08:00:00;00
+reel-2.edl: 08:00:00;00 to 16:01:00;02
+reel-3.edl: 16:01:00;02 to 23:59:59;29
+END
+grep -h '^[0-9]' "$work"/day/reel-[123].edl | tr -d '\r' | tr -s ' ' | cmp - "$work/day.edl"

@@ -1,0 +1,94 @@
+// A small caller: prints a list's gaps and overlaps, and writes a list for each reel.
+#include <filesystem>
+#include <fstream>
+#include <iostream>
+#include <iterator>
+#include <map>
+
+#include "dubbing.hpp"
+
+using namespace dubbing;
+namespace fs = std::filesystem;
+
+namespace {
+
+const char usage[] =
+    "usage: cut_reels RATE LIST FOLDER [TIMECODE...]\n"
+    "  RATE is 24, 25, 30, 30df, 50, 60 or 60df. Each TIMECODE begins a new reel.\n";
+
+const std::map<std::string, Timebase> rates = {
+    {"24", Timebase::fps24},        {"25", Timebase::fps25}, {"30", Timebase::fps30},
+    {"30df", Timebase::fps30_drop}, {"50", Timebase::fps50}, {"60", Timebase::fps60},
+    {"60df", Timebase::fps60_drop},
+};
+
+std::string read_file(const fs::path &path) {
+  std::ifstream file(path, std::ios::binary);
+  if (!file) throw std::runtime_error("can't read " + path.string());
+  return {std::istreambuf_iterator<char>(file), {}};
+}
+
+void write_file(const fs::path &path, std::string_view contents) {
+  std::ofstream file(path, std::ios::binary);
+  file << contents;
+  file.close();
+  if (!file) throw std::runtime_error("can't write " + path.string());
+}
+
+std::string range(int64_t start, int64_t end, Timebase timebase) {
+  return to_timecode(start, timebase) + " to " + to_timecode(end, timebase);
+}
+
+void print_flaws(const EditList &list) {
+  for (const Finding &finding : list.find_flaws()) {
+    bool is_gap = finding.flaw.kind == dubbing_Flaw_gap;
+    bool is_video = finding.track.kind == dubbing_Track_video;
+    std::cout << (is_gap ? "gap on " : "overlap on ")
+              << (is_video ? "V" : "A" + std::to_string(finding.track.audio)) << ": "
+              << range(finding.start, finding.end, list.timebase());
+    if (!is_gap) {
+      std::cout << ", events " << list.events()[finding.flaw.overlap.earlier].number << " and "
+                << list.events()[finding.flaw.overlap.later].number;
+    }
+    std::cout << '\n';
+  }
+}
+
+void write_reels(const EditList &list, const std::vector<int64_t> &wanted, const fs::path &folder) {
+  std::vector<Reel> reels = list.split(wanted);
+
+  // A reel that's left from an earlier cut would repeat some of the frames.
+  fs::create_directories(folder);
+  if (!fs::is_empty(folder)) throw std::runtime_error(folder.string() + " isn't empty");
+
+  for (size_t at = 0; at < reels.size(); at++) {
+    const Reel &reel = reels[at];
+    std::string name = "reel-" + std::to_string(at + 1) + ".edl";
+    write_file(folder / name, reel.edits.write());
+
+    std::cout << name << ": " << range(reel.start, reel.end, list.timebase());
+    if (at > 0 && reel.start != wanted[at - 1]) {
+      std::cout << ", start moved from " << to_timecode(wanted[at - 1], list.timebase());
+    }
+    std::cout << (reel.edits.events().empty() ? ", empty\n" : "\n");
+  }
+}
+
+}  // namespace
+
+int main(int argc, char **argv) try {
+  if (argc < 4 || !rates.contains(argv[1])) {
+    std::cerr << usage;
+    return 2;
+  }
+
+  auto list = EditList::parse(read_file(argv[2]), rates.at(argv[1]));
+  std::vector<int64_t> wanted;
+  for (int at = 4; at < argc; at++) wanted.push_back(to_frames(argv[at], list.timebase()));
+
+  print_flaws(list);
+  write_reels(list, wanted, argv[3]);
+} catch (const std::exception &error) {
+  std::cerr << "cut_reels: " << error.what() << '\n';
+  return 1;
+}
