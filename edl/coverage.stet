@@ -11,35 +11,142 @@ pub type Flaw = gap | overlap(Clash)
 // A flaw in one track, from `start` up to but not including `end`.
 pub data Finding { flaw: Flaw, track: Track, start: Frame, end: Frame } where start < end
 
-// Checks each track that the list uses, over the whole of the list's span.
-pub fn find_flaws(list: EditList) -> List<Finding> {
-  span = list.span() else return []
+spec fn events_at(events: [Event], track: Track, frame: Int) -> Int {
+  events.count(event => event.tracks.has(track) and event.start <= frame < event.end)
+}
 
-  var clips = Map<Track, List<Clip>>()
-  for index, event in list.events {
-    for track in event.tracks {
-      clips.get_or_insert(track, []).push(Clip { index, start: event.start, end: event.end })
-    }
+// The list uses the track, and the frame is between the list's first and last, but nothing fills
+// it.
+spec fn is_gap(events: [Event], track: Track, frame: Int) -> Bool {
+  events.any(event => event.tracks.has(track))
+    and events.any(event => event.start <= frame)
+    and events.any(event => frame < event.end)
+    and events_at(events, track, frame) == 0
+}
+
+spec fn is_about(finding: Finding, track: Track, frame: Int) -> Bool {
+  finding.track == track and finding.start <= frame < finding.end
+}
+
+spec fn gaps_at(findings: [Finding], track: Track, frame: Int) -> Int {
+  findings.count(finding => finding.flaw is :gap and is_about(finding, track, frame))
+}
+
+spec fn overlaps_at(findings: [Finding], track: Track, frame: Int) -> Int {
+  findings.count(finding => finding.flaw is :overlap(_) and is_about(finding, track, frame))
+}
+
+// A frame of a gap is reported once, and a frame of an overlap once for each event too many.
+spec fn is_reported(findings: [Finding], events: [Event], track: Track) -> Bool {
+  every frame: Int {
+    gaps_at(findings, track, frame) == (if is_gap(events, track, frame) { 1 } else { 0 })
+      and overlaps_at(findings, track, frame) == max(events_at(events, track, frame) - 1, 0)
   }
+}
+
+pub fn find_flaws(list: EditList) -> List<Finding> {
+  claim every track: Track { is_reported(result, list.events, track) }
+
+  span = list.span() else return []
+  used = used_tracks(list.events)
 
   var findings = List<Finding>()
-  for track, on_track in clips {
-    findings.append(
-      check_track(track, on_track.sorted_by(clip => clip.start), span.start, span.end)
-    )
+  for track in used {
+    invariant every finding in findings { used.has(finding.track) and not _rest.has(finding.track) }
+    invariant every done: Track {
+      if used.has(done) and not _rest.has(done) { is_reported(findings, list.events, done) }
+    }
+
+    found = check_track(track, clips_on(list.events, track), span.start, span.end)
+    prove is_reported(found, list.events, track)
+    findings.append(found)
   }
 
-  findings.sort_by(finding => (finding.start, tracks.rank(finding.track)))
-  findings
+  prove every track: Track { is_reported(findings, list.events, track) }
+  findings.sorted_by(finding => (finding.start, tracks.rank(finding.track)))
+}
+
+fn used_tracks(events: [Event]) -> Set<Track> {
+  claim every track: Track {
+    result.has(track) == events.any(event => event.tracks.has(track))
+  }
+
+  var used = Set<Track>()
+  for event in events { used.extend(event.tracks) }
+  used
 }
 
 type Clip { index: Size, start: Frame, end: Frame } where start < end
 
+spec fn times_filled(clips: [Clip], frame: Int) -> Int {
+  clips.count(clip => clip.start <= frame < clip.end)
+}
+
+fn clips_on(events: [Event], track: Track) -> List<Clip> {
+  claim result.is_sorted_by(clip => clip.start)
+  claim every clip in result {
+    events.any(event => event.start == clip.start and event.end == clip.end)
+  }
+
+  claim every frame: Int {
+    times_filled(result, frame) == events_at(events, track, frame)
+  }
+
+  var clips = List<Clip>()
+  for index, event in events {
+    invariant every clip in clips {
+      events.any(seen => seen.start == clip.start and seen.end == clip.end)
+    }
+
+    invariant every frame: Int {
+      times_filled(clips, frame) == events_at(events[..index], track, frame)
+    }
+
+    if event.tracks.has(track) {
+      clips.push(Clip { index, start: event.start, end: event.end })
+    }
+  }
+
+  clips.sorted_by(clip => clip.start)
+}
+
 // A clip that overlaps several others is reported once, against the one that lasts longest. That
 // covers all of its shared frames, and keeps the report from growing as the square of the list.
 fn check_track(track: Track, clips: [Clip], start: Frame, end: Frame) -> List<Finding> {
+  proved require clips.is_sorted_by(clip => clip.start)
+  proved require every clip in clips { start <= clip.start and clip.end <= end }
+  claim every finding in result { finding.track == track }
+  claim every frame: Int {
+    gaps_at(result, track, frame)
+      == if start <= frame < end and times_filled(clips, frame) == 0 { 1 } else { 0 }
+  }
+
+  claim every frame: Int {
+    overlaps_at(result, track, frame) == max(times_filled(clips, frame) - 1, 0)
+  }
+
   var findings = List<Finding>(), filled_to = start, longest: Size = 0
-  for clip in clips {
+  for at, clip in clips {
+    invariant if at == 0 { filled_to == start } else { start <= filled_to <= end }
+    invariant every frame: Int {
+      if frame >= filled_to or frame < start { times_filled(clips[..at], frame) == 0 }
+    }
+
+    invariant every frame: Int {
+      if at > 0 and clips[at - 1].start <= frame < filled_to {
+        times_filled(clips[..at], frame) > 0
+      }
+    }
+
+    invariant every frame: Int {
+      gaps_at(findings, track, frame)
+        == if start <= frame < filled_to and times_filled(clips[..at], frame) == 0 { 1 } else { 0 }
+    }
+
+    invariant every frame: Int {
+      overlaps_at(findings, track, frame) == max(times_filled(clips[..at], frame) - 1, 0)
+    }
+
     if clip.start > filled_to {
       findings.push(Finding { flaw: :gap, track, start: filled_to, end: clip.start })
     } else if clip.start < filled_to {
