@@ -44,6 +44,15 @@ pub fn split(list: EditList, wanted: [Int]) -> List<Reel> fails BadSplit {
     }
   }
 
+  // **No dissolve is cut in two.**
+  claim if succeeds {
+    every reel in result {
+      reel.start <= reel.end
+        and is_clear(list.events, reel.start)
+        and is_clear(list.events, reel.end)
+    }
+  }
+
   // **Nothing is lost, repeated or made up.**
   claim if succeeds {
     every assignment: Assignment {

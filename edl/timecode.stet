@@ -159,6 +159,7 @@ pub fn is_marked_drop_frame(text: [u8]) -> Bool { text.has(';') }
 
 pub fn parse(text: [u8], timebase: Timebase) -> Frame fails TimecodeProblem {
   claim if succeeds { result < timebase.frames_per_day() }
+  claim if Timecode.from_text(text) is some(code) and is_skipped(code, timebase) { fails }
 
   code = Timecode.from_text(text) else fail :malformed
   if is_marked_drop_frame(text) and not timebase.is_drop_frame() { fail :not_drop_frame }
@@ -199,4 +200,15 @@ pub proof fn text_comes_back(frame: Int, timebase: Timebase) {
   claim parse(format(frame, timebase), timebase) == frame
 
   frames_come_back(frame, timebase)
+}
+
+// What drop-frame is for. Frames last 1001/30000 or 1001/60000 of a second, and all day the
+// timecode stays within 0.15 s of the time that has really passed.
+pub proof fn drop_frame_follows_the_clock(code: Timecode, timebase: Timebase) {
+  require timebase is :fps30_drop | :fps60_drop
+  require is_on_the_clock(code, timebase), not is_skipped(code, timebase)
+
+  spec rate = if timebase is :fps30_drop { 30 } else { 60 }
+  spec shown = ((code.hours * 60 + code.minutes) * 60 + code.seconds) * rate + code.frames
+  claim (shown * 1000 - code.to_frames(timebase) * 1001).abs() <= 150 * rate
 }
