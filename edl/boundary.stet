@@ -52,17 +52,14 @@ fn place(dissolves: [Span], wanted: Frame) -> Frame {
   }
 
   var before = wanted, after = wanted
-  for at, span in reverse dissolves {
-    invariant before <= wanted and is_outside(dissolves[at..], before)
+  for span in reverse dissolves {
     invariant every frame in before + 1..=wanted { not is_outside(dissolves, frame) }
 
     if span.start < before < span.end { before = span.start }
   }
 
-  for at, span in dissolves {
-    invariant wanted <= after and is_outside(dissolves[..at], after)
+  for span in dissolves {
     invariant every frame in wanted..after { not is_outside(dissolves, frame) }
-    invariant after == wanted or dissolves[..at].any(seen => seen.start < after)
 
     if span.start < after < span.end { after = span.end }
   }

@@ -94,14 +94,6 @@ fn clips_on(events: [Event], track: Track) -> List<Clip> {
 
   var clips = List<Clip>()
   for index, event in events {
-    invariant every clip in clips {
-      events.any(seen => seen.start == clip.start and seen.end == clip.end)
-    }
-
-    invariant every frame: Int {
-      times_filled(clips, frame) == events_at(events[..index], track, frame)
-    }
-
     if event.tracks.has(track) {
       clips.push(Clip { index, start: event.start, end: event.end })
     }

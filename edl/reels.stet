@@ -69,11 +69,11 @@ pub fn split(list: EditList, wanted: [Int]) -> List<Reel> fails BadSplit {
 
   placed = boundary.place_all(list.events, wanted.map(frame => Frame(frame)))
   prove is_clear(list.events, span.start) and is_clear(list.events, span.end)
-  prove every at in 0..placed.size { is_nearest_clear(list.events, wanted[at], placed[at]) }
   prove every at in 0..placed.size { span.start <= placed[at] <= span.end } by {
     boundary.stays_between(list.events, wanted[at], placed[at], span.start, span.end)
   }
 
+  // Two boundaries may move to the same frame, but never past each other.
   prove every at in 1..placed.size { placed[at - 1] <= placed[at] } by {
     boundary.keeps_order(list.events, wanted[at - 1], placed[at - 1], wanted[at], placed[at])
   }

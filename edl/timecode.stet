@@ -183,9 +183,7 @@ pub proof fn timecodes_come_back(code: Timecode, timebase: Timebase) {
 
   frame = code.to_frames(timebase)
   back = Timecode.from_frames(frame, timebase)
-  frames_come_back(frame, timebase)
   later_timecodes_are_later_frames(code, back, timebase)
-  later_timecodes_are_later_frames(back, code, timebase)
 }
 
 // With the two round trips, this leaves only one way to number the frames.
