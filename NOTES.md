@@ -34,8 +34,8 @@ SPEC.md is silent on these. Each has the answer that the library gives today.
 ## Other rules
 - Titles, names and comments keep their bytes, in any encoding that extends ASCII. Blank lines and
   the spaces around a line aren't kept. Keywords and track letters are in capitals.
-- A line that isn't an event or a keyword is a comment, even without an asterisk, unless it has
-  four timecodes: that's taken for a damaged event, and refused.
+- A line that isn't an event or a keyword is a comment, even without an asterisk, unless it begins
+  with a number or has four timecodes: that's taken for a damaged event, and refused.
 - A comment belongs to the event above it, or to the list if it comes before them all.
 - A source's name is one word, and its timecodes have to span as many frames as the record's.
 - A source's timecode may run through midnight. The episode's may not.

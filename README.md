@@ -1,3 +1,83 @@
 # Dubbing Edit Lists
 A library for C++ that reads and writes CMX 3600 edit decision lists, reports their gaps and
-overlaps, and cuts them into reels.
+overlaps, and cuts them into reels. It handles cuts, dissolves, track letters, comments and
+drop-frame timecode. It opens no files, and never sees any sound or picture.
+
+Wipes, keys, speed changes and split edits are refused, with their line number. NOTES.md has the
+decisions that SPEC.md left open.
+
+## Try it
+Build the library and the small caller, and begin a second reel at ten minutes past the hour:
+
+    stet release dubbing.stet --lib c -o dist
+    c++ -std=c++20 -O2 -Idist hosts/cpp/cut_reels.cpp dist/libdubbing.a -pthread -o dist/cut_reels
+    dist/cut_reels 30 examples/episode.edl dist/reels '01:10:00;00'
+
+That frame is inside a dissolve, so it prints:
+
+    overlap on A2: 01:05:00;02 to 01:05:01;00, events 5 and 6
+    gap on A1: 01:15:00;02 to 01:15:02;02
+    reel-1.edl: 01:00:00;00 to 01:10:01;00
+    reel-2.edl: 01:10:01;00 to 01:22:00;02, start moved from 01:10:00;00
+
+## Call it
+Include hosts/cpp/dubbing.hpp, and link dist/libdubbing.a. For C, or C++ without exceptions, use
+dist/dubbing.h, which also describes the fields of an event and a finding.
+
+```cpp
+#include <iostream>
+#include <iterator>
+
+#include "dubbing.hpp"
+
+int main() try {
+  std::string text(std::istreambuf_iterator<char>(std::cin), {});
+  auto list = dubbing::EditList::parse(text, dubbing::Timebase::fps30);
+  std::cerr << list.find_flaws().size() << " gaps or overlaps\n";
+
+  int64_t boundary = dubbing::to_frames("01:10:00;00", list.timebase());
+  for (const dubbing::Reel &reel : list.split({boundary})) std::cout << reel.edits.write();
+} catch (const dubbing::Error &error) {
+  std::cerr << error.what() << '\n';  // line 8: drop-frame timecode skips this frame number
+  return 1;
+}
+```
+
+- A list doesn't state its frame rate, so you pass it: 24, 25, 30, 50 or 60, with 30 for 29.97. The
+  list's FCM lines and semicolons say what's drop-frame. If it has neither, your timebase does.
+- Frames are counted from midnight. A range includes its start, and not its end.
+- Each boundary is the first frame of a reel, so two boundaries give three reels. Reels keep the
+  episode's record timecodes.
+- Titles, names and comments keep their bytes, whether they're UTF-8 or Windows-1252.
+
+An episode of 5,000 events takes about 10 ms. A list with an event for every frame of a day, 2.6
+million of them, takes about 4 s and 1.2 GB.
+
+## What's proved
+- **Timecodes.** Every frame of the day becomes a timecode that reads back as that frame. Every
+  valid timecode becomes a frame that gives back the same four numbers, and later timecodes are
+  later frames. Skipped frame numbers are refused, and no frame is given one. Drop-frame stays
+  within 0.15 s of the clock all day.
+- **Boundaries.** Each goes to the nearest frame that's inside no dissolve on any track, or the
+  earlier of two. Any rising boundaries inside the episode are accepted, and no others.
+- **Reels.** Together they have each of the list's frame assignments exactly as often as the list
+  does, and no others: the same track, record frame, source and source frame, and in a dissolve the
+  same outgoing frame and step. Each reel has just those between its start and its end.
+- **Gaps and overlaps.** The report covers exactly the frames that a track in use leaves empty
+  between the list's first frame and its last, and those that a track fills more than once.
+- **No panics.** No list, timecode or boundary can make the library panic. Running out of memory,
+  or passing it a value that its header rules out, still ends the process.
+
+## What's only tested
+The proofs about reels and gaps start from the events that were read, and end before any text is
+written. Reading and writing a list's text are only tested, by examples, damaged input and round
+trips of generated lists. So are titles, comments, event numbers, the order of events and findings,
+which two events an overlap names, and the C++ code. The samples were written for this project,
+and none is an export from an editing program.
+
+| Where | What |
+|-|-|
+| dubbing.stet | What callers get |
+| edl/ | The library's modules, each beside its tests |
+| hosts/cpp/ | The C++ header, the small caller and the C++ tests |
+| test/hosts.sh | Builds and runs those, on the example and on a whole day's list |

@@ -14,12 +14,11 @@ import ./edl/timecode
 import ./edl/tracks
 import ./edl/writer
 
-pub type Clash = coverage.Clash
-pub type Dissolve = list.Dissolve
-
 pub type BadList = problem.BadList
 pub type BadSplit = reels.BadSplit
 pub type Channel = tracks.Channel
+pub type Clash = coverage.Clash
+pub type Dissolve = list.Dissolve
 pub type EditList = list.EditList
 pub type Event = list.Event
 pub type Finding = coverage.Finding
