@@ -27,3 +27,81 @@ test "a frame count outside the day has no timecode" {
   expect frames_to_timecode(each(-1, 2_589_408), :fps30_drop) fails :out_of_range
   expect frames_to_timecode(2_589_407, :fps30_drop) == "23:59:59;29"
 }
+
+const chapter = """
+  TITLE: CAP 104
+  FCM: NON-DROP FRAME
+  001  AX  V  C      00:00:00:00 00:00:20:00 01:00:00:00 01:00:20:00
+  * FROM CLIP NAME: calle.mov
+  002  AX  V  C      00:00:20:00 00:00:20:00 01:00:20:00 01:00:20:00
+  002  AX  V  D 030  00:10:00:00 00:10:20:00 01:00:20:00 01:00:40:00
+
+  """
+
+const street = "* FROM CLIP NAME: calle.mov"
+const street_to_kitchen = "{street}\n* TO CLIP NAME: cocina.mov\n* toma 2"
+const kitchen = "* FROM CLIP NAME: cocina.mov\n* toma 2"
+
+fn cut_at(edits: EditList, timecodes: [Str]) -> List<EditList> {
+  split(edits, timecodes.map(text => timecode_to_frames(text, :fps30))).map(reel => reel.edits)
+}
+
+// Describes each event by its transition, its first source frame and its comments. The list's text
+// has to say the same.
+fn outline(edits: EditList) -> List<Text> {
+  expect parse(write(edits), :fps30) == edits
+
+  events(edits).map(event => {
+    transition = if event.dissolve is none { "C" } else { "D" }
+    lines = event.comments.map(comment => comment.utf8_lossy()).join("\n")
+    "{transition} {frames_to_timecode(event.source.frame, :fps30)}\n{lines}"
+  })
+}
+
+test "a reel that begins after a dissolve names the clip that plays on" {
+  edits = parse(chapter + street_to_kitchen, :fps30)
+  expect cut_at(edits, ["01:00:30:00"]).map(outline) == [
+    ["C 00:00:00:00\n{street}", "D 00:10:00:00\n{street_to_kitchen}"],
+    ["C 00:10:10:00\n{kitchen}"],
+  ]
+}
+
+test "a boundary that moves out of a dissolve leaves both names with the dissolve" {
+  edits = parse(chapter + street_to_kitchen, :fps30)
+  expect outline(cut_at(edits, ["01:00:20:16"])[1]) == ["C 00:10:01:00\n{kitchen}"]
+  expect outline(cut_at(edits, ["01:00:20:15"])[1]) == ["D 00:10:00:00\n{street_to_kitchen}"]
+}
+
+test "every part of an event names its clip, however often it's cut" {
+  edits = parse(chapter + street_to_kitchen, :fps30)
+  parts = cut_at(edits, ["01:00:10:00", "01:00:25:00", "01:00:30:00"])
+  expect parts.map(outline) == [
+    ["C 00:00:00:00\n{street}"],
+    ["C 00:00:10:00\n{street}", "D 00:10:00:00\n{street_to_kitchen}"],
+    ["C 00:10:05:00\n{kitchen}"],
+    ["C 00:10:10:00\n{kitchen}"],
+  ]
+  expect cut_at(parts[3], ["01:00:35:00"]).map(outline)
+    == [["C 00:10:10:00\n{kitchen}"], ["C 00:10:15:00\n{kitchen}"]]
+}
+
+test "the black after a fade names no clip" {
+  edits = parse(chapter.replace("AX  V  D", "BL  V  D") + "{street}\n* toma 2", :fps30)
+  expect outline(cut_at(edits, ["01:00:30:00"])[1]) == ["C 00:10:10:00\n* toma 2"]
+}
+
+test "only a label in capitals at the start of a comment counts, and other bytes stay" {
+  year = each(copy "Año 2".bytes, concat(["A", [0xf1], "o 2"]))
+  others = "\n* to clip name: x\n* NOTE FROM FILE: y\nEFFECTS NAME IS CROSS DISSOLVE"
+  labelled = "*FROM CLIP: /a.mov\nTO FILE: b TO c.mov\n*  TO CLIP NAME:  "
+  reel = cut_at(parse(concat([chapter, labelled, year, others]), :fps30), ["01:00:30:00"])[1]
+  expect events(reel)[0].comments.join("\n")
+    == concat(["FROM FILE: b TO c.mov\n*  FROM CLIP NAME:  ", year, others])
+  expect parse(write(reel), :fps30) == reel
+}
+
+test "a dissolve of no frames is read and written with a cut's comments" {
+  edits = parse(chapter.replace("D 030", "D 000") + street_to_kitchen, :fps30)
+  expect outline(edits) == ["C 00:00:00:00\n{street}", "C 00:10:00:00\n{kitchen}"]
+  expect write(edits).replace("\r\n", "\n").ends_with("01:00:40:00\n{kitchen}\n")
+}
