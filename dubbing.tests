@@ -105,3 +105,85 @@ test "a dissolve of no frames is read and written with a cut's comments" {
   expect outline(edits) == ["C 00:00:00:00\n{street}", "C 00:10:00:00\n{kitchen}"]
   expect write(edits).replace("\r\n", "\n").ends_with("01:00:40:00\n{kitchen}\n")
 }
+
+table Margin | bytes: [u8] | allows_label: Bool {
+  bare       | ""          | true
+  asterisk   | "*"         | true
+  space      | "* "        | true
+  blanks     | "* \t "     | true
+  asterisks  | "** "       | false
+  note       | "* NOTE "   | false
+}
+
+table Opening | bytes: [u8] {
+  outgoing    | "FROM "
+  incoming    | "TO "
+  lower_from  | "From "
+  lower_to    | "to "
+  spaced_to   | "TO  "
+  joined_from | "FROM"
+}
+
+table Subject | bytes: [u8]  | is_label: Bool {
+  clip_name   | "CLIP NAME:" | true
+  clip        | "CLIP:"      | true
+  file        | "FILE:"      | true
+  no_colon    | "CLIP NAME"  | false
+  lower       | "file:"      | false
+  other       | "FILE NAME:" | false
+}
+
+table Ending | bytes: [u8] {
+  nothing    | ""
+  name       | " a.mov"
+  labels     | "TO FILE: b FROM CLIP: c"
+  legacy     | [' ', 0xf1]
+}
+
+// A comment that's made of parts, so that a test knows its label without reading it.
+data Remark { margin: Margin, opening: Opening, subject: Subject, ending: Ending }
+
+fn Remark.line(self) -> List<u8> {
+  concat([@margin.bytes, @opening.bytes, @subject.bytes, @ending.bytes])
+}
+
+fn Remark.under_a_cut(self) -> Remark? {
+  if not (@margin.allows_label and @subject.is_label) { return self }
+  match @opening {
+    :outgoing => none
+    :incoming => Remark { ..self, opening: :outgoing }
+    else => self
+  }
+}
+
+// The chapter, with some comments under the first line of event 002 and some under its second.
+// A cut has just the second line, so it gets them all.
+fn remarked_chapter(transition: Str, first: [Remark], second: [Remark]) -> EditList {
+  lines = chapter.replace("D 030", transition).lines().map(line => copy line.bytes)
+  (lead, main) = (lines[4], lines[5])
+  event = if transition == "C" {
+    [main] + (first + second).map(Remark.line)
+  } else {
+    [lead] + first.map(Remark.line) + [main] + second.map(Remark.line)
+  }
+
+  parse((lines[..4] + event).join("\n"), :fps30)
+}
+
+test "an event's comments become a cut's just where it loses its dissolve" (
+  first: List<Remark>,
+  second: List<Remark>,
+) {
+  transition = each("D 030", "D 000", "C")
+  remarks = first + second
+  as_given = remarks.map(Remark.line)
+  as_a_cut = remarks.filter_map(Remark.under_a_cut).map(Remark.line)
+
+  edits = remarked_chapter(transition, first, second)
+  for part in [edits] + cut_at(edits, ["01:00:20:15", "01:00:20:16", "01:00:30:00"])[1..] {
+    event = events(part).last() else panic("each reel has some of event 002")
+    is_new_cut = transition != "C" and event.dissolve is none
+    expect event.comments == if is_new_cut { as_a_cut } else { as_given }
+    expect parse(write(part), :fps30) == part
+  }
+}

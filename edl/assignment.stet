@@ -1,13 +1,16 @@
-// Says what a list means, frame by frame, for the claims about reels. None of it is built.
+// Says what a list means, frame by frame, for the claims about it. None of it is built.
 
 import ./list { Event, Source }
 import ./tracks { Track }
 
 // One frame of one track of the episode, and the source frame that fills it.
-pub data Assignment { track: Track, frame: Int, source: Source, blend: Blend? }
+pub data Assignment { track: Track, frame: Int, source: Source, clip: Clip, blend: Blend? }
 
 // In a dissolve, the frame that's fading out, and how far the dissolve has gone.
-pub data Blend { outgoing: Source, step: Int, steps: Int }
+pub data Blend { outgoing: Source, clip: Clip, step: Int, steps: Int }
+
+// What the comments call a source, such as `CLIP NAME: calle.mov` and `FILE: /calle.mov`.
+pub type Clip = List<List<u8>>
 
 pub spec fn times_assigned(events: [Event], assignment: Assignment) -> Int {
   events.count(event => assigns(event, assignment))
@@ -18,9 +21,11 @@ pub spec fn assigns(event: Event, assignment: Assignment) -> Bool {
   event.tracks.has(assignment.track)
     and event.start <= assignment.frame < event.end
     and is_ahead(assignment.source, event.source, offset)
+    and assignment.clip == playing_clip(event)
     and if event.dissolve is some(mix) and offset < mix.frames {
       assignment.blend is some(blend)
         and is_ahead(blend.outgoing, mix.outgoing, offset)
+        and blend.clip == from_clip(event.comments)
         and blend.step == offset
         and blend.steps == mix.frames
     } else {
@@ -33,4 +38,26 @@ pub spec fn is_ahead(place: Source, origin: Source, offset: Int) -> Bool {
   place.name == origin.name
     and place.timebase == origin.timebase
     and place.frame == (origin.frame + offset) % origin.timebase.frames_per_day()
+}
+
+// Under a cut, FROM names the clip that plays. Under a dissolve, it names the one that fades out.
+pub spec fn playing_clip(event: Event) -> [[u8]] {
+  if event.dissolve is none { from_clip(event.comments) } else { to_clip(event.comments) }
+}
+
+pub spec fn from_clip(comments: [[u8]]) -> [[u8]] {
+  comments.filter_map(comment => name_after("FROM ", comment))
+}
+
+pub spec fn to_clip(comments: [[u8]]) -> [[u8]] {
+  comments.filter_map(comment => name_after("TO ", comment))
+}
+
+// Returns the rest of a comment whose label begins with `direction`.
+pub spec fn name_after(direction: [u8], comment: [u8]) -> [u8]? {
+  body = comment.strip_prefix("*") else comment
+  name = try body.trim_start_chars(ascii_set(" \t\n\r\u{c}")).strip_prefix(direction)
+  is_label =
+    name.starts_with("CLIP NAME:") or name.starts_with("CLIP:") or name.starts_with("FILE:")
+  if is_label { name } else { none }
 }

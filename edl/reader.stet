@@ -1,5 +1,6 @@
 // Reads the text of a CMX 3600 list.
 
+import ./assignment { from_clip, playing_clip, to_clip }
 import ./list { Dissolve, EditList, Event, Source }
 import ./problem { BadList, Reason }
 import ./timecode { Frame, Timebase }
@@ -197,7 +198,20 @@ fn to_events(rows: [Row], timebase: Timebase) -> List<Event> fails BadList {
   events
 }
 
+// The clip that a line brings in. A dissolve's comments may stand under either of its two lines.
+spec fn Row.incoming_clip(self, previous: read Row?) -> [[u8]] {
+  if @transition is :cut {
+    from_clip(@comments)
+  } else if previous is some(lead) and lead.is_only_a_lead() {
+    to_clip(lead.comments + @comments)
+  } else {
+    to_clip(@comments)
+  }
+}
+
 fn Row.to_event(self, previous: read Row?) -> Event fails Reason {
+  claim if succeeds { playing_clip(result) == @incoming_clip(previous) }
+
   if @tracks.is_empty() { fail :bad_tracks }
   if @end == @start { fail :no_frames }
 
