@@ -27,7 +27,8 @@ pub data Event {
   source: Source,
   // An event without one begins with a cut.
   dissolve: Dissolve?,
-  // The lines that followed the event, each with its asterisk if it had one.
+  // The lines that followed the event, each with its asterisk if it had one. FROM CLIP NAME names
+  // `source` under a cut. Under a dissolve it names the outgoing one, and TO CLIP NAME `source`.
   comments: List<List<u8>>,
 } where start < end, if dissolve is some(mix) { start + mix.frames <= end }
 

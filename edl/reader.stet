@@ -1,6 +1,7 @@
 // Reads the text of a CMX 3600 list.
 
 import ./assignment { from_clip, playing_clip, to_clip }
+import ./labels
 import ./list { Dissolve, EditList, Event, Source }
 import ./problem { BadList, Reason }
 import ./timecode { Frame, Timebase }
@@ -230,10 +231,12 @@ fn Row.to_event(self, previous: read Row?) -> Event fails Reason {
   lead = previous else fail :dissolve_from_nothing
   if not leads_into(lead, self) { fail :dissolve_from_nothing }
   if frames > event.length() { fail :dissolve_too_long }
+  if lead.is_only_a_lead() { event.comments = lead.comments + @comments }
   if frames > 0 {
     event.dissolve = Dissolve { outgoing: lead.source.after(lead.end - lead.start), frames }
+  } else {
+    event.comments = labels.for_cut(event.comments)
   }
 
-  if lead.is_only_a_lead() { event.comments = lead.comments + @comments }
   event
 }

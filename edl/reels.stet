@@ -2,6 +2,7 @@
 
 import ./assignment { Assignment, assigns, times_assigned }
 import ./boundary { is_clear, is_nearest_clear, splits_dissolve }
+import ./labels
 import ./list { EditList, Event }
 import ./timecode { Frame }
 
@@ -170,11 +171,13 @@ fn trim(event: Event, reel_start: Frame, reel_end: Frame) -> Event? {
   end = min(event.end, reel_end)
   if start >= end { return none }
 
+  loses_dissolve = event.dissolve is not none and start > event.start
   Event {
     ..event,
     start,
     end,
     source: event.source.after(start - event.start),
-    dissolve: if start == event.start { event.dissolve } else { none },
+    dissolve: if loses_dissolve { none } else { event.dissolve },
+    comments: if loses_dissolve { labels.for_cut(event.comments) } else { event.comments },
   }
 }

@@ -28,6 +28,7 @@ reel-2.edl: 01:10:01;00 to 01:22:00;02, start moved from 01:10:00;00
 END
 grep -q '^002  COCINA   V     C        03:00:03;00 03:12:02;02 01:10:01;00 01:22:00;02' \
   "$work/reels/reel-2.edl"
+grep -q '^\* FROM CLIP NAME: La discusión' "$work/reels/reel-2.edl"
 
 expect_refusal() {
   message=$1

@@ -36,7 +36,9 @@ constexpr std::string_view sample =
     "\r\n"
     "002  UNO      V     C        00:00:10;00 00:00:10;00 01:00:10;00 01:00:10;00\r\n"
     "002  DOS      V     D    030 00:00:55;00 00:01:05;02 01:00:10;00 01:00:20;00\r\n"
-    "* toma 2\r\n";
+    "* toma 2\r\n"
+    "* FROM CLIP NAME: calle.mov\r\n"
+    "* TO CLIP NAME: ba\xf1o.mov\r\n";
 
 void converts_timecodes() {
   expect(to_frames("01:00:00;00", Timebase::fps30_drop) == one_hour);
@@ -86,6 +88,9 @@ void cuts_reels_that_outlive_their_list() {
   const Event &rest = reel.edits.events()[0];
   expect(!rest.dissolve.is_some);
   expect(to_timecode(rest.source.frame, Timebase(rest.source.timebase)) == "00:00:56;00");
+  expect(rest.comments.size == 2);
+  expect(text(items(rest.comments)[1]) == "* FROM CLIP NAME: ba\xf1o.mov");
+  expect(reel.edits.write().ends_with(";00\r\n* toma 2\r\n* FROM CLIP NAME: ba\xf1o.mov\r\n"));
 }
 
 void refuses_bad_boundaries() {
