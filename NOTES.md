@@ -1,24 +1,7 @@
 # Notes
 
 ## Open questions
-SPEC.md is silent on these. Each has the answer that the library gives today.
-
-- **Which format?** CMX 3600, the usual text edit list.
-- **Are wipes, keys, speed changes and split edits needed?** SPEC.md names only cuts and dissolves.
-  A list that has the others is refused at that line, since cutting them as if they were plain
-  cuts would give wrong source positions.
-- **Which timecodes are drop-frame?** The episode's are if its first event has a semicolon in them.
-  Otherwise an FCM line before that event decides, and otherwise the caller. A source's are if they
-  have a semicolon, and aren't if they have none while the record timecodes beside them do.
-  Otherwise the latest FCM line decides, and otherwise they follow the episode's.
-- **Which end is nearer from the exact middle of a dissolve?** The earlier one, so the dissolve
-  opens the next reel.
-- **What if the nearer end is inside another track's dissolve?** Dissolves that overlap count as
-  one, and the boundary moves to the nearer end of them all.
-- **What if two boundaries move to the same frame?** The reel between them is empty, and is still
-  returned, so that the later reels keep the numbers that were asked for.
-- **Does a reel's timecode start again?** No. It keeps the episode's record timecodes, so that it
-  stays in sync with the episode's picture.
+None.
 
 ## Rules that must always hold
 1. A timecode becomes a frame count and comes back unchanged, and so does a frame count.
@@ -30,13 +13,36 @@ SPEC.md is silent on these. Each has the answer that the library gives today.
 5. Every gap and every overlap is reported, and nothing else is.
 6. A list that the library writes reads back the same, with its comments.
 7. A bad list is refused with its line number, and never crashes the studio's program.
+8. By the FROM and TO labels in its comments, each frame of a reel comes from the clip that the
+   episode named for it, and never from another.
 
 ## Other rules
+The owner has decided these, on which SPEC.md is silent.
+
+- The format is CMX 3600.
+- A list with a wipe, a key, a speed change or a split edit is refused at that line, since cutting
+  those as if they were plain cuts would give wrong source positions.
+- The episode's timecodes are drop-frame if its first event has a semicolon in them. Otherwise an
+  FCM line before that event decides, and otherwise the caller. A source's are if they have a
+  semicolon, and aren't if they have none while the record timecodes beside them do. Otherwise the
+  latest FCM line decides, and otherwise they follow the episode's.
+- A boundary in the exact middle of a dissolve moves to its start, so the dissolve opens the next
+  reel.
+- Dissolves that overlap, on any tracks, count as one, and a boundary moves to the nearer end of
+  them all.
+- If two boundaries move to the same frame, the reel between them is empty. It's still returned, so
+  that the later reels keep the numbers that were asked for.
+- A reel keeps the episode's record timecodes, so that it stays in sync with the episode's picture.
+
+These hold too.
+
 - Titles, names and comments keep their bytes, in any encoding that extends ASCII. Blank lines and
   the spaces around a line aren't kept. Keywords and track letters are in capitals.
 - A line that isn't an event or a keyword is a comment, even without an asterisk, unless it begins
   with a number or has four timecodes: that's taken for a damaged event, and refused.
-- A comment belongs to the event above it, or to the list if it comes before them all.
+- A comment belongs to the event above it, or to the list if it comes before them all. One under
+  the cut of no frames that leads into a dissolve belongs to the dissolve.
+- The blanks before a comment's label are spaces, tabs or form feeds, as elsewhere in a list.
 - A source's name is one word, and its timecodes have to span as many frames as the record's.
 - A source's timecode may run through midnight. The episode's may not.
 - A text with a second title, or with no title, FCM line or event, is refused.
@@ -51,4 +57,5 @@ SPEC.md is silent on these. Each has the answer that the library gives today.
 - Boundaries have to rise, and each needs some of the episode on both sides. A list with no events
   can't be cut into reels. Gaps and overlaps don't stop a cut, and are kept as they are.
 - A reel's title is the episode's with " REEL n" after it, and it has the list's own comments. Both
-  parts of an event that's cut in two have its number and its comments.
+  parts of an event that's cut in two have its number and its comments, except that a part
+  after a dissolve has a cut's comments, as README.md says.

@@ -53,6 +53,26 @@ int main() try {
 An episode of 5,000 events takes about 10 ms. A list with an event for every frame of a day, 2.6
 million of them, takes about 4 s and 1.2 GB.
 
+## Clip names
+Editing programs often call every source AX, and name the clip only in a comment. Under a cut,
+`FROM CLIP NAME:` names the clip that plays. Under a dissolve it names the one that fades out, and
+`TO CLIP NAME:` the one that plays on.
+
+So wherever an event that had a dissolve becomes a cut, its comments become a cut's, both in the
+events and in the text. That happens to each part of it that lies after its dissolve in a later
+reel, and to a dissolve of no frames when it's read.
+
+- Comments labelled `FROM CLIP NAME:`, `FROM CLIP:` or `FROM FILE:` are left out, even when no TO
+  comment follows.
+- In those labelled `TO CLIP NAME:`, `TO CLIP:` or `TO FILE:`, that TO becomes FROM. Every other
+  byte stays.
+- A label counts only in capitals, as spelled here, at the start of the comment, after its asterisk
+  and any blanks if it has those.
+- Other comments, and the order of all, stay. So do all comments of the part that has the dissolve,
+  and of events that were cuts already.
+
+No other comment is interpreted.
+
 ## What's proved
 - **Timecodes.** Every frame of the day becomes a timecode that reads back as that frame. Every
   valid timecode becomes a frame that gives back the same four numbers, and later timecodes are
@@ -63,6 +83,8 @@ million of them, takes about 4 s and 1.2 GB.
 - **Reels.** Together they have each of the list's frame assignments exactly as often as the list
   does, and no others: the same track, record frame, source and source frame, and in a dissolve the
   same outgoing frame and step. Each reel has just those between its start and its end.
+- **Clip names.** By the labels above, each frame of a reel has exactly the clip names that the list
+  gave it, and so has the frame that fades out in a dissolve.
 - **Gaps and overlaps.** The report covers exactly the frames that a track in use leaves empty
   between the list's first frame and its last, and those that a track fills more than once.
 - **No panics.** No list, timecode or boundary can make the library panic. Running out of memory,
@@ -71,9 +93,9 @@ million of them, takes about 4 s and 1.2 GB.
 ## What's only tested
 The proofs about reels and gaps start from the events that were read, and end before any text is
 written. Reading and writing a list's text are only tested, by examples, damaged input and round
-trips of generated lists. So are titles, comments, event numbers, the order of events and findings,
-which two events an overlap names, and the C++ code. The samples were written for this project,
-and none is an export from an editing program.
+trips of generated lists. So are titles, event numbers, all that comments hold besides clip names,
+the order of events and findings, which two events an overlap names, and the C++ code. The samples
+were written for this project, and none is an export from an editing program.
 
 | Where | What |
 |-|-|
