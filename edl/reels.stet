@@ -70,6 +70,8 @@ pub fn split(list: EditList, wanted: [Int]) -> List<Reel> fails BadSplit {
 
   placed = boundary.place_all(list.events, wanted.map(frame => Frame(frame)))
   prove is_clear(list.events, span.start) and is_clear(list.events, span.end)
+
+  // The episode's own ends are clear, so no boundary moves past them.
   prove every at in 0..placed.size { span.start <= placed[at] <= span.end } by {
     boundary.stays_between(list.events, wanted[at], placed[at], span.start, span.end)
   }
