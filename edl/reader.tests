@@ -53,6 +53,13 @@ test "the caller's timebase applies until the list says otherwise" {
   expect parse("001 X V C {one_second.replace(":", ";")}", :fps30).timebase == :fps30_drop
 }
 
+test "an FCM line turns drop-frame on or off, at either rate that has it" {
+  (non_drop, drop) = each((Timebase.fps30, Timebase.fps30_drop), (:fps60, :fps60_drop))
+  (mode, timebase) = each(("NON-DROP", non_drop), ("DROP", drop))
+  list = parse("FCM: {mode} FRAME\n001 X V C {one_second}", each(non_drop, drop))
+  expect list.timebase == timebase and list.events[0].source.timebase == timebase
+}
+
 test "a later FCM line is only about sources" {
   list = parse(
     "FCM: DROP FRAME\n1 X V C {one_second}\nFCM: NON DROP FRAME\n2 X A C {one_second}",
@@ -65,6 +72,7 @@ test "a later FCM line is only about sources" {
 test "a source with colons beside record timecodes with semicolons is non-drop" {
   text = "FCM: DROP FRAME\n1 X V C 00:01:00:00 00:01:01:00 01:00:00;00 01:00:01;00"
   expect parse(text, :fps30).events[0].source.frame == 1800
+  expect parse(text, :fps60).events[0].source.frame == 3600
 }
 
 test "a source may run through midnight" {
@@ -104,8 +112,10 @@ test "the episode can't turn to drop-frame partway" {
   expect refusal(text) == BadList { line: 2, reason: :bad_timecode(:not_drop_frame) }
 }
 
-expect refusal("FCM: DROP FRAME", :fps25)
-  == BadList { line: 1, reason: :no_drop_frame_at_this_rate }
+expect refusal(
+  each("FCM: DROP FRAME", "1 X V C 00:00:00;00 00:00:01;00 01:00:00:00 01:00:01:00"),
+  each(:fps24, :fps25, :fps50),
+) == BadList { line: 1, reason: :no_drop_frame_at_this_rate }
 
 expect refusal(each("", "Dear studio,")) == BadList { line: 1, reason: :not_an_edit_list }
 

@@ -1,6 +1,7 @@
 import ./reader
 import ./samples { Sketch }
-import ./timecode
+import ./list { Source }
+import ./timecode { Timebase }
 import ./writer
 
 const episode = """
@@ -70,15 +71,16 @@ fn play(list: EditList) -> List<Text> {
       }
 
       for track in event.tracks { frames.push("{frame} {track} {shown}") }
-      (source, outgoing) = (next_frame(source), next_frame(outgoing))
+      source = next_frame(source, event.source)
+      if event.dissolve is some(mix) { outgoing = next_frame(outgoing, mix.outgoing) }
     }
   }
 
   frames
 }
 
-fn next_frame(frame: Int) -> Int {
-  if frame == 2_589_407 { 0 } else { frame + 1 }
+fn next_frame(frame: Int, source: Source) -> Int {
+  if frame + 1 == samples.frames_in_a_day(source.timebase) { 0 } else { frame + 1 }
 }
 
 type Sketches = List<Sketch> where 1 <= it.size <= 8
@@ -87,12 +89,13 @@ test "the written reels play what the episode did" (
   sketches: Sketches,
   offsets: List<samples.Offset>,
 ) {
-  list = samples.build(sketches)
+  timebase = each(Timebase.all)
+  list = samples.build(sketches, timebase)
   span = list.span() else panic("there are events")
   wanted =
     Set.of(offsets.map(offset => span.start + 1 + offset)).keys().filter(frame => frame < span.end)
 
   reels = split(list, wanted.sorted())
-  played = reels.flat_map(reel => play(reader.parse(writer.write(reel.edits), :fps30)))
+  played = reels.flat_map(reel => play(reader.parse(writer.write(reel.edits), timebase.non_drop())))
   expect played.sorted() == play(list).sorted()
 }

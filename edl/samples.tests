@@ -2,7 +2,7 @@
 // overlap, and they lie across a minute's skipped numbers and across midnight.
 
 import ./list { Dissolve, EditList, Event, Source }
-import ./timecode
+import ./timecode { Timebase }
 import ./tracks { Track }
 
 pub type Offset = Int where 0 <= it <= 24
@@ -21,29 +21,30 @@ pub data Sketch {
   has_comment: Bool,
 }
 
+// The frames that a list at 30 may use.
 pub const first_frame = 1790
 pub const last_frame = first_frame + 24 + 12
 pub const all_tracks: List<Track> = [:video, :audio(1), :audio(2), :audio(3), :audio(4)]
 
-pub fn build(sketches: [Sketch], is_drop_frame: Bool = true) -> EditList {
+pub fn build(sketches: [Sketch], timebase: Timebase = :fps30_drop) -> EditList {
+  first = 60 * timebase.rate - 10
   var events = List<Event>(), number = 1
   for sketch in sketches {
     if sketch.is_renumbered { number += 1 }
     events.push(Event {
       number,
       tracks: tracks_of(sketch.tracks),
-      start: first_frame + sketch.start,
-      end: first_frame + sketch.start + sketch.length,
-      source: source_of(sketch.tape, 0),
+      start: first + sketch.start,
+      end: first + sketch.start + sketch.length,
+      source: source_of(sketch.tape, timebase.rate, 0),
       dissolve: sketch.outgoing.map(tape => Dissolve {
-        outgoing: source_of(tape, 1),
+        outgoing: source_of(tape, timebase.rate, 1),
         frames: min(sketch.dissolve_length, sketch.length),
       }),
       comments: if sketch.has_comment { [copy "* toma {events.size}".bytes] } else { [] },
     })
   }
 
-  timebase = if is_drop_frame { timecode.Timebase.fps30_drop } else { :fps30 }
   EditList.new(copy "Prueba".bytes, timebase, [copy "* nota".bytes], events)
 }
 
@@ -58,11 +59,20 @@ fn tracks_of(choice: Tracks) -> List<Track> {
   }
 }
 
-fn source_of(tape: Tape, offset: Int) -> Source {
-  name = copy tape.name.bytes
-  match tape {
-    :non_drop => Source { name, timebase: :fps30, frame: 1795 + offset }
-    :drop_frame => Source { name, timebase: :fps30_drop, frame: 1795 + offset }
-    :near_midnight => Source { name, timebase: :fps30_drop, frame: 2_589_403 + offset }
-  }
+// A rate that has no drop-frame gets non-drop tapes.
+fn source_of(tape: Tape, rate: Int, offset: Int) -> Source {
+  choices = Timebase.all.filter(timebase => timebase.rate == rate)
+  timebase = if tape == :non_drop { choices[0] } else { choices[choices.size - 1] }
+  landmark = if tape == :near_midnight { frames_in_a_day(timebase) } else { 60 * rate }
+  Source { name: copy tape.name.bytes, timebase, frame: landmark - 5 + offset }
+}
+
+pub table frames_in_a_day(timebase: Timebase) -> Int {
+  :fps24      => 2_073_600
+  :fps25      => 2_160_000
+  :fps30      => 2_592_000
+  :fps30_drop => 2_589_408
+  :fps50      => 4_320_000
+  :fps60      => 5_184_000
+  :fps60_drop => 5_178_816
 }

@@ -29,10 +29,17 @@ pub TimecodeProblem is Shown {
   }
 }
 
-pub fn Timebase.is_drop_frame(self) -> Bool { @skipped > 0 }
+pub fn Timebase.is_drop_frame(self) -> Bool {
+  claim result == (self is :fps30_drop | :fps60_drop)
+
+  @skipped > 0
+}
 
 // Returns the drop-frame timebase with the same rate, if there is one.
 pub fn Timebase.drop_frame(self) -> Timebase? {
+  claim (result is not none) == (@rate is 30 | 60)
+  claim if result is some(other) { other.rate == @rate and other.is_drop_frame() }
+
   match self {
     :fps30 | :fps30_drop => :fps30_drop
     :fps60 | :fps60_drop => :fps60_drop
@@ -41,6 +48,8 @@ pub fn Timebase.drop_frame(self) -> Timebase? {
 }
 
 pub fn Timebase.non_drop(self) -> Timebase {
+  claim result.rate == @rate and not result.is_drop_frame()
+
   match self {
     :fps30_drop => :fps30
     :fps60_drop => :fps60

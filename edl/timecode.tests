@@ -1,3 +1,5 @@
+import ./samples
+
 test parse {
   "00:00:00;00", :fps30_drop => 0
   "00:00:59;29", :fps30_drop => 1799
@@ -39,16 +41,28 @@ test "any frame's timecode reads back" (frame: Frame, timebase: Timebase) {
 }
 
 test "timecodes agree with a counter that passes over the skipped numbers" {
+  (timebase, rate, skipped) = each((Timebase.fps30_drop, 30, 2), (:fps60_drop, 60, 4))
   var frame = 0
   for minute in 0..21 {
     for second in 0..60 {
-      for number in 0..30 {
-        if minute % 10 != 0 and second == 0 and number < 2 { continue }
+      for number in 0..rate {
         text = "00:{minute.zero_pad(2)}:{second.zero_pad(2)};{number.zero_pad(2)}"
-        expect format(frame, :fps30_drop) == text
-        expect parse(text, :fps30_drop) == frame
+        if minute % 10 != 0 and second == 0 and number < skipped {
+          expect parse(text, timebase) fails :skipped_number
+          continue
+        }
+
+        expect format(frame, timebase) == text
+        expect parse(text, timebase) == frame
         frame += 1
       }
     }
   }
+}
+
+test "a day ends with the last frame of 23:59:59" {
+  timebase = each(Timebase.all)
+  expect timebase.frames_per_day() == samples.frames_in_a_day(timebase)
+  expect format(timebase.frames_per_day() - 1, timebase).replace(";", ":")
+    == "23:59:59:{timebase.rate - 1}"
 }

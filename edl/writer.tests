@@ -1,5 +1,6 @@
 import ./reader
 import ./samples { Sketch }
+import ./timecode { Timebase }
 
 test "a list in the standard layout is written as it was read" {
   text = """
@@ -23,7 +24,18 @@ test "a list in the standard layout is written as it was read" {
   expect write(reader.parse(text, :fps30)).utf8() == text
 }
 
-test "any list reads back the same" (sketches: List<Sketch>, is_drop_frame: Bool) {
-  list = samples.build(sketches, is_drop_frame)
-  expect reader.parse(write(list), each(:fps30, :fps30_drop)) == list
+test "the FCM line says whether the episode is drop-frame, at every rate" {
+  timebase = each(Timebase.all)
+  mode = if timebase.name.ends_with("_drop") { "DROP" } else { "NON-DROP" }
+  expect write(samples.build([], timebase)).utf8()
+    == "TITLE: Prueba\r\nFCM: {mode} FRAME\r\n* nota\r\n"
+}
+
+test "any list reads back the same, whichever mode the caller expects" (sketches: List<Sketch>) {
+  for timebase in Timebase.all {
+    list = samples.build(sketches, timebase)
+    for given in Timebase.all.filter(other => other.rate == timebase.rate) {
+      expect reader.parse(write(list), given) == list
+    }
+  }
 }
