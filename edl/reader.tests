@@ -34,6 +34,27 @@ test "a list of cuts is read with its title and comments" {
   expect list.events[1].tracks == [:audio(3), :audio(4)]
 }
 
+test "an event or a keyword that's commented out is a comment" {
+  line = each("*", "* ")
+    + each("002 X V C {one_second}", "AUD 3", "M2 X", "SPLIT:", "FCM: DROP FRAME", "TITLE: T")
+  list = parse("{line}\n001 X V C {one_second}\n{line}", :fps30)
+  expect list.title.is_empty() and list.timebase == :fps30 and list.comments == [copy line.bytes]
+  expect list.events.map(event => (event.tracks, event.comments)) == [([:video], [copy line.bytes])]
+}
+
+test "a line that only looks a little like an event or a keyword is a comment" {
+  line = each(
+    "2nd take",
+    "LOC 01:00:00:00 01:00:01:00 01:00:02:00",
+    "AUDIO 3",
+    "M20",
+    "SPLIT SCREEN",
+    "title: T",
+  )
+  expect parse("001 X V C {one_second}\n \t{line} ", :fps30).events.map(event => event.comments)
+    == [[copy line.bytes]]
+}
+
 test "any system's line ends are read" {
   end = each("\n", "\r\n", "\r")
   text = "\u{feff}TITLE: T{end}001 X V C {one_second}{end}"
@@ -138,6 +159,27 @@ test "a dissolve may carry on from a cut that has frames" {
 test "an AUD line serves both lines of a dissolve" {
   text = "{lead.replace(" V ", " NONE ")}\n{each("", "AUD 3 4")}\n002 NEW NONE D 012 {one_second}\nAUD 3 4"
   expect parse(text, :fps24).events.map(event => event.tracks) == [[:audio(3), :audio(4)]]
+}
+
+test "an AUD line serves the line before only if they're one event" {
+  cut = "OLD V C 00:00:04:00 00:00:05:00 00:59:59:00 01:00:00:00"
+  dissolve = "002 NEW V D 012 {one_second}\nAUD 3"
+  expect parse("002 {cut}\n{dissolve}", :fps24).events.map(event => event.tracks)
+    == [[:video, :audio(3)], [:video, :audio(3)]]
+
+  // Event 001 has no sound, so the dissolve on A3 has nothing to come from.
+  expect refusal("001 {cut}\n{dissolve}", :fps24)
+    == BadList { line: 2, reason: :dissolve_from_nothing }
+  expect parse("002 {cut}\n002 NEW V C {one_second}\nAUD 3", :fps24).events
+      .map(event => event.tracks)
+    == [[:video], [:video, :audio(3)]]
+}
+
+expect refusal("TITLE: T\nAUD 3") == BadList { line: 2, reason: :bad_tracks }
+
+test "a cut of no frames is refused unless a dissolve follows" {
+  expect refusal("{lead}\n{each("", "002 NEW V C {one_second}")}")
+    == BadList { line: 1, reason: :no_frames }
 }
 
 test "a dissolve of no frames is a cut" {

@@ -1,3 +1,4 @@
+import ./list { Dissolve }
 import ./reader
 import ./samples { Sketch }
 import ./timecode { Timebase }
@@ -38,4 +39,38 @@ test "any list reads back the same, whichever mode the caller expects" (sketches
       expect reader.parse(write(list), given) == list
     }
   }
+}
+
+// Generated events seldom follow on from each other, so this tries each way that they can fail to.
+test "an event stands as a dissolve's first line only if the dissolve carries on from it" {
+  choices = [samples.Tracks.video, :video_and_third, :third_and_fourth]
+  sketch = Sketch {
+    is_renumbered: false,
+    tracks: each(choices),
+    start: 0,
+    length: 4,
+    tape: :near_midnight,
+    outgoing: each(none, some(samples.Tape.non_drop)),
+    dissolve_length: 2,
+    has_comment: true,
+  }
+
+  next = Sketch {
+    ..sketch,
+    is_renumbered: each(false, true),
+    tracks: each(choices),
+    start: each(4, 5),
+  }
+
+  var events = samples.build([sketch, next]).events
+  frames_on = each(4, 5)
+  events[1].dissolve = Dissolve { outgoing: events[0].source.after(frames_on), frames: 2 }
+
+  list = EditList.new([], :fps30_drop, [], events)
+  expect reader.parse(write(list), :fps30) == list
+
+  carries_on =
+    not next.is_renumbered and next.tracks == sketch.tracks and next.start == 4 and frames_on == 4
+  expect write(list).utf8_lossy().lines().count(line => line.starts_with("00"))
+    == (if sketch.outgoing is none { 1 } else { 2 }) + if carries_on { 1 } else { 2 }
 }
