@@ -13,7 +13,10 @@ compile() {
     "$work/lib/libdubbing.a" -pthread -o "$work/$name"
 }
 
-compile tests
+# The sanitizers catch a value that dubbing.hpp frees too early, twice or never.
+sanitize='-fsanitize=address,undefined -fno-sanitize-recover=all'
+cc $sanitize -c "$work/lib/dubbing_rt.c" -o "$work/runtime.o"
+compile tests $sanitize "$work/runtime.o"
 "$work/tests"
 
 compile cut_reels -O2
@@ -29,6 +32,27 @@ END
 grep -q '^002  COCINA   V     C        03:00:03;00 03:12:02;02 01:10:01;00 01:22:00;02' \
   "$work/reels/reel-2.edl"
 grep -q '^\* FROM CLIP NAME: La discusión' "$work/reels/reel-2.edl"
+
+# Each rate's name, by the last frame number before a minute and the first one after it.
+expect_rate() {
+  echo "1 X V C 00:00:00:00 00:00:00:01 $2 $3" | tr ';' ':' >"$work/minute.edl"
+  "$work/cut_reels" "$1" "$work/minute.edl" "$work/rate-$1" >"$work/printed"
+  echo "reel-1.edl: $2 to $3" | diff - "$work/printed"
+}
+
+expect_rate 24 00:00:59:23 00:01:00:00
+expect_rate 25 00:00:59:24 00:01:00:00
+expect_rate 30 00:00:59:29 00:01:00:00
+expect_rate 30df '00:00:59;29' '00:01:00;02'
+expect_rate 50 00:00:59:49 00:01:00:00
+expect_rate 60 00:00:59:59 00:01:00:00
+expect_rate 60df '00:00:59;59' '00:01:00;04'
+
+# Two boundaries early in the dissolve leave an empty reel, which is still written.
+"$work/cut_reels" 30 examples/episode.edl "$work/three" '01:09:58;01' '01:09:58;02' >"$work/printed"
+grep -qx 'reel-2.edl: 01:09:58;00 to 01:09:58;00, start moved from 01:09:58;01, empty' \
+  "$work/printed"
+printf 'TITLE: LA CASA AZUL 12 REEL 2\r\nFCM: DROP FRAME\r\n' | cmp - "$work/three/reel-2.edl"
 
 expect_refusal() {
   message=$1

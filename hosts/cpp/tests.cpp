@@ -2,6 +2,7 @@
 #include <cstdlib>
 #include <iostream>
 #include <source_location>
+#include <thread>
 
 #include "dubbing.hpp"
 
@@ -53,6 +54,31 @@ void converts_timecodes() {
   }
 }
 
+// Each timebase gives the first hour a different number of frames.
+void tells_timebases_apart() {
+  constexpr std::string_view line = "1 X V C 00:00:00:00 01:00:00:00 00:00:00:00 01:00:00:00";
+  struct Hour {
+    Timebase timebase;
+    int64_t frames;
+    std::string_view timecode;
+  };
+  for (Hour hour : std::initializer_list<Hour>{
+           {Timebase::fps24, 86400, "01:00:00:00"},
+           {Timebase::fps25, 90000, "01:00:00:00"},
+           {Timebase::fps30, 108000, "01:00:00:00"},
+           {Timebase::fps30_drop, 107892, "01:00:00;00"},
+           {Timebase::fps50, 180000, "01:00:00:00"},
+           {Timebase::fps60, 216000, "01:00:00:00"},
+           {Timebase::fps60_drop, 215784, "01:00:00;00"},
+       }) {
+    expect(to_frames(hour.timecode, hour.timebase) == hour.frames);
+    expect(to_timecode(hour.frames, hour.timebase) == hour.timecode);
+
+    auto list = EditList::parse(line, hour.timebase);
+    expect(list.timebase() == hour.timebase && list.events()[0].end == hour.frames);
+  }
+}
+
 void reads_and_writes() {
   auto list = EditList::parse(sample, Timebase::fps30);
   expect(list.title() == "Ni\xf1os" && list.timebase() == Timebase::fps30_drop);
@@ -71,6 +97,8 @@ void refuses_bad_lists() {
          "line 2: this frame rate has no drop-frame timecode");
   expect(error_of([] { EditList::parse({}, Timebase::fps24); }) ==
          "line 1: there's no title, FCM line or event");
+  expect(error_of([] { EditList::parse({"TITLE: T\n\0", 10}, Timebase::fps24); }) ==
+         "line 2: there's a zero byte, so this isn't plain text (is it UTF-16?)");
 }
 
 void reports_gaps() {
@@ -99,15 +127,34 @@ void refuses_bad_boundaries() {
   expect(error_of([&] { list.split({INT64_MIN}); }) == "boundary 1 isn't inside the episode");
   expect(error_of([&] { list.split({one_hour + 9, one_hour + 8}); }) ==
          "boundary 2 isn't later than the one before it");
+  expect(error_of([] { EditList::parse("TITLE: T", Timebase::fps24).split({}); }) ==
+         "the list has no events");
+}
+
+// Copies share one list, and the last thread to finish frees it.
+void shares_a_list_between_threads() {
+  std::vector<std::jthread> threads;
+  auto list = EditList::parse(sample, Timebase::fps30);
+  std::string second_reel = list.split({one_hour + 320}).at(1).edits.write();
+  for (int count = 0; count < 4; count++) {
+    threads.emplace_back([list, second_reel] {
+      for (int pass = 0; pass < 500; pass++) {
+        expect(list.write() == sample && list.find_flaws().size() == 1);
+        expect(list.split({one_hour + 320}).at(1).edits.write() == second_reel);
+      }
+    });
+  }
 }
 
 }  // namespace
 
 int main() {
   converts_timecodes();
+  tells_timebases_apart();
   reads_and_writes();
   refuses_bad_lists();
   reports_gaps();
   cuts_reels_that_outlive_their_list();
   refuses_bad_boundaries();
+  shares_a_list_between_threads();
 }
