@@ -59,11 +59,36 @@ export fn parse(text: [u8], timebase: Timebase) -> EditList fails BadList {
 export fn write(edits: EditList) -> List<u8> { writer.write(edits) }
 
 // Returns the gaps and overlaps in each track that the list uses, in order of time.
-export fn find_flaws(edits: EditList) -> List<Finding> { coverage.find_flaws(edits) }
+export fn find_flaws(edits: EditList) -> List<Finding> {
+  claim every track: Track { coverage.is_reported(result, events(edits), track) }
+  claim result.is_sorted_by(finding => finding.start)
+
+  coverage.find_flaws(edits)
+}
 
 // Cuts a list into one more reel than there are boundaries. Each boundary is the record frame at
 // which a reel should begin, and one that's inside a dissolve moves to its nearer end.
 export fn split(edits: EditList, boundaries: [Int]) -> List<Reel> fails BadSplit {
+  spec episode = events(edits)
+  claim succeeds == reels.can_split(episode, boundaries)
+  claim if succeeds {
+    reels.meet_near(result, episode, boundaries) and reels.span_episode(result, episode)
+  }
+
+  claim if succeeds {
+    every reel in result {
+      timebase(reel.edits) == edits.timebase and reels.is_share(reel, episode)
+    }
+  }
+
+  // **No dissolve is cut in two.**
+  claim if succeeds {
+    every reel in result { reels.cuts_no_dissolve(reel, episode) }
+  }
+
+  // **Nothing is lost, repeated or made up.**
+  claim if succeeds { reels.keep_every_frame(result, episode) }
+
   reels.split(edits, boundaries)
 }
 

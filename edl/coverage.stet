@@ -37,7 +37,7 @@ spec fn overlaps_at(findings: [Finding], track: Track, frame: Int) -> Int {
 }
 
 // A frame of a gap is reported once, and a frame of an overlap once for each event too many.
-spec fn is_reported(findings: [Finding], events: [Event], track: Track) -> Bool {
+pub spec fn is_reported(findings: [Finding], events: [Event], track: Track) -> Bool {
   every frame: Int {
     gaps_at(findings, track, frame) == (if is_gap(events, track, frame) { 1 } else { 0 })
       and overlaps_at(findings, track, frame) == max(events_at(events, track, frame) - 1, 0)
@@ -46,6 +46,7 @@ spec fn is_reported(findings: [Finding], events: [Event], track: Track) -> Bool 
 
 pub fn find_flaws(list: EditList) -> List<Finding> {
   claim every track: Track { is_reported(result, list.events, track) }
+  claim result.is_sorted_by(finding => finding.start)
 
   span = list.span() else return []
   used = used_tracks(list.events)

@@ -14,6 +14,27 @@ test "gaps and overlaps are reported by track, in order of time" {
   ]
 }
 
+test "an event that overlaps several is reported against the one that lasts longest" {
+  text = """
+    001 A V C 00:00:00:00 00:00:00:10 00:00:00:00 00:00:00:10
+    002 B V C 00:00:00:00 00:00:00:18 00:00:00:02 00:00:00:20
+    003 C V C 00:00:00:00 00:00:00:08 00:00:00:04 00:00:00:12
+    004 D V C 00:00:00:00 00:00:00:02 00:00:00:06 00:00:00:08
+    """
+  expect find_flaws(reader.parse(text, :fps24)).map(finding => finding.flaw)
+    == [(0, 1), (1, 2), (1, 3)].map(((earlier, later)) => Flaw.overlap(Clash { earlier, later }))
+}
+
+test "findings that start together are in order of track" {
+  text = """
+    001 A A2 C 00:00:00:00 00:00:00:10 00:00:00:00 00:00:00:10
+    002 B B  C 00:00:00:00 00:00:00:10 00:00:00:00 00:00:00:10
+    003 C A3 C 00:00:00:00 00:00:00:20 00:00:00:00 00:00:00:20
+    """
+  expect find_flaws(reader.parse(text, :fps24)).map(finding => finding.track)
+    == [:video, :audio(1), :audio(2)]
+}
+
 test "the two sides of a dissolve aren't an overlap" {
   text = """
     001 A V C 00:00:00:00 00:00:00:10 00:00:00:00 00:00:00:10

@@ -27,40 +27,55 @@ spec fn is_inside(events: [Event], frame: Int) -> Bool {
   events.any(event => event.start < frame) and events.any(event => frame < event.end)
 }
 
-pub fn split(list: EditList, wanted: [Int]) -> List<Reel> fails BadSplit {
-  claim succeeds
-    == (not list.events.is_empty()
-      and (every frame in wanted { is_inside(list.events, frame) })
-      and every at in 1..wanted.size { wanted[at - 1] < wanted[at] })
-  claim if succeeds {
-    result.size == wanted.size + 1 and every at in 0..wanted.size {
-      result[at].end == result[at + 1].start
-        and is_nearest_clear(list.events, wanted[at], result[at].end)
-    }
-  }
+pub spec fn can_split(events: [Event], wanted: [Int]) -> Bool {
+  not events.is_empty()
+    and (every frame in wanted { is_inside(events, frame) })
+    and every at in 1..wanted.size { wanted[at - 1] < wanted[at] }
+}
 
+// Each reel ends where the next one starts, as near to the wanted boundary as the dissolves allow.
+pub spec fn meet_near(reels: [Reel], events: [Event], wanted: [Int]) -> Bool {
+  reels.size == wanted.size + 1 and every at in 0..wanted.size {
+    reels[at].end == reels[at + 1].start and is_nearest_clear(events, wanted[at], reels[at].end)
+  }
+}
+
+// The first reel starts with the earliest event, and the last one ends with the latest.
+pub spec fn span_episode(reels: [Reel], events: [Event]) -> Bool {
+  first = reels.first() else return false
+  last = reels.last() else return false
+  (every event in events { first.start <= event.start and event.end <= last.end })
+    and events.any(event => event.start == first.start)
+    and events.any(event => event.end == last.end)
+}
+
+pub spec fn cuts_no_dissolve(reel: Reel, events: [Event]) -> Bool {
+  reel.start <= reel.end and is_clear(events, reel.start) and is_clear(events, reel.end)
+}
+
+// Nothing is lost, repeated or made up.
+pub spec fn keep_every_frame(reels: [Reel], events: [Event]) -> Bool {
+  every assignment: Assignment {
+    reels.sum(reel => times_assigned(reel.edits.events, assignment))
+      == times_assigned(events, assignment)
+  }
+}
+
+pub fn split(list: EditList, wanted: [Int]) -> List<Reel> fails BadSplit {
+  claim succeeds == can_split(list.events, wanted)
+  claim if succeeds { meet_near(result, list.events, wanted) }
+  claim if succeeds { span_episode(result, list.events) }
   claim if succeeds {
     every reel in result {
       reel.edits.timebase == list.timebase and is_share(reel, list.events)
     }
   }
 
-  // **No dissolve is cut in two.**
   claim if succeeds {
-    every reel in result {
-      reel.start <= reel.end
-        and is_clear(list.events, reel.start)
-        and is_clear(list.events, reel.end)
-    }
+    every reel in result { cuts_no_dissolve(reel, list.events) }
   }
 
-  // **Nothing is lost, repeated or made up.**
-  claim if succeeds {
-    every assignment: Assignment {
-      result.sum(reel => times_assigned(reel.edits.events, assignment))
-        == times_assigned(list.events, assignment)
-    }
-  }
+  claim if succeeds { keep_every_frame(result, list.events) }
 
   span = list.span() else fail :no_events
   for at, frame in wanted {
@@ -86,7 +101,7 @@ pub fn split(list: EditList, wanted: [Int]) -> List<Reel> fails BadSplit {
 }
 
 // The reel has the episode's assignments for its own frames, and no others.
-spec fn is_share(reel: Reel, events: [Event]) -> Bool {
+pub spec fn is_share(reel: Reel, events: [Event]) -> Bool {
   every assignment: Assignment {
     times_assigned(reel.edits.events, assignment)
       == times_within(events, assignment, reel.start, reel.end)
