@@ -33,11 +33,19 @@ pub type Track = tracks.Track
 
 // Returns how many frames come before a timecode such as 01:00:00;00, counting from midnight.
 export fn timecode_to_frames(text: [u8], timebase: Timebase) -> Int fails TimecodeProblem {
+  claim succeeds == (timecode.frame_named(text, timebase) is not none)
+  claim if succeeds { result == timecode.frame_named(text, timebase) }
+
   timecode.parse(text, timebase)
 }
 
 // Returns the timecode of a frame. In drop-frame, it has a semicolon before its last number.
 export fn frames_to_timecode(frames: Int, timebase: Timebase) -> Text fails TimecodeProblem {
+  claim succeeds == (0 <= frames < timebase.frames_per_day())
+  claim if succeeds {
+    timecode.frame_named(result, timebase) == frames and result.has(';') == timebase.is_drop_frame()
+  }
+
   if not 0 <= frames < timebase.frames_per_day() { fail :out_of_range }
   timecode.format(frames, timebase)
 }
@@ -47,6 +55,14 @@ pub proof fn every_frame_comes_back(frames: Int, base: Timebase) {
   claim timecode_to_frames(frames_to_timecode(frames, base), base) == frames
 
   timecode.text_comes_back(frames, base)
+}
+
+pub proof fn every_timecode_comes_back(text: [u8], base: Timebase) {
+  claim if timecode_to_frames(text, base) returns frames {
+    timecode.have_same_digits(frames_to_timecode(frames, base), text)
+  }
+
+  timecode.digits_come_back(text, base)
 }
 
 // Reads a list. A list never states its frame rate, so `timebase` gives that. It also says whether

@@ -84,6 +84,43 @@ spec fn is_skipped(code: Timecode, timebase: Timebase) -> Bool {
   }
 }
 
+// Four numbers of two digits, with a colon or a semicolon between each two.
+pub spec fn looks_like_timecode(text: [u8]) -> Bool {
+  text.size == 11 and every at in 0..11 {
+    if at % 3 == 2 { text[at] is ':' | ';' } else { text[at] is '0'..='9' }
+  }
+}
+
+spec fn number_at(text: [u8], at: Int) -> Int {
+  require 0 <= at < text.size - 1
+
+  (Int(text[at]) - '0') * 10 + Int(text[at + 1]) - '0'
+}
+
+spec fn code_in(text: [u8]) -> Timecode? {
+  if not looks_like_timecode(text) { return none }
+
+  Timecode {
+    hours: number_at(text, 0),
+    minutes: number_at(text, 3),
+    seconds: number_at(text, 6),
+    frames: number_at(text, 9),
+  }
+}
+
+// Returns the frame that a text names, or none if it names no frame in this timebase.
+pub spec fn frame_named(text: [u8], timebase: Timebase) -> Int? {
+  opaque
+
+  code = try code_in(text)
+  if not is_on_the_clock(code, timebase) or is_skipped(code, timebase) { return none }
+  if text.has(';') and not timebase.is_drop_frame() { return none }
+
+  shown = ((code.hours * 60 + code.minutes) * 60 + code.seconds) * timebase.rate + code.frames
+  short_minutes = code.hours * 54 + code.minutes - code.minutes / 10
+  shown - short_minutes * timebase.skipped
+}
+
 fn Timecode.to_frames(self, timebase: Timebase) -> Frame fails TimecodeProblem {
   claim succeeds == (is_on_the_clock(self, timebase) and not is_skipped(self, timebase))
   claim if succeeds { result < timebase.frames_per_day() }
@@ -126,6 +163,8 @@ fn Timecode.from_frames(frame: Int, timebase: Timebase) -> Timecode {
 
 // Reads 01:00:00:00, with a semicolon in place of any of its colons.
 fn Timecode.from_text(text: [u8]) -> Timecode? {
+  claim result == code_in(text)
+
   if text.size != 11 or not [2, 5, 8].all(at => text[at] is ':' | ';') { return none }
 
   Timecode {
@@ -161,12 +200,18 @@ fn push_two_digits(edit text: Text, number: Field) {
   text.push('0' + u8(number % 10))
 }
 
-pub fn is_well_formed(text: [u8]) -> Bool { Timecode.from_text(text) is not none }
+pub fn is_well_formed(text: [u8]) -> Bool {
+  claim result == looks_like_timecode(text)
+
+  Timecode.from_text(text) is not none
+}
 
 // Many lists write drop-frame with colons, so only a semicolon says anything about the timebase.
 pub fn is_marked_drop_frame(text: [u8]) -> Bool { text.has(';') }
 
 pub fn parse(text: [u8], timebase: Timebase) -> Frame fails TimecodeProblem {
+  claim succeeds == (frame_named(text, timebase) is not none)
+  claim if succeeds { result == frame_named(text, timebase) }
   claim if succeeds { result < timebase.frames_per_day() }
   claim if Timecode.from_text(text) is some(code) and is_skipped(code, timebase) { fails }
 
@@ -177,7 +222,10 @@ pub fn parse(text: [u8], timebase: Timebase) -> Frame fails TimecodeProblem {
 
 pub fn format(frame: Int, timebase: Timebase) -> Text {
   require 0 <= frame < timebase.frames_per_day()
+  claim frame_named(result, timebase) == frame
+  claim result.has(';') == timebase.is_drop_frame()
 
+  proof frames_come_back(frame, timebase)
   Timecode.from_frames(frame, timebase).to_text(timebase)
 }
 
@@ -207,6 +255,19 @@ pub proof fn text_comes_back(frame: Int, timebase: Timebase) {
   claim parse(format(frame, timebase), timebase) == frame
 
   frames_come_back(frame, timebase)
+}
+
+// Only a colon or a semicolon may differ.
+pub spec fn have_same_digits(a: [u8], b: [u8]) -> Bool {
+  a.size == 11 and b.size == 11 and every at in 0..11 { at % 3 == 2 or a[at] == b[at] }
+}
+
+pub proof fn digits_come_back(text: [u8], timebase: Timebase) {
+  claim if parse(text, timebase) returns frame { have_same_digits(format(frame, timebase), text) }
+
+  if code_in(text) is some(code) and frame_named(text, timebase) is not none {
+    timecodes_come_back(code, timebase)
+  }
 }
 
 // What drop-frame is for. Frames last 1001/30000 or 1001/60000 of a second, and all day the
