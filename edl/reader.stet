@@ -1,6 +1,7 @@
 // Reads the text of a CMX 3600 list.
 
 import ./assignment { from_clip, playing_clip, to_clip }
+import ./format { Entry, Listing }
 import ./labels
 import ./list { Dissolve, EditList, Event, Source }
 import ./problem { BadList, Reason }
@@ -21,6 +22,29 @@ type Row {
 
 type Transition = cut | dissolve(Int)
 
+spec fn Row.is_read_from(self, entry: Entry) -> Bool {
+  opaque
+
+  @line == entry.line
+    and @number == entry.number
+    and (every track: Track { @tracks.has(track) == entry.is_on(track) })
+    and @start == entry.record_in
+    and @end == entry.record_out
+    and @source.name == entry.source_name
+    and @source.timebase == entry.source_timebase
+    and @source.frame == entry.source_in
+    and entry.has_one_length()
+    and @comments == entry.comments
+    and match @transition {
+      :cut => entry.dissolve_frames is none
+      :dissolve(frames) => frames >= 0 and entry.dissolve_frames == frames
+    }
+}
+
+spec fn are_read_from(rows: [Row], entries: [Entry]) -> Bool {
+  rows.size == entries.size and every at in 0..rows.size { rows[at].is_read_from(entries[at]) }
+}
+
 type Reader {
   record_timebase: Timebase,
   // What the latest FCM line said.
@@ -30,6 +54,14 @@ type Reader {
   rows: List<Row> = [],
 }
   claim every row in @rows { row.end < @record_timebase.frames_per_day() }
+
+spec fn Reader.holds(self, listing: Listing) -> Bool {
+  @record_timebase == listing.timebase
+    and @declared == listing.declared
+    and @title == listing.title
+    and @comments == listing.comments
+    and are_read_from(@rows, listing.entries)
+}
 
 pub fn parse(text: [u8], timebase: Timebase) -> EditList fails BadList {
   var reader = Reader { record_timebase: timebase }
@@ -58,6 +90,16 @@ fn with_plain_line_ends(text: [u8]) -> List<u8> {
 }
 
 fn Reader.read_line(edit self, line_number: Int, line: [u8]) fails Reason {
+  claim every listing: Listing {
+    if (old self).holds(listing) {
+      if listing.with_line(line_number, line) is some(next) {
+        succeeds and @holds(next)
+      } else {
+        fails
+      }
+    }
+  }
+
   if line.has(0) { fail :not_text }
 
   words = line.words().list()
@@ -89,6 +131,12 @@ fn is_event(words: [[u8]]) -> Bool {
 }
 
 fn Reader.read_frame_mode(edit self, mode: [u8]) fails Reason {
+  claim every listing: Listing {
+    if (old self).holds(listing) {
+      if listing.with_frame_mode(mode) is some(next) { succeeds and @holds(next) } else { fails }
+    }
+  }
+
   timebase = match mode.replace("-", " ").words().list() {
     ["DROP", "FRAME"] => as_drop_frame(@record_timebase)
     ["NON", "DROP", "FRAME"] => @record_timebase.non_drop()
@@ -105,16 +153,32 @@ fn as_drop_frame(timebase: Timebase) -> Timebase fails Reason {
 }
 
 fn Reader.read_audio_channels(edit self, channels: [[u8]]) fails Reason {
-  added = channels.map(digits => tracks.parse_channel(digits) else fail Reason.bad_tracks)
-  if @rows.is_empty() { fail :bad_tracks }
+  claim every listing: Listing {
+    if (old self).holds(listing) {
+      if listing.with_channels(channels) is some(next) { succeeds and @holds(next) } else { fails }
+    }
+  }
+
+  if @rows.is_empty() or channels.any(digits => tracks.parse_channel(digits) is none) {
+    fail :bad_tracks
+  }
 
   // One AUD line may serve both lines of a dissolve.
   last = @rows.size - 1
   if last > 0 and is_one_event(@rows[last - 1], @rows[last]) {
-    @rows[last - 1].tracks.extend(added)
+    @rows[last - 1].add_channels(channels)
   }
 
-  @rows[last].tracks.extend(added)
+  @rows[last].add_channels(channels)
+}
+
+fn Row.add_channels(edit self, channels: [[u8]]) {
+  claim @end == old @end
+  claim every entry: Entry {
+    if (old self).is_read_from(entry) { @is_read_from(entry.with_channels(channels)) }
+  }
+
+  @tracks.extend(channels.filter_map(tracks.parse_channel))
 }
 
 fn is_one_event(first: Row, second: Row) -> Bool {
@@ -122,6 +186,12 @@ fn is_one_event(first: Row, second: Row) -> Bool {
 }
 
 fn Reader.read_row(edit self, line: Int, words: [[u8]]) fails Reason {
+  claim every listing: Listing {
+    if (old self).holds(listing) {
+      if listing.with_event(line, words) is some(next) { succeeds and @holds(next) } else { fails }
+    }
+  }
+
   if words.size < 8 { fail :bad_event }
   [digits, name, letters] = words[..3] else fail :bad_event
   [source_in, source_out, record_in, record_out] = words[words.size - 4..] else fail :bad_event
@@ -173,9 +243,17 @@ fn read_timecode(text: [u8], timebase: Timebase) -> Frame fails Reason {
 
 // A dissolve takes its outgoing source from the line before it.
 fn leads_into(lead: Row, row: Row) -> Bool {
+  claim every before: Entry {
+    every entry: Entry {
+      if lead.is_read_from(before) and row.is_read_from(entry) {
+        result == entry.dissolves_from(before)
+      }
+    }
+  }
+
   row.transition is :dissolve(_)
     and lead.end == row.start
-    and tracks.in_order(lead.tracks) == tracks.in_order(row.tracks)
+    and tracks.are_same(lead.tracks, row.tracks)
 }
 
 // Most dissolves follow a cut with no frames, which is only there to name the outgoing source.

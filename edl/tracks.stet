@@ -25,6 +25,18 @@ pub fn in_order(tracks: [Track]) -> List<Track> {
   ordered
 }
 
+pub fn are_same(a: [Track], b: [Track]) -> Bool {
+  claim result == every track: Track { a.has(track) == b.has(track) }
+
+  first = in_order(a)
+  second = in_order(b)
+  proof if every track: Track { a.has(track) == b.has(track) } {
+    same_members_sorted(first, second, (x, y) => rank(x) < rank(y))
+  }
+
+  first == second
+}
+
 pub spec fn is_channel(digits: [u8]) -> Bool {
   digits.parse_digits(10) is some(number) and number >= 1
 }
