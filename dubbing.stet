@@ -6,6 +6,7 @@ pub module
 must not panic
 
 import ./edl/coverage
+import ./edl/format
 import ./edl/list
 import ./edl/problem
 import ./edl/reader
@@ -68,6 +69,10 @@ pub proof fn every_timecode_comes_back(text: [u8], base: Timebase) {
 // Reads a list. A list never states its frame rate, so `timebase` gives that. It also says whether
 // the timecodes are drop-frame, unless the list has an FCM line or semicolons.
 export fn parse(text: [u8], timebase: Timebase) -> EditList fails BadList {
+  claim succeeds == format.is_edit_list(text, timebase)
+  claim if succeeds { format.describes(text, timebase, result) }
+  claim if fails bad { format.is_at_fault(text, timebase, bad.line) }
+
   reader.parse(text, timebase)
 }
 

@@ -1,7 +1,16 @@
 // Says what a list's text means, for the claims about the reader. None of it is built.
 
+import ./assignment { from_clip, to_clip }
+import ./list { EditList, Event, Source }
 import ./timecode { Timebase, frame_named, looks_like_timecode }
 import ./tracks { Track, are_letters, channel_names, is_channel, letters_name }
+
+// A text may begin with a byte order mark, and end with DOS's mark for the end of a file.
+pub spec fn lines_of(text: [u8]) -> [[u8]] {
+  unmarked = text.strip_prefix("\u{feff}") else text
+  body = unmarked.strip_suffix("\u{1a}") else unmarked
+  body.replace("\r\n", "\n").replace("\r", "\n").parts('\n')
+}
 
 pub type Kind = blank | title | frame_mode | channels | effect | event | comment
 
@@ -61,7 +70,20 @@ pub spec data Listing {
   entries: List<Entry> = [],
 }
 
-// This and the methods that it calls return none for a line that has to be refused.
+// This and the methods that it calls return none if a line has to be refused.
+pub spec fn listing_of(lines: [[u8]], given: Timebase) -> Listing? {
+  last = lines.last() else return Listing { timebase: given }
+  above = try listing_of(lines[..lines.size - 1], given)
+  above.with_line(lines.size, last.trim())
+}
+
+pub proof fn stays_refused(lines: [[u8]], count: Int, given: Timebase) {
+  require 0 <= count <= lines.size, listing_of(lines[..count], given) is none
+  claim listing_of(lines, given) is none
+
+  if count < lines.size { stays_refused(lines[..lines.size - 1], count, given) }
+}
+
 pub spec fn Listing.with_line(self, number: Int, line: [u8]) -> Listing? {
   opaque
 
@@ -164,4 +186,118 @@ pub spec fn Listing.with_event(self, line: Int, words: [[u8]]) -> Listing? {
 pub spec fn Entry.has_one_length(self) -> Bool {
   length = @record_out - @record_in
   length >= 0 and @source_out == (@source_in + length) % @source_timebase.frames_per_day()
+}
+
+pub spec fn Entry.is_empty_cut(self) -> Bool {
+  @dissolve_frames is none and @record_in == @record_out
+}
+
+// A cut of no frames before a dissolve only names the outgoing source. Every other entry is an
+// event.
+pub spec fn is_lead(entries: [Entry], at: Int) -> Bool {
+  0 <= at < entries.size - 1
+    and entries[at].is_empty_cut()
+    and entries[at + 1].dissolve_frames is not none
+}
+
+pub spec fn Entry.can_follow(self, above: Entry?) -> Bool {
+  length = @record_out - @record_in
+  length > 0
+    and (any track: Track { @is_on(track) })
+    and if @dissolve_frames is some(frames) {
+      frames <= length and above is some(before) and @dissolves_from(before)
+    }
+}
+
+pub spec fn entry_above(entries: [Entry], at: Int) -> Entry? {
+  if 0 < at <= entries.size { entries[at - 1] } else { none }
+}
+
+pub spec fn is_sound(entries: [Entry], at: Int) -> Bool {
+  0 <= at < entries.size
+    and (is_lead(entries, at) or entries[at].can_follow(entry_above(entries, at)))
+}
+
+pub spec fn Entry.gives(self, above: Entry?, event: Event) -> Bool {
+  opaque
+
+  event.number == @number
+    and (every track: Track { event.tracks.has(track) == @is_on(track) })
+    and tracks.is_in_order(event.tracks)
+    and event.start == @record_in
+    and event.end == @record_out
+    and @has_source_at(event.source, @source_in)
+    and @gives_transition(above, event)
+}
+
+pub spec fn Entry.has_source_at(self, source: Source, frame: Int) -> Bool {
+  source.name == @source_name and source.timebase == @source_timebase and source.frame == frame
+}
+
+// A dissolve fades out from where the line above left off, and its comments may be under either
+// line.
+pub spec fn Entry.gives_transition(self, above: Entry?, event: Event) -> Bool {
+  frames = @dissolve_frames else return event.dissolve is none and event.comments == @comments
+  before = above else return false
+  comments = if before.is_empty_cut() { before.comments + @comments } else { @comments }
+  if frames == 0 {
+    return event.dissolve is none and from_clip(event.comments) == to_clip(comments)
+  }
+
+  event.dissolve is some(mix)
+    and mix.frames == frames
+    and before.has_source_at(mix.outgoing, before.source_out)
+    and event.comments == comments
+}
+
+// The positions of the entries that are events, among the first `count`.
+pub spec fn event_positions(entries: [Entry], count: Int) -> [Int] {
+  range_list(0, count).filter(at => not is_lead(entries, at))
+}
+
+pub spec fn give_events(entries: [Entry], positions: [Int], events: [Event]) -> Bool {
+  events.size == positions.size and every index, at in positions {
+    0 <= at < entries.size and entries[at].gives(entry_above(entries, at), events[index])
+  }
+}
+
+pub spec fn Listing.is_blank(self) -> Bool {
+  @title is none and @declared is none and @entries.is_empty()
+}
+
+pub spec fn is_edit_list(text: [u8], given: Timebase) -> Bool {
+  listing_of(lines_of(text), given) is some(listing)
+    and not listing.is_blank()
+    and every at in 0..listing.entries.size { is_sound(listing.entries, at) }
+}
+
+pub spec fn describes(text: [u8], given: Timebase, list: EditList) -> Bool {
+  listing_of(lines_of(text), given) is some(listing)
+    and list.title == (listing.title else [])
+    and list.timebase == listing.timebase
+    and list.comments == listing.comments
+    and give_events(
+      listing.entries,
+      event_positions(listing.entries, listing.entries.size),
+      list.events,
+    )
+}
+
+// The first line that can't be read is at fault. If all can be, it's one whose event isn't sound.
+pub spec fn is_at_fault(text: [u8], given: Timebase, line: Int) -> Bool {
+  lines = lines_of(text)
+  match listing_of(lines, given) {
+    none => 1 <= line <= lines.size
+      and listing_of(lines[..line - 1], given) is not none
+      and listing_of(lines[..line], given) is none
+    some(listing) => if listing.is_blank() {
+      line == 1
+    } else {
+      has_unsound_entry(listing.entries, line)
+    }
+  }
+}
+
+pub spec fn has_unsound_entry(entries: [Entry], line: Int) -> Bool {
+  any at in 0..entries.size { entries[at].line == line and not is_sound(entries, at) }
 }

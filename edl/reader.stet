@@ -64,10 +64,19 @@ spec fn Reader.holds(self, listing: Listing) -> Bool {
 }
 
 pub fn parse(text: [u8], timebase: Timebase) -> EditList fails BadList {
+  claim succeeds == format.is_edit_list(text, timebase)
+  claim if succeeds { format.describes(text, timebase, result) }
+  claim if fails bad { format.is_at_fault(text, timebase, bad.line) }
+
   var reader = Reader { record_timebase: timebase }
   plain = with_plain_line_ends(text)
-  for index, line in plain.split('\n').list() {
+  lines = plain.split('\n').list()
+  prove lines == format.lines_of(text)
+  for index, line in lines {
+    invariant format.listing_of(lines[..index], timebase) is some(listing) and reader.holds(listing)
+
     reader.read_line(index + 1, line.trim()) catch reason {
+      proof format.stays_refused(lines, index + 1, timebase)
       fail BadList { line: index + 1, reason }
     }
   }
@@ -76,7 +85,11 @@ pub fn parse(text: [u8], timebase: Timebase) -> EditList fails BadList {
     fail BadList { line: 1, reason: :not_an_edit_list }
   }
 
-  events = to_events(reader.rows, reader.record_timebase)
+  events = to_events(
+    reader.rows,
+    reader.record_timebase,
+    proof_only(format.listing_of(lines, timebase)?.entries else []),
+  )
   EditList.new(reader.title else [], reader.record_timebase, reader.comments, events)
 }
 
@@ -259,14 +272,26 @@ fn leads_into(lead: Row, row: Row) -> Bool {
 // Most dissolves follow a cut with no frames, which is only there to name the outgoing source.
 fn Row.is_only_a_lead(self) -> Bool { @transition == :cut and @start == @end }
 
-fn to_events(rows: [Row], timebase: Timebase) -> List<Event> fails BadList {
+fn to_events(rows: [Row], timebase: Timebase, entries: ProofOnly<List<Entry>>) -> List<Event>
+    fails BadList {
+  proved require are_read_from(rows, entries)
   proved require every row in rows { row.end < timebase.frames_per_day() }
   claim if succeeds {
     every event in result { event.end < timebase.frames_per_day() }
   }
 
+  claim succeeds == every at in 0..entries.size { format.is_sound(entries, at) }
+  claim if succeeds {
+    format.give_events(entries, format.event_positions(entries, entries.size), result)
+  }
+
+  claim if fails bad { format.has_unsound_entry(entries, bad.line) }
+
   var events = List<Event>()
   for at, row in rows {
+    invariant every done in 0..at { format.is_sound(entries, done) }
+    invariant format.give_events(entries, format.event_positions(entries, at), events)
+
     // Anywhere else, such a cut is refused, since it means that a dissolve's line has been lost.
     if row.is_only_a_lead() and rows.get(at + 1)?.transition is some(:dissolve(_)) { continue }
     events.push(row.to_event(rows.get(at - 1)) catch reason {
@@ -288,8 +313,23 @@ spec fn Row.incoming_clip(self, previous: read Row?) -> [[u8]] {
   }
 }
 
+spec fn is_above(row: read Row?, entry: Entry?) -> Bool {
+  if row is some(lead) {
+    entry is some(before) and lead.is_read_from(before)
+  } else {
+    entry is none
+  }
+}
+
 fn Row.to_event(self, previous: read Row?) -> Event fails Reason {
   claim if succeeds { playing_clip(result) == @incoming_clip(previous) }
+  claim every entry: Entry {
+    every above: Entry? {
+      if @is_read_from(entry) and is_above(previous, above) {
+        if entry.can_follow(above) { succeeds and entry.gives(above, result) } else { fails }
+      }
+    }
+  }
 
   if @tracks.is_empty() { fail :bad_tracks }
   if @end == @start { fail :no_frames }
