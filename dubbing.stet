@@ -73,6 +73,11 @@ export fn parse(text: [u8], timebase: Timebase) -> EditList fails BadList {
   claim if succeeds { format.describes(text, timebase, result) }
   claim if fails bad { format.is_at_fault(text, timebase, bad.line) }
 
+  // **No line's frames are lost, repeated or made up.**
+  claim if succeeds { format.has_every_line(text, result) } by {
+    format.no_line_is_lost(text, timebase, result)
+  }
+
   reader.parse(text, timebase)
 }
 

@@ -1,5 +1,7 @@
 // Says what a list's text means, for the claims about the reader. None of it is built.
 
+part proofs/format
+
 import ./assignment { from_clip, to_clip }
 import ./list { EditList, Event, Source }
 import ./timecode { Timebase, frame_named, looks_like_timecode }
@@ -75,13 +77,6 @@ pub spec fn listing_of(lines: [[u8]], given: Timebase) -> Listing? {
   last = lines.last() else return Listing { timebase: given }
   above = try listing_of(lines[..lines.size - 1], given)
   above.with_line(lines.size, last.trim())
-}
-
-pub proof fn stays_refused(lines: [[u8]], count: Int, given: Timebase) {
-  require 0 <= count <= lines.size, listing_of(lines[..count], given) is none
-  claim listing_of(lines, given) is none
-
-  if count < lines.size { stays_refused(lines[..lines.size - 1], count, given) }
 }
 
 pub spec fn Listing.with_line(self, number: Int, line: [u8]) -> Listing? {
@@ -300,4 +295,20 @@ pub spec fn is_at_fault(text: [u8], given: Timebase, line: Int) -> Bool {
 
 pub spec fn has_unsound_entry(entries: [Entry], line: Int) -> Bool {
   any at in 0..entries.size { entries[at].line == line and not is_sound(entries, at) }
+}
+
+// The record frames that an event's line fills, if it fills any. No other line has a say in this.
+pub spec fn frames_filled(line: [u8], timebase: Timebase) -> (Int, Int)? {
+  words = line.trim().word_list()
+  if kind_of(line.trim()) != :event or words.size < 2 { return none }
+
+  start = try frame_named(words[words.size - 2], timebase)
+  end = try frame_named(words[words.size - 1], timebase)
+  if start < end { (start, end) } else { none }
+}
+
+// The list has one event for each line that fills frames, in the same order.
+pub spec fn has_every_line(text: [u8], list: EditList) -> Bool {
+  list.events.map(event => (Int(event.start), Int(event.end)))
+    == lines_of(text).filter_map(line => frames_filled(line, list.timebase))
 }

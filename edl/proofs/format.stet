@@ -1,0 +1,93 @@
+// Lemmas about what a text means.
+
+part of format
+
+pub proof fn stays_refused(lines: [[u8]], count: Int, given: Timebase) {
+  require 0 <= count <= lines.size, listing_of(lines[..count], given) is none
+  claim listing_of(lines, given) is none
+
+  if count < lines.size { stays_refused(lines[..lines.size - 1], count, given) }
+}
+
+spec fn Entry.frames_filled(self) -> (Int, Int)? {
+  if @record_in < @record_out { (@record_in, @record_out) } else { none }
+}
+
+pub proof fn no_line_is_lost(text: [u8], given: Timebase, list: EditList) {
+  require is_edit_list(text, given), describes(text, given, list)
+  claim has_every_line(text, list)
+
+  if listing_of(lines_of(text), given) is some(listing) {
+    entries_have_every_line(lines_of(text), given, list.timebase)
+    events_have_every_entry(listing.entries, listing.entries.size, list.events)
+  }
+}
+
+proof fn entries_have_every_line(lines: [[u8]], given: Timebase, timebase: Timebase) {
+  claim if listing_of(lines, given) is some(listing)
+      and (listing.entries.is_empty() or listing.timebase == timebase) {
+    listing.entries.filter_map(entry => entry.frames_filled())
+      == lines.filter_map(line => frames_filled(line, timebase))
+  }
+
+  if lines.size > 0 {
+    entries_have_every_line(lines[..lines.size - 1], given, timebase)
+    if listing_of(lines[..lines.size - 1], given) is some(above) {
+      line_adds_its_frames(above, lines.size, lines[lines.size - 1])
+    }
+  }
+}
+
+proof fn line_adds_its_frames(above: Listing, number: Int, line: [u8]) {
+  claim if above.with_line(number, line.trim()) is some(next) {
+    if not above.entries.is_empty() {
+      next.timebase == above.timebase and not next.entries.is_empty()
+    }
+  }
+
+  claim if above.with_line(number, line.trim()) is some(next) {
+    if next.entries.is_empty() { kind_of(line.trim()) != :event }
+  }
+
+  claim if above.with_line(number, line.trim()) is some(next) {
+    next.entries.filter_map(entry => entry.frames_filled())
+      == above.entries.filter_map(entry => entry.frames_filled())
+        + if frames_filled(line, next.timebase) is some(span) { [span] } else { [] }
+  }
+
+  if above.with_line(number, line.trim()) is some(next) {
+    if kind_of(line.trim()) == :event {
+      entry = next.entries[above.entries.size]
+      prove next.entries == above.entries + [entry]
+      prove entry.frames_filled() == frames_filled(line, next.timebase)
+    } else {
+      prove next.entries.size == above.entries.size
+      prove next.entries.map(entry => entry.frames_filled())
+        == above.entries.map(entry => entry.frames_filled())
+      same_frames(above.entries, next.entries)
+    }
+  }
+}
+
+proof fn same_frames(a: [Entry], b: [Entry]) {
+  require a.size == b.size, every at in 0..a.size { a[at].frames_filled() == b[at].frames_filled() }
+  claim a.filter_map(entry => entry.frames_filled()) == b.filter_map(entry => entry.frames_filled())
+
+  if a.size > 0 { same_frames(a[..a.size - 1], b[..b.size - 1]) }
+}
+
+proof fn events_have_every_entry(entries: [Entry], count: Int, events: [Event]) {
+  decreases count
+  require 0 <= count <= entries.size, every at in 0..count { is_sound(entries, at) }
+  require give_events(entries, event_positions(entries, count), events)
+  claim events.map(event => (Int(event.start), Int(event.end)))
+    == entries[..count].filter_map(entry => entry.frames_filled())
+
+  if count > 0 {
+    events_have_every_entry(
+      entries,
+      count - 1,
+      if is_lead(entries, count - 1) { events } else { events[..events.size - 1] },
+    )
+  }
+}
