@@ -61,3 +61,12 @@ pub spec fn name_after(direction: [u8], comment: [u8]) -> [u8]? {
     name.starts_with("CLIP NAME:") or name.starts_with("CLIP:") or name.starts_with("FILE:")
   if is_label { name } else { none }
 }
+
+// A dissolve's comments, as they read under a cut to its incoming clip.
+pub spec fn cut_comments(comments: [[u8]]) -> [[u8]] { comments.filter_map(cut_comment) }
+
+pub spec fn cut_comment(comment: [u8]) -> [u8]? {
+  if name_after("FROM ", comment) is not none { return none }
+  name = name_after("TO ", comment) else return comment
+  comment[..comment.size - name.size - "TO ".size] + "FROM ".bytes + name
+}

@@ -2,7 +2,7 @@
 
 part proofs/format
 
-import ./assignment { from_clip, to_clip }
+import ./assignment { cut_comments }
 import ./list { EditList, Event, Source }
 import ./timecode { Timebase, frame_named, looks_like_timecode }
 import ./tracks { Track, are_letters, channel_names, is_channel, letters_name }
@@ -236,7 +236,7 @@ pub spec fn Entry.gives_transition(self, above: Entry?, event: Event) -> Bool {
   before = above else return false
   comments = if before.is_empty_cut() { before.comments + @comments } else { @comments }
   if frames == 0 {
-    return event.dissolve is none and from_clip(event.comments) == to_clip(comments)
+    return event.dissolve is none and event.comments == cut_comments(comments)
   }
 
   event.dissolve is some(mix)
