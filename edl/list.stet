@@ -5,6 +5,7 @@
 
 import ./timecode { Frame, Timebase }
 import ./tracks { Track }
+import ./writable
 
 // A place in a tape or a file. Its timebase may differ from the episode's in being drop-frame.
 pub data Source { name: List<u8>, timebase: Timebase, frame: Frame }
@@ -44,14 +45,17 @@ pub type EditList {
   pub readonly comments: List<List<u8>>,
   pub readonly events: List<Event>,
 } where every event in events { event.end < timebase.frames_per_day() }
+  claim writable.is_list(@title, @timebase, @comments, @events)
 
-pub fn EditList.new(
+// A caller gets a list only by reading or cutting one, so that every list can be written.
+internal fn EditList.new(
   take title: List<u8>,
   timebase: Timebase,
   take comments: List<List<u8>>,
   take events: List<Event>,
 ) -> EditList {
   require every event in events { event.end < timebase.frames_per_day() }
+  proved require writable.is_list(title, timebase, comments, events)
 
   EditList { title, timebase, comments, events }
 }

@@ -7,6 +7,7 @@ import ./list { Dissolve, EditList, Event, Source }
 import ./problem { BadList, Reason }
 import ./timecode { Frame, Timebase }
 import ./tracks { Track }
+import ./writable
 
 // One numbered line, with what the lines after it have added.
 type Row {
@@ -85,11 +86,9 @@ pub fn parse(text: [u8], timebase: Timebase) -> EditList fails BadList {
     fail BadList { line: 1, reason: :not_an_edit_list }
   }
 
-  events = to_events(
-    reader.rows,
-    reader.record_timebase,
-    proof_only(format.listing_of(lines, timebase)?.entries else []),
-  )
+  spec listing = format.listing_of(lines, timebase) else Listing { timebase }
+  events = to_events(reader.rows, reader.record_timebase, proof_only(listing.entries))
+  proof writable.what_is_read(text, timebase, listing, events)
   EditList.new(reader.title else [], reader.record_timebase, reader.comments, events)
 }
 

@@ -4,7 +4,9 @@ import ./assignment { Assignment, assigns, times_assigned }
 import ./boundary { is_clear, is_nearest_clear, splits_dissolve }
 import ./labels
 import ./list { EditList, Event }
-import ./timecode { Frame }
+import ./timecode { Frame, Timebase }
+import ./words
+import ./writable
 
 // The episode's frames from `start` up to but not including `end`, and the events that fill them.
 pub data Reel { start: Frame, end: Frame, edits: EditList }
@@ -142,6 +144,7 @@ fn cut_at(list: EditList, first: Frame, ends: [Frame]) -> List<Reel> {
     }
 
     title = concat([list.title, " REEL {at + 1}"])
+    proof words.trims_to_a_line(title)
     events = events_within(list.events, start, end)
     reels.push(Reel {
       start,
@@ -157,6 +160,12 @@ fn cut_at(list: EditList, first: Frame, ends: [Frame]) -> List<Reel> {
 
 fn events_within(events: [Event], start: Frame, end: Frame) -> List<Event> {
   proved require is_clear(events, start), is_clear(events, end)
+  claim every timebase: Timebase {
+    if every event in events { writable.is_event(event, timebase) } {
+      every piece in result { writable.is_event(piece, timebase) }
+    }
+  }
+
   claim every piece in result { events.any(event => piece.end <= event.end) }
   claim every assignment: Assignment {
     times_assigned(result, assignment) == times_within(events, assignment, start, end)
@@ -179,6 +188,14 @@ fn events_within(events: [Event], start: Frame, end: Frame) -> List<Event> {
 fn trim(event: Event, reel_start: Frame, reel_end: Frame) -> Event? {
   proved require not splits_dissolve(event, reel_start), not splits_dissolve(event, reel_end)
   claim if result is some(piece) { piece.end <= event.end }
+  claim every timebase: Timebase {
+    if result is some(piece) and writable.is_event(event, timebase) {
+      writable.is_event(piece, timebase)
+    }
+  } by {
+    writable.cuts_keep_comments(event.comments)
+  }
+
   claim every assignment: Assignment {
     (result is some(piece) and assigns(piece, assignment))
       == (assigns(event, assignment) and reel_start <= assignment.frame < reel_end)

@@ -1,0 +1,147 @@
+// Says what a list may hold, so that it can be written and read again. None of it is built.
+
+import ./assignment { cut_comment, cut_comments }
+import ./format { Entry, Listing, kind_of }
+import ./list { Event, Source }
+import ./timecode { Timebase }
+import ./tracks
+import ./words { has_no_break, is_line, is_word }
+
+// It mustn't be taken for an event or a keyword.
+pub spec fn is_comment(text: [u8]) -> Bool {
+  opaque
+
+  is_line(text) and kind_of(text) == :comment
+}
+
+pub spec fn are_comments(comments: [[u8]]) -> Bool {
+  every comment in comments { is_comment(comment) }
+}
+
+pub spec fn is_source(source: Source, timebase: Timebase) -> Bool {
+  is_word(source.name) and source.timebase.rate == timebase.rate
+}
+
+pub spec fn is_event(event: Event, timebase: Timebase) -> Bool {
+  event.number >= 0
+    and not event.tracks.is_empty()
+    and tracks.is_in_order(event.tracks)
+    and is_source(event.source, timebase)
+    and (if event.dissolve is some(mix) { is_source(mix.outgoing, timebase) })
+    and are_comments(event.comments)
+}
+
+pub spec fn is_list(title: [u8], timebase: Timebase, comments: [[u8]], events: [Event]) -> Bool {
+  is_line(title) and are_comments(comments) and every event in events { is_event(event, timebase) }
+}
+
+spec fn is_entry(entry: Entry, rate: Int) -> Bool {
+  entry.number >= 0
+    and is_word(entry.source_name)
+    and entry.source_timebase.rate == rate
+    and are_comments(entry.comments)
+}
+
+spec fn is_listing(listing: Listing, rate: Int) -> Bool {
+  listing.timebase.rate == rate
+    and (if listing.declared is some(declared) { declared.rate == rate })
+    and is_line(listing.title else [])
+    and are_comments(listing.comments)
+    and every entry in listing.entries { is_entry(entry, rate) }
+}
+
+// Whatever the reader accepts can be written.
+pub proof fn what_is_read(text: [u8], given: Timebase, listing: Listing, events: [Event]) {
+  require format.listing_of(format.lines_of(text), given) == listing
+  require every at in 0..listing.entries.size { format.is_sound(listing.entries, at) }
+  require format.give_events(
+    listing.entries,
+    format.event_positions(listing.entries, listing.entries.size),
+    events,
+  )
+  claim is_list(listing.title else [], listing.timebase, listing.comments, events)
+
+  unmarked = text.strip_prefix("\u{feff}") else text
+  body = (unmarked.strip_suffix("\u{1a}") else unmarked).replace("\r\n", "\n")
+  words.loses_every_return(body)
+  words.parts_have_no_break(body.replace("\r", "\n"))
+  lines_give_a_listing(format.lines_of(text), given)
+
+  entries = listing.entries
+  positions = format.event_positions(entries, entries.size)
+  prove every index in 0..events.size { is_event(events[index], listing.timebase) } by {
+    at = positions[index]
+    entry_gives_an_event(
+      entries[at],
+      format.entry_above(entries, at),
+      events[index],
+      listing.timebase,
+    )
+  }
+}
+
+proof fn lines_give_a_listing(lines: [[u8]], given: Timebase) {
+  require every line in lines { has_no_break(line) }
+  claim if format.listing_of(lines, given) is some(listing) { is_listing(listing, given.rate) }
+
+  if lines.size > 0 {
+    lines_give_a_listing(lines[..lines.size - 1], given)
+    line = lines[lines.size - 1]
+    if format.listing_of(lines[..lines.size - 1], given) is some(above)
+        and above.with_line(lines.size, line.trim()) is some(next) {
+      words.trims_to_a_line(line)
+      line_keeps_a_listing(above, lines.size, line.trim(), next, given.rate)
+    }
+  }
+}
+
+proof fn line_keeps_a_listing(above: Listing, number: Int, line: [u8], next: Listing, rate: Int) {
+  require is_listing(above, rate), is_line(line), above.with_line(number, line) == next
+  claim is_listing(next, rate)
+
+  match kind_of(line) {
+    :title => words.trims_to_a_line(line.strip_prefix("TITLE:") else [])
+    :event => words.splits_into_words(line)
+    :comment => prove is_comment(line)
+    else => {}
+  }
+}
+
+proof fn entry_gives_an_event(entry: Entry, above: Entry?, event: Event, timebase: Timebase) {
+  require is_entry(entry, timebase.rate),
+    if above is some(before) { is_entry(before, timebase.rate) }
+  require entry.can_follow(above), entry.gives(above, event)
+  claim is_event(event, timebase)
+
+  cuts_keep_comments(entry.comments)
+  if above is some(before) { cuts_keep_comments(before.comments + entry.comments) }
+}
+
+pub proof fn cuts_keep_comments(comments: [[u8]]) {
+  claim if are_comments(comments) { are_comments(cut_comments(comments)) }
+
+  prove every comment in comments {
+    if is_comment(comment) and cut_comment(comment) is some(line) { is_comment(line) }
+  } by {
+    relabelled_is_a_comment(comment)
+  }
+}
+
+proof fn relabelled_is_a_comment(comment: [u8]) {
+  require is_comment(comment)
+  claim if cut_comment(comment) is some(line) { is_comment(line) }
+
+  if cut_comment(comment) is some(line) and assignment.name_after("TO ", comment) is some(name) {
+    prove is_line(line)
+    if comment.starts_with("*") {
+      prove line[0] == '*'
+      prove line.word_start(0) == 0
+      prove line.word_list()[0][0] == '*'
+    } else {
+      prove comment == "TO".bytes + (" ".bytes + name)
+      prove line == "FROM".bytes + (" ".bytes + name)
+      words.begins_with_word("TO", " ".bytes + name)
+      words.begins_with_word("FROM", " ".bytes + name)
+    }
+  }
+}
