@@ -222,7 +222,7 @@ pub fn parse(text: [u8], timebase: Timebase) -> Frame fails TimecodeProblem {
 
 pub fn format(frame: Int, timebase: Timebase) -> Text {
   require 0 <= frame < timebase.frames_per_day()
-  claim frame_named(result, timebase) == frame
+  claim looks_like_timecode(result) and frame_named(result, timebase) == frame
   claim result.has(';') == timebase.is_drop_frame()
 
   proof frames_come_back(frame, timebase)

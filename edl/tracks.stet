@@ -1,5 +1,7 @@
 // Reads and writes the letters that say which tracks an event is on.
 
+import ./words
+
 // Audio channels are numbered from 1.
 pub type Channel = Int where it >= 1
 pub type Track = video | audio(Channel)
@@ -111,7 +113,8 @@ pub fn parse_channel(digits: [u8]) -> Track? {
 pub data Spelling { letters: Text, extra_channels: List<Channel> }
 
 pub fn spell(tracks: [Track]) -> Spelling {
-  claim are_letters(result.letters)
+  claim are_letters(result.letters) and words.is_word(result.letters)
+  claim every channel in result.extra_channels { not letters_name(result.letters, :audio(channel)) }
   claim every track: Track {
     tracks.has(track)
       == (letters_name(result.letters, track)

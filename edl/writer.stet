@@ -1,32 +1,52 @@
 // Writes a list as CMX 3600 text.
 
+part proofs/writer
+
+import ./assignment
+import ./format { Entry, Listing }
 import ./list { EditList, Event, Source }
 import ./timecode { Frame, Timebase }
-import ./tracks
+import ./tracks { Channel, Track }
+import ./words
+import ./writable
 
 type Writer {
   record_timebase: Timebase,
   // What the latest FCM line said.
   declared: Timebase,
   text: List<u8> = [],
+  lines: ProofOnly<List<List<u8>>> = proof_only([]),
 }
+  claim @text == words.with_line_ends(@lines)
 
 pub fn write(list: EditList) -> List<u8> {
-  var writer = Writer { record_timebase: list.timebase, declared: list.timebase }
-  writer.add_line(concat(["TITLE: ", list.title]).trim())
-  writer.declare(list.timebase)
-  for comment in list.comments { writer.add_line(comment) }
-
-  for at, event in list.events {
-    if list.events.get(at - 1) is some(previous) and is_lead(previous, event) {
-      writer.add_event(event)
-    } else {
-      writer.add_line("")
-      writer.add_lead(event)
-      writer.add_event(event)
+  claim every given: Timebase {
+    if given.rate == list.timebase.rate {
+      format.is_edit_list(result, given) and format.describes(result, given, list)
     }
   }
 
+  var writer = Writer.new(list.title, list.timebase)
+  for at, comment in list.comments {
+    invariant writer.is_readable() and writer.record_timebase == list.timebase
+    invariant has_heading(writer.listing(), list.title, list.comments[..at])
+      and writer.listing().entries.is_empty()
+
+    writer.add_comment(comment)
+  }
+
+  for at, event in list.events {
+    invariant writer.is_readable() and writer.record_timebase == list.timebase
+    invariant has_heading(writer.listing(), list.title, list.comments)
+    invariant stand_for(writer.listing().entries, list.events[..at])
+
+    has_lead = list.events.get(at - 1) is some(previous) and is_lead(previous, event)
+    if not has_lead { writer.add_blank_line() }
+    writer.add_event(event, has_lead, proof_only(list.events[..at]))
+    prove list.events[..at + 1] == list.events[..at] + [event]
+  }
+
+  proof finds_the_lines(writer.lines, writer.listing())
   writer.text
 }
 
@@ -39,43 +59,153 @@ fn is_lead(previous: Event, event: Event) -> Bool {
     and event.dissolve?.outgoing == previous.source_end()
 }
 
+fn Writer.new(title: [u8], timebase: Timebase) -> Writer {
+  proved require words.is_line(title)
+  claim result.is_readable() and result.record_timebase == timebase
+  claim has_heading(result.listing(), title, []) and result.listing().entries.is_empty()
+
+  var writer = Writer { record_timebase: timebase, declared: timebase }
+  heading = if title.is_empty() { copy "TITLE:".bytes } else { concat(["TITLE: ", title]) }
+  mode = frame_mode_line(timebase)
+  writer.add_line(heading)
+  writer.add_line(mode)
+  proof begins_a_list(heading, title, mode, timebase)
+  writer
+}
+
 fn Writer.add_line(edit self, line: [u8]) {
+  claim @lines == old @lines + [line]
+  claim @record_timebase == old @record_timebase and @declared == old @declared
+
   @text.extend(line)
   @text.extend("\r\n")
+  @lines = proof_only(@lines + [line])
+}
+
+fn Writer.add_blank_line(edit self) {
+  proved require @is_readable()
+  claim @is_readable() and @listing() == (old self).listing()
+
+  proof reads_one_more(@lines, @listing(), "", @listing())
+  @add_line("")
+}
+
+fn Writer.add_comment(edit self, comment: [u8]) {
+  proved require @is_readable(), writable.is_comment(comment)
+  claim @is_readable() and @listing() == (old self).listing().with_comment(comment)
+
+  proof reads_one_more(@lines, @listing(), comment, @listing().with_comment(comment))
+  @add_line(comment)
+}
+
+fn frame_mode_line(timebase: Timebase) -> Str {
+  claim declares(result, timebase) by { frame_mode_lines_declare(timebase) }
+
+  if timebase.is_drop_frame() { "FCM: DROP FRAME" } else { "FCM: NON-DROP FRAME" }
 }
 
 fn Writer.declare(edit self, timebase: Timebase) {
-  @add_line(if timebase.is_drop_frame() { "FCM: DROP FRAME" } else { "FCM: NON-DROP FRAME" })
+  proved require @is_readable(), timebase.rate == @record_timebase.rate
+  claim @is_readable() and @listing() == Listing { ..(old self).listing(), declared: timebase }
+
+  line = frame_mode_line(timebase)
+  proof reads_one_more(@lines, @listing(), line, Listing { ..@listing(), declared: timebase })
+  @add_line(line)
   @declared = timebase
 }
 
-fn Writer.add_lead(edit self, event: Event) {
+fn Writer.add_event(edit self, event: Event, has_lead: Bool, written: ProofOnly<List<Event>>) {
   require event.end < @record_timebase.frames_per_day()
-
-  if event.dissolve is some(dissolve) { @add_row(event, dissolve.outgoing, "C", 0) }
-}
-
-fn Writer.add_event(edit self, event: Event) {
-  require event.end < @record_timebase.frames_per_day()
-
-  transition = if event.dissolve is some(dissolve) {
-    "D    {dissolve.frames.zero_pad(3)}"
-  } else {
-    "C"
+  proved require @is_readable(), writable.is_event(event, @record_timebase)
+  proved require stand_for(@listing().entries, written)
+  proved require if has_lead {
+    written.last() is some(previous) and carries_on(previous, event)
   }
 
-  @add_row(event, event.source, transition, event.length())
+  claim @is_readable() and have_same_heading(@listing(), (old self).listing())
+  claim stand_for(@listing().entries, written + [event])
 
-  channels = tracks.spell(event.tracks).extra_channels
-  if not channels.is_empty() {
-    @add_line("AUD  {channels.map(channel => "{channel}").join("  ")}")
+  spec before = @listing().entries
+  @add_rows(event, has_lead)
+  spec bare = @listing()
+  for at, comment in event.comments {
+    invariant @is_readable() and have_same_heading(@listing(), bare)
+    invariant are_added(before, @listing().entries, event, has_lead, event.comments[..at])
+
+    @add_comment(comment)
   }
 
-  for comment in event.comments { @add_line(comment) }
+  proof stand_for_one_more(before, written, @listing().entries, event, has_lead)
 }
 
-fn Writer.add_row(edit self, event: Event, source: Source, transition: Str, length: Frame) {
+fn Writer.add_rows(edit self, event: Event, has_lead: Bool) {
+  require event.end < @record_timebase.frames_per_day()
+  proved require @is_readable(), writable.is_event(event, @record_timebase)
+  proved require if has_lead {
+    @listing().entries.last() is some(entry) and has_tracks(entry, event)
+  }
+
+  claim @is_readable() and have_same_heading(@listing(), (old self).listing())
+  claim are_added((old self).listing().entries, @listing().entries, event, has_lead, [])
+
+  spelling = tracks.spell(event.tracks)
+  if event.dissolve is some(mix) and not has_lead {
+    @add_row(event, spelling.letters, mix.outgoing, none, 0)
+  }
+
+  @add_row(event, spelling.letters, event.source, event.dissolve?.frames, event.length())
+  if spelling.extra_channels.is_empty() { return }
+
+  // The AUD line reaches a lead that was written for this event, but never an earlier event.
+  spec entries = @listing().entries
+  spec extra = Track.audio(spelling.extra_channels[0])
+  prove event.tracks.has(extra) and not entries[entries.size - 1].is_on(extra)
+  prove if entries.size > 1 {
+    format.are_one_event(entries[entries.size - 2], entries[entries.size - 1])
+      == (event.dissolve is not none and not has_lead)
+  }
+
+  @add_channels(spelling.extra_channels)
+}
+
+fn Writer.add_channels(edit self, channels: [Channel]) {
+  proved require @is_readable(), channels.size > 0, @listing().entries.size > 0
+  claim @is_readable() and (old self).listing().with_channels(numerals(channels)) == @listing()
+  claim every track: Track {
+    numerals(channels).any(digits => tracks.channel_names(digits, track))
+      == (track is :audio(channel) and channels.has(channel))
+  } by {
+    numerals_name(channels)
+  }
+
+  numbers = channels.map(channel => "{channel}")
+  line = "AUD  {numbers.join("  ")}"
+  prove numbers == numerals(channels)
+  proof reads_channels(@listing(), @lines.size + 1, channels, line)
+  proof reads_one_more(
+    @lines,
+    @listing(),
+    line,
+    @listing().with_channels(numerals(channels)) else @listing(),
+  )
+  @add_line(line)
+}
+
+fn Writer.add_row(
+  edit self,
+  event: Event,
+  letters: Str,
+  source: Source,
+  dissolve_frames: Frame?,
+  length: Frame,
+) {
   require event.start + length < @record_timebase.frames_per_day()
+  proved require @is_readable(), event.number >= 0, writable.is_source(source, @record_timebase)
+  proved require tracks.are_letters(letters), words.is_word(letters)
+  claim @is_readable() and have_same_heading(@listing(), (old self).listing())
+  claim @listing().entries
+    == (old self).listing().entries
+      + [entry_for(@lines.size, event, letters, source, dissolve_frames, length)]
 
   timecodes = [
     timecode.format(source.frame, source.timebase),
@@ -83,13 +213,45 @@ fn Writer.add_row(edit self, event: Event, source: Source, transition: Str, leng
     timecode.format(event.start, @record_timebase),
     timecode.format(event.start + length, @record_timebase),
   ]
-  letters = tracks.spell(event.tracks).letters
 
   if source.timebase != @declared { @declare(source.timebase) }
-  @add_line(concat([
-    "{event.number.zero_pad(3)}  ",
-    source.name,
-    " ".repeat(max(8 - source.name.size, 0)),
+  line = row_line(event.number, source.name, letters, dissolve_frames, timecodes)
+  spec entry = entry_for(@lines.size + 1, event, letters, source, dissolve_frames, length)
+  proof reads_row(@listing(), entry, line, timecodes)
+  proof reads_one_more(@lines, @listing(), line, Listing {
+    ..@listing(),
+    entries: @listing().entries + [entry],
+  })
+
+  @add_line(line)
+}
+
+fn row_line(
+  number: Int,
+  name: [u8],
+  letters: Str,
+  dissolve_frames: Frame?,
+  timecodes: [Text],
+) -> List<u8> {
+  proved require number >= 0, words.is_word(name), words.is_word(letters)
+  proved require timecodes.size == 4, every code in timecodes { timecode.looks_like_timecode(code) }
+  claim words.has_words(result, row_words(number, name, letters, dissolve_frames, timecodes))
+  claim result[0] is '0'..='9'
+
+  transition = if dissolve_frames is some(frames) { "D    {frames.zero_pad(3)}" } else { "C" }
+  proof lays_out_row(
+    number,
+    name,
+    letters,
+    dissolve_frames,
+    timecodes,
+    transition,
+    " ".repeat(max(8 - name.size, 0)),
+  )
+  concat([
+    "{number.zero_pad(3)}  ",
+    name,
+    " ".repeat(max(8 - name.size, 0)),
     " {letters.pad_end(5)} {transition.pad_end(8)} {timecodes.join(" ")}",
-  ]))
+  ])
 }
