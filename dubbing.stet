@@ -82,7 +82,15 @@ export fn parse(text: [u8], timebase: Timebase) -> EditList fails BadList {
 }
 
 // Returns the list as CMX 3600 text.
-export fn write(edits: EditList) -> List<u8> { writer.write(edits) }
+export fn write(edits: EditList) -> List<u8> {
+  claim every given: Timebase {
+    if given.rate == edits.timebase.rate {
+      format.is_edit_list(result, given) and format.describes(result, given, edits)
+    }
+  }
+
+  writer.write(edits)
+}
 
 // Returns the gaps and overlaps in each track that the list uses, in order of time.
 export fn find_flaws(edits: EditList) -> List<Finding> {

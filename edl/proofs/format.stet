@@ -91,3 +91,33 @@ proof fn events_have_every_entry(entries: [Entry], count: Int, events: [Event]) 
     )
   }
 }
+
+// A text describes only one list.
+pub proof fn has_one_meaning(text: [u8], given: Timebase, list: EditList) {
+  require describes(text, given, list)
+  claim every other: EditList {
+    if describes(text, given, other) { other == list }
+  } by {
+    same_events(listing_of(lines_of(text), given)?.entries else [], list.events, other.events)
+  }
+}
+
+proof fn same_events(entries: [Entry], a: [Event], b: [Event]) {
+  spec positions = event_positions(entries, entries.size)
+
+  require give_events(entries, positions, a), give_events(entries, positions, b)
+
+  claim a == b
+
+  prove every index in 0..positions.size { a[index] == b[index] } by {
+    at = positions[index]
+    gives_one_event(entries[at], entry_above(entries, at), a[index], b[index])
+  }
+}
+
+proof fn gives_one_event(entry: Entry, above: Entry?, a: Event, b: Event) {
+  require entry.gives(above, a), entry.gives(above, b)
+  claim a == b
+
+  same_members_sorted(a.tracks, b.tracks, (x, y) => tracks.rank(x) < tracks.rank(y))
+}
