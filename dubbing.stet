@@ -54,8 +54,6 @@ export fn frames_to_timecode(frames: Int, timebase: Timebase) -> Text fails Time
 pub proof fn every_frame_comes_back(frames: Int, base: Timebase) {
   require 0 <= frames < base.frames_per_day()
   claim timecode_to_frames(frames_to_timecode(frames, base), base) == frames
-
-  timecode.text_comes_back(frames, base)
 }
 
 pub proof fn every_timecode_comes_back(text: [u8], base: Timebase) {

@@ -23,6 +23,7 @@ type Row {
 
 type Transition = cut | dissolve(Int)
 
+// The claims below tie each step of the reader to what format.stet says that a line means.
 spec fn Row.is_read_from(self, entry: Entry) -> Bool {
   opaque
 

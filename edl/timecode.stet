@@ -253,8 +253,6 @@ pub proof fn later_timecodes_are_later_frames(a: Timecode, b: Timecode, timebase
 pub proof fn text_comes_back(frame: Int, timebase: Timebase) {
   require 0 <= frame < timebase.frames_per_day()
   claim parse(format(frame, timebase), timebase) == frame
-
-  frames_come_back(frame, timebase)
 }
 
 // Only a colon or a semicolon may differ.

@@ -31,28 +31,9 @@ pub proof fn splits_into_words(text: [u8]) {
   if start < text.size { splits_into_words(text[text.word_end(start + 1)..]) }
 }
 
-pub proof fn skips_blank(byte: u8, rest: [u8]) {
-  require is_blank(byte)
-  claim ([byte] + rest).word_list() == rest.word_list()
-
-  text = [byte] + rest
-  start = rest.word_start(0)
-  prove text.word_start(0) == start + 1
-  if start < rest.size {
-    end = rest.word_end(start + 1)
-    prove text.word_end(start + 2) == end + 1
-    prove text[start + 1..end + 1] == rest[start..end] and text[end + 1..] == rest[end..]
-  }
-}
-
 pub proof fn begins_with_word(word: [u8], rest: [u8]) {
   require is_word(word), rest.is_empty() or is_blank(rest[0])
   claim (word + rest).word_list() == [word] + rest.word_list()
-
-  text = word + rest
-  prove text.word_start(0) == 0
-  prove text.word_end(1) == word.size
-  prove text[0..word.size] == word and text[word.size..] == rest
 }
 
 pub proof fn parts_have_no_break(text: [u8]) {
@@ -83,8 +64,6 @@ pub spec fn has_words(text: [u8], words: [[u8]]) -> Bool {
 pub proof fn one_word(word: [u8]) {
   require is_word(word)
   claim has_words(word, [word])
-
-  begins_with_word(word, [])
 }
 
 pub proof fn adds_words(line: [u8], words: [[u8]], gap: [u8], more: [u8], added: [[u8]]) {
@@ -92,7 +71,6 @@ pub proof fn adds_words(line: [u8], words: [[u8]], gap: [u8], more: [u8], added:
   claim has_words(line + gap + more, words + added)
 
   words_add_up(line, gap + more)
-  skips_gap(gap, more)
 }
 
 pub proof fn joins_words(words: [[u8]], gap: [u8]) {
@@ -100,21 +78,9 @@ pub proof fn joins_words(words: [[u8]], gap: [u8]) {
   claim has_words(words.join(gap), words)
 
   (others, last) = (words[..words.size - 1], words[words.size - 1])
-  one_word(last)
   if others.size > 0 {
     joins_words(others, gap)
     adds_words(others.join(gap), others, gap, last, [last])
-  }
-}
-
-proof fn skips_gap(gap: [u8], rest: [u8]) {
-  require every byte in gap { byte == ' ' }
-  claim (gap + rest).word_list() == rest.word_list()
-
-  if gap.size > 0 {
-    skips_gap(gap[1..], rest)
-    skips_blank(' ', gap[1..] + rest)
-    prove gap + rest == [' '] + (gap[1..] + rest)
   }
 }
 
@@ -125,21 +91,10 @@ proof fn words_add_up(text: [u8], rest: [u8]) {
 
   if text.size > 0 and is_blank(text[0]) {
     words_add_up(text[1..], rest)
-    skips_blank(text[0], text[1..])
-    skips_blank(text[0], text[1..] + rest)
-    prove text == [text[0]] + text[1..] and text + rest == [text[0]] + (text[1..] + rest)
   } else if text.size > 0 {
     end = text.word_end(1)
     words_add_up(text[end..], rest)
-    begins_with_word(text[..end], text[end..])
-    begins_with_word(text[..end], text[end..] + rest)
-    prove text == text[..end] + text[end..] and text + rest == text[..end] + (text[end..] + rest)
   }
-}
-
-pub proof fn replaces_nothing(text: [u8], part: [u8], by: [u8]) {
-  require part.size > 0, not text.has(part[0])
-  claim text.replace(part, by) == text
 }
 
 // Lines that end in CR LF are found again, one at a time.
@@ -150,8 +105,6 @@ pub proof fn replaces_line_end(line: [u8], rest: [u8]) {
 
   text = line + "\r\n".bytes + rest
   prove appears_at(text, "\r\n", line.size)
-  prove text.find_bytes("\r\n") == line.size
-  prove text[..line.size] == line and text[line.size + 2..] == rest
 }
 
 pub spec fn with_line_ends(lines: [[u8]]) -> [u8] { lines.flat_map(line => line + "\r\n".bytes) }
@@ -166,6 +119,5 @@ pub proof fn splits_into_lines(lines: [[u8]]) {
     splits_into_lines(lines[1..])
     prove with_line_ends(lines) == lines[0] + "\r\n".bytes + rest
     replaces_line_end(lines[0], rest)
-    parts_join(lines[0], '\n', rest.replace("\r\n", "\n"))
   }
 }

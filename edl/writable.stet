@@ -63,7 +63,6 @@ pub proof fn what_is_read(text: [u8], given: Timebase, listing: Listing, events:
 
   unmarked = text.strip_prefix("\u{feff}") else text
   body = (unmarked.strip_suffix("\u{1a}") else unmarked).replace("\r\n", "\n")
-  words.loses_every_return(body)
   words.parts_have_no_break(body.replace("\r", "\n"))
   lines_give_a_listing(format.lines_of(text), given)
 
@@ -89,7 +88,6 @@ proof fn lines_give_a_listing(lines: [[u8]], given: Timebase) {
     line = lines[lines.size - 1]
     if format.listing_of(lines[..lines.size - 1], given) is some(above)
         and above.with_line(lines.size, line.trim()) is some(next) {
-      words.trims_to_a_line(line)
       line_keeps_a_listing(above, lines.size, line.trim(), next, given.rate)
     }
   }
@@ -100,7 +98,6 @@ proof fn line_keeps_a_listing(above: Listing, number: Int, line: [u8], next: Lis
   claim is_listing(next, rate)
 
   match kind_of(line) {
-    :title => words.trims_to_a_line(line.strip_prefix("TITLE:") else [])
     :event => words.splits_into_words(line)
     :comment => prove is_comment(line)
     else => {}
@@ -113,7 +110,6 @@ proof fn entry_gives_an_event(entry: Entry, above: Entry?, event: Event, timebas
   require entry.can_follow(above), entry.gives(above, event)
   claim is_event(event, timebase)
 
-  cuts_keep_comments(entry.comments)
   if above is some(before) { cuts_keep_comments(before.comments + entry.comments) }
 }
 

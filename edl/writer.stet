@@ -15,6 +15,7 @@ type Writer {
   // What the latest FCM line said.
   declared: Timebase,
   text: List<u8> = [],
+  // The text before its line ends are added, which is how the proof reads it.
   lines: ProofOnly<List<List<u8>>> = proof_only([]),
 }
   claim @text == words.with_line_ends(@lines)
@@ -28,7 +29,6 @@ pub fn write(list: EditList) -> List<u8> {
 
   var writer = Writer.new(list.title, list.timebase)
   for at, comment in list.comments {
-    invariant writer.is_readable() and writer.record_timebase == list.timebase
     invariant has_heading(writer.listing(), list.title, list.comments[..at])
       and writer.listing().entries.is_empty()
 
@@ -36,14 +36,14 @@ pub fn write(list: EditList) -> List<u8> {
   }
 
   for at, event in list.events {
-    invariant writer.is_readable() and writer.record_timebase == list.timebase
     invariant has_heading(writer.listing(), list.title, list.comments)
+
+    // The lines so far read back as the events so far.
     invariant stand_for(writer.listing().entries, list.events[..at])
 
     has_lead = list.events.get(at - 1) is some(previous) and is_lead(previous, event)
     if not has_lead { writer.add_blank_line() }
     writer.add_event(event, has_lead, proof_only(list.events[..at]))
-    prove list.events[..at + 1] == list.events[..at] + [event]
   }
 
   proof finds_the_lines(writer.lines, writer.listing())
@@ -114,6 +114,7 @@ fn Writer.declare(edit self, timebase: Timebase) {
   @declared = timebase
 }
 
+// With `has_lead`, the event before it stands as the first line of its dissolve.
 fn Writer.add_event(edit self, event: Event, has_lead: Bool, written: ProofOnly<List<Event>>) {
   require event.end < @record_timebase.frames_per_day()
   proved require @is_readable(), writable.is_event(event, @record_timebase)
@@ -127,9 +128,7 @@ fn Writer.add_event(edit self, event: Event, has_lead: Bool, written: ProofOnly<
 
   spec before = @listing().entries
   @add_rows(event, has_lead)
-  spec bare = @listing()
   for at, comment in event.comments {
-    invariant @is_readable() and have_same_heading(@listing(), bare)
     invariant are_added(before, @listing().entries, event, has_lead, event.comments[..at])
 
     @add_comment(comment)
@@ -174,13 +173,10 @@ fn Writer.add_channels(edit self, channels: [Channel]) {
   claim every track: Track {
     numerals(channels).any(digits => tracks.channel_names(digits, track))
       == (track is :audio(channel) and channels.has(channel))
-  } by {
-    numerals_name(channels)
   }
 
   numbers = channels.map(channel => "{channel}")
   line = "AUD  {numbers.join("  ")}"
-  prove numbers == numerals(channels)
   proof reads_channels(@listing(), @lines.size + 1, channels, line)
   proof reads_one_more(
     @lines,

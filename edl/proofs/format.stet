@@ -56,16 +56,7 @@ proof fn line_adds_its_frames(above: Listing, number: Int, line: [u8]) {
   }
 
   if above.with_line(number, line.trim()) is some(next) {
-    if kind_of(line.trim()) == :event {
-      entry = next.entries[above.entries.size]
-      prove next.entries == above.entries + [entry]
-      prove entry.frames_filled() == frames_filled(line, next.timebase)
-    } else {
-      prove next.entries.size == above.entries.size
-      prove next.entries.map(entry => entry.frames_filled())
-        == above.entries.map(entry => entry.frames_filled())
-      same_frames(above.entries, next.entries)
-    }
+    if kind_of(line.trim()) != :event { same_frames(above.entries, next.entries) }
   }
 }
 

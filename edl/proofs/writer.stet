@@ -47,10 +47,7 @@ proof fn finds_the_lines(lines: [[u8]], listing: Listing) {
   text = words.with_line_ends(lines)
   prove text == lines[0] + "\r\n".bytes + words.with_line_ends(lines[1..])
   prove text == words.with_line_ends(lines[..lines.size - 1]) + lines[lines.size - 1] + "\r\n".bytes
-  prove text[0] == 'T' and text[text.size - 1] == '\n'
   words.splits_into_lines(lines)
-  words.replaces_nothing(text.replace("\r\n", "\n"), "\r", "\n")
-  prove format.lines_of(text) == lines + [[]]
   reads_one_more(lines, listing, [], listing)
 }
 
@@ -58,9 +55,6 @@ proof fn reads_one_more(lines: [[u8]], above: Listing, line: [u8], next: Listing
   require say(lines, above), words.is_line(line)
   require above.with_line(lines.size + 1, line) == next, next.timebase == above.timebase
   claim say(lines + [line], next) and listing_in(lines + [line], next.timebase) == next
-
-  prove line.trim() == line
-  prove (lines + [line])[..lines.size] == lines
 }
 
 spec fn declares(line: [u8], timebase: Timebase) -> Bool {
@@ -77,13 +71,6 @@ proof fn frame_mode_lines_declare(timebase: Timebase) {
     timebase,
   )
 
-  words.replaces_nothing(" DROP FRAME", "-", " ")
-  prove " NON-DROP FRAME".bytes.find_bytes("-") == 4
-  prove " NON-DROP FRAME".bytes.replace("-", " ") == " NON DROP FRAME".bytes
-  words.joins_words(["DROP", "FRAME"], " ")
-  words.joins_words(["NON", "DROP", "FRAME"], " ")
-  words.skips_blank(' ', "DROP FRAME")
-  words.skips_blank(' ', "NON DROP FRAME")
   prove " DROP FRAME".bytes.word_list() == ["DROP", "FRAME"]
   prove " NON DROP FRAME".bytes.word_list() == ["NON", "DROP", "FRAME"]
 }
@@ -107,21 +94,6 @@ proof fn begins_a_list(heading: [u8], title: [u8], mode: [u8], timebase: Timebas
 
 spec fn numerals(channels: [Channel]) -> [[u8]] { channels.map(channel => signed_decimal(channel)) }
 
-proof fn numerals_name(channels: [Channel]) {
-  claim every digits in numerals(channels) { words.is_word(digits) and tracks.is_channel(digits) }
-  claim every track: Track {
-    numerals(channels).any(digits => tracks.channel_names(digits, track))
-      == (track is :audio(channel) and channels.has(channel))
-  }
-
-  prove every at in 0..channels.size {
-    numerals(channels)[at].parse_digits(10) == channels[at]
-      and words.is_word(numerals(channels)[at])
-  } by {
-    number_reads_back(channels[at], 0)
-  }
-}
-
 proof fn reads_channels(above: Listing, number: Int, channels: [Channel], line: [u8]) {
   require channels.size > 0, above.entries.size > 0
   require line == "AUD  ".bytes + numerals(channels).join("  ")
@@ -129,14 +101,8 @@ proof fn reads_channels(above: Listing, number: Int, channels: [Channel], line: 
     and above.with_line(number, line) == above.with_channels(numerals(channels))
   claim above.with_channels(numerals(channels)) is not none
 
-  numerals_name(channels)
-  words.one_word("AUD")
   words.joins_words(numerals(channels), "  ")
   words.adds_words("AUD", ["AUD"], "  ", numerals(channels).join("  "), numerals(channels))
-  prove line.word_list() == ["AUD".bytes] + numerals(channels)
-  prove line[0] == 'A'
-  prove format.kind_of(line) == :channels
-  prove line.word_list()[1..] == numerals(channels)
 }
 
 spec fn transition_words(dissolve_frames: Int?) -> [[u8]] {
@@ -187,15 +153,8 @@ proof fn lays_out_row(
   claim words.has_words(line, row_words(number, name, letters, dissolve_frames, timecodes))
   claim line[0] is '0'..='9'
 
-  number_reads_back(number, 3)
-  words.one_word(digits)
-  words.one_word(name)
-  words.one_word(letters)
   words.joins_words(timecodes, " ")
   if dissolve_frames is some(frames) {
-    number_reads_back(frames, 3)
-    words.one_word("D")
-    words.one_word(zero_padded(frames, 3))
     words.adds_words("D", ["D"], "    ", zero_padded(frames, 3), [zero_padded(frames, 3)])
   } else {
     words.one_word("C")
@@ -223,7 +182,6 @@ proof fn lays_out_row(
     timecodes.join(" "),
     timecodes,
   )
-  prove line == to_transition + after_transition + timecodes.join(" ")
 }
 
 spec fn entry_for(
@@ -363,7 +321,6 @@ proof fn stand_for_one_more(
   }
 
   prove every at in 0..before.size { format.is_lead(after, at) == format.is_lead(before, at) }
-  prove every at in 0..after.size { format.is_sound(after, at) }
   prove format.event_positions(after, before.size) == format.event_positions(before, before.size)
   prove format.event_positions(after, after.size)
     == format.event_positions(after, before.size) + [last]
