@@ -90,6 +90,8 @@ pub fn parse(text: [u8], timebase: Timebase) -> EditList fails BadList {
   spec listing = format.listing_of(lines, timebase) else Listing { timebase }
   events = to_events(reader.rows, reader.record_timebase, proof_only(listing.entries))
   proof writable.what_is_read(text, timebase, listing, events)
+
+  // allow(slow-guard): it's one more pass over events that were just built.
   EditList.new(reader.title else [], reader.record_timebase, reader.comments, events)
 }
 
