@@ -28,6 +28,38 @@ test "a frame count outside the day has no timecode" {
   expect frames_to_timecode(2_589_407, :fps30_drop) == "23:59:59;29"
 }
 
+test "each way that a list can be refused is put into words" {
+  times = "00:00:00:00 00:00:01:00 01:00:00:00 01:00:01:00"
+  cases: List<(Text, Str)> = [
+    ("TITLE: U", "there's a second title, as if two lists were joined"),
+    ("FCM: SOMETIMES", "FCM has to be DROP FRAME or NON-DROP FRAME"),
+    ("002", "an event needs a number, a source, tracks, a transition and four timecodes"),
+    ("002 X Q C {times}", "the event's tracks are missing or unknown"),
+    ("002 X V K {times}", "wipes, keys, speed changes and split edits aren't supported"),
+    ("002 X V C {times.replace(":01:", ":00:")}", "the event has to end after it starts"),
+    (
+      "002 X V C {times.replace(" 00:00:01", " 00:00:02")}",
+      "the source and record timecodes give different lengths",
+    ),
+    (
+      "002 X V C {times.replace(":", ";")}",
+      "a semicolon marks drop-frame, but the timebase is non-drop",
+    ),
+    (
+      "002 X A D 030 {times}",
+      "a dissolve has to follow a line on the same tracks that ends where it starts",
+    ),
+    ("002 X V D 031 {times}", "the dissolve is longer than its event"),
+  ]
+  above = "TITLE: T\n001 X V C 00:00:00:00 00:00:01:00 00:59:59:00 01:00:00:00"
+  for (line, message) in cases { expect refusal("{above}\n{line}") == "line 3: {message}" }
+}
+
+fn refusal(text: Str) -> Text {
+  _ = parse(text, :fps30) catch problem { return explain_list(problem) }
+  "accepted"
+}
+
 const chapter = """
   TITLE: CAP 104
   FCM: NON-DROP FRAME

@@ -57,6 +57,18 @@ test "boundaries have to be inside the episode, and in order" {
   expect split(samples.build([]), []) fails :no_events
 }
 
+test "a refusal names the first boundary that's wrong" {
+  expect split_episode(["01:00:05;00", "01:00:20;00", "01:00:01;00"]) fails :outside_episode(1)
+  expect split_episode([
+    "01:00:05;00", "01:00:07;00", "01:00:06;00", "02:00:00;00",
+  ]) fails :out_of_order(2)
+}
+
+test "the reels of a list with no title are still numbered" {
+  list = reader.parse(episode.replace("TITLE: Piloto", ""), :fps30)
+  expect split(list, [107_900]).map(reel => reel.edits.title.utf8_lossy()) == ["REEL 1", "REEL 2"]
+}
+
 // Plays a list one frame at a time, and describes each frame of each track.
 fn play(list: EditList) -> List<Text> {
   var frames = List<Text>()

@@ -23,3 +23,10 @@ test "tracks are spelled so that they read back" (has_video: Bool, channels: Lis
   extra: List<Track> = spelling.extra_channels.map(channel => :audio(channel))
   expect lettered + extra == in_order(tracks)
 }
+
+// Other spellings would read back too, but other programs expect these.
+test "tracks are written with the standard letters" {
+  letters = each("V", "A", "A2", "AA", "B", "A2/V", "AA/V", "A3", "A12")
+  tracks = parse_letters(letters) else panic("the letters don't parse")
+  expect spell(tracks) == Spelling { letters, extra_channels: [] }
+}

@@ -48,6 +48,14 @@ expect_rate 50 00:00:59:49 00:01:00:00
 expect_rate 60 00:00:59:59 00:01:00:00
 expect_rate 60df '00:00:59;59' '00:01:00;04'
 
+# An overlap names its events by their numbers, and not by where they stand in the list.
+cat >"$work/overlap.edl" <<'END'
+020 X V C 00:00:00:00 00:00:02:00 01:00:00:00 01:00:02:00
+010 Y V C 00:00:00:00 00:00:02:00 01:00:01:00 01:00:03:00
+END
+"$work/cut_reels" 25 "$work/overlap.edl" "$work/overlap" >"$work/printed"
+grep -qx 'overlap on V: 01:00:01:00 to 01:00:02:00, events 20 and 10' "$work/printed"
+
 # Two boundaries early in the dissolve leave an empty reel, which is still written.
 "$work/cut_reels" 30 examples/episode.edl "$work/three" '01:09:58;01' '01:09:58;02' >"$work/printed"
 grep -qx 'reel-2.edl: 01:09:58;00 to 01:09:58;00, start moved from 01:09:58;01, empty' \
@@ -67,7 +75,22 @@ expect_refusal "$work/reels isn't empty" 30 examples/episode.edl "$work/reels"
 expect_refusal "can't read missing.edl" 30 missing.edl "$work/none"
 expect_refusal '01:11:00;00: drop-frame timecode skips this frame number' \
   30 examples/episode.edl "$work/none" '01:11:00;00'
+
+status=0
+"$work/cut_reels" 29.97 examples/episode.edl "$work/none" 2>"$work/error" || status=$?
+[ "$status" = 2 ]
+grep -q '^usage: ' "$work/error"
 [ ! -e "$work/none" ]
+
+# A reel that doesn't reach the disk is an error. Here no file may grow.
+status=0
+error=$(
+  trap '' XFSZ
+  ulimit -f 0
+  "$work/cut_reels" 30 examples/episode.edl "$work/full" 2>&1 >/dev/null
+) || status=$?
+[ "$status" = 1 ]
+[ "$error" = "cut_reels: can't write $work/full/reel-1.edl" ]
 
 # An event for every frame of a drop-frame day, numbered by counting. The reels have to hold the
 # same lines, with no gap or overlap reported.
