@@ -60,6 +60,10 @@ pub fn Timebase.non_drop(self) -> Timebase {
 pub fn Timebase.frames_per_day(self) -> Int {
   claim 0 < result <= 24 * 60 * 60 * 60
 
+  // A source that runs through midnight starts again after this many. Each hour has 54 short
+  // minutes.
+  claim result == 24 * 60 * 60 * @rate - 24 * 54 * @skipped
+
   24 * 6 * @frames_per_ten_minutes()
 }
 
