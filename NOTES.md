@@ -43,6 +43,13 @@ These hold too.
 - A comment belongs to the event above it, or to the list if it comes before them all. One under
   the cut of no frames that leads into a dissolve belongs to the dissolve.
 - The blanks before a comment's label are spaces, tabs or form feeds, as elsewhere in a list.
+- Lines may end in LF, CR LF or CR. A byte order mark at the start and a DOS end-of-file mark at the
+  end are ignored, and a line with a zero byte is refused.
+- An AUD line adds its channels to the event line above it. If that's a dissolve, the line before it
+  gets them too, provided that it has the same number, ends where the dissolve starts, and is on the
+  same tracks so far.
+- A refusal names the first line that can't be read. An event that has no frames or no tracks, or a
+  dissolve that doesn't fit, is named only if every line can be.
 - A source's name is one word, and its timecodes have to span as many frames as the record's.
 - A source's timecode may run through midnight. The episode's may not.
 - A text with a second title, or with no title, FCM line or event, is refused.

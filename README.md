@@ -74,32 +74,57 @@ reel, and to a dissolve of no frames when it's read.
 No other comment is interpreted.
 
 ## What's proved
+These hold for every input. Running out of memory, or passing the library a value that its header
+rules out, still ends the process.
+
 - **Timecodes.** Every frame of the day becomes a timecode that reads back as that frame. Every
-  valid timecode becomes a frame that gives back the same four numbers, and later timecodes are
-  later frames. Skipped frame numbers are refused, and no frame is given one. Drop-frame stays
-  within 0.15 s of the clock all day.
+  valid timecode is accepted, and becomes a frame that gives back the same four numbers. Later
+  timecodes are later frames. Skipped frame numbers are refused, and no frame is given one.
+  Drop-frame stays within 0.15 s of the clock all day.
+- **Reading.** A text is accepted just when it follows the format, as edl/format.stet spells it out.
+  The list then has the title, timebase and comments that the text gives, and each event has the
+  number, tracks, record frames, source frames, dissolve and comments that its lines give. Each
+  event line that fills any frames becomes one event, in the same order, and there are no others. A
+  refusal names a line that's at fault, or line 1 if there's no title, FCM line or event.
+- **Writing.** Every list, and so every reel, reads back exactly the same at its own frame rate,
+  whether the caller expects drop-frame or not.
 - **Boundaries.** Each goes to the nearest frame that's inside no dissolve on any track, or the
   earlier of two. Any rising boundaries inside the episode are accepted, and no others.
-- **Reels.** Together they have each of the list's frame assignments exactly as often as the list
-  does, and no others: the same track, record frame, source and source frame, and in a dissolve the
-  same outgoing frame and step. Each reel has just those between its start and its end.
+- **Reels.** The first starts where the episode does, each ends where the next starts, and the last
+  ends where the episode does. Together they have each of the list's frame assignments exactly as
+  often as the list does, and no others: the same track, record frame, source and source frame, and
+  in a dissolve the same outgoing frame and step. Each reel has just those between its start and its
+  end.
 - **Clip names.** By the labels above, each frame of a reel has exactly the clip names that the list
   gave it, and so has the frame that fades out in a dissolve.
 - **Gaps and overlaps.** The report covers exactly the frames that a track in use leaves empty
-  between the list's first frame and its last, and those that a track fills more than once.
-- **No panics.** No list, timecode or boundary can make the library panic. Running out of memory,
-  or passing it a value that its header rules out, still ends the process.
+  between the list's first frame and its last, and those that a track fills more than once. It's in
+  order of time.
+- **No panics.** No list, timecode or boundary can make the library panic.
 
 ## What's only tested
-The proofs about reels and gaps start from the events that were read, and end before any text is
-written. Reading and writing a list's text are only tested, by examples, damaged input and round
-trips of generated lists. So are titles, event numbers, all that comments hold besides clip names,
-the order of events and findings, which two events an overlap names, and the C++ code. The samples
-were written for this project, and none is an export from an editing program.
+The proofs about reading and writing go by edl/format.stet, which is this project's own account of
+CMX 3600. They can't show that an editing program agrees with it. The samples were written for this
+project too, and none is an export from an editing program.
+
+These are only tested, by examples, damaged input and generated lists:
+
+- The reason that a refusal gives, its words, and which boundary it names.
+- The layout of the written text: its columns, its blank lines, its choice of track letters, and
+  when a dissolve gets a cut of no frames before it.
+- A reel's title, its events' numbers and order, and all that its comments hold besides clip names.
+- Which two events an overlap names, that a gap is reported in one piece, and the order of findings
+  that start together.
+- The number of frames in a second at each timebase, and the exports `title` and `comments`.
+- All of the C++ code. Its tests use every timebase and share a list between threads, and run with
+  the address and undefined-behavior sanitizers.
 
 | Where | What |
 |-|-|
-| dubbing.stet | What callers get |
+| dubbing.stet | What callers get, and the claims about it |
+| proved.stet | The proof that a written list reads back |
 | edl/ | The library's modules, each beside its tests |
+| edl/format.stet, edl/assignment.stet | What a text and a list mean, in the claims |
+| edl/words.stet, edl/writable.stet, edl/proofs/ | Lemmas, which aren't built |
 | hosts/cpp/ | The C++ header, the small caller and the C++ tests |
 | test/hosts.sh | Builds and runs those, on the example and on a whole day's list |
