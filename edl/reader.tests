@@ -128,6 +128,11 @@ test "a bad line is refused with its number" {
   }
 }
 
+test "an event with something else in place of its spaces is refused" {
+  line = "002 X V C {one_second}".replace(" ", each("\u{a0}", ",", ";"))
+  expect refusal("001 X V C {one_second}\n{line}") == BadList { line: 2, reason: :bad_event }
+}
+
 test "the episode can't turn to drop-frame partway" {
   text = "1 X V C {one_second}\n2 X V C {one_second.replace(":", ";")}"
   expect refusal(text) == BadList { line: 2, reason: :bad_timecode(:not_drop_frame) }
