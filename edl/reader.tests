@@ -133,6 +133,22 @@ test "an event with something else in place of its spaces is refused" {
   expect refusal("001 X V C {one_second}\n{line}") == BadList { line: 2, reason: :bad_event }
 }
 
+// This doesn't go by format.stet, so it can tell if that takes an event for a comment too.
+test "an event is read or refused, whatever comes between its fields" (gaps: List<List<u8>>) {
+  var line = copy "002".bytes
+  for at, field in "X V C {one_second}".words().list() {
+    gap = gaps.get(at % max(gaps.size, 1)) else " ".bytes
+    line += concat([gap.filter(byte => byte is not '\n' | '\r'), field])
+  }
+
+  list = parse(concat(["001 X V C {one_second}\n", line]), :fps30) catch problem {
+    expect problem.line == 2
+    return
+  }
+
+  expect list.events.size == 2
+}
+
 test "the episode can't turn to drop-frame partway" {
   text = "1 X V C {one_second}\n2 X V C {one_second.replace(":", ";")}"
   expect refusal(text) == BadList { line: 2, reason: :bad_timecode(:not_drop_frame) }
