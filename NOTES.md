@@ -38,8 +38,9 @@ These hold too.
 
 - Titles, names and comments keep their bytes, in any encoding that extends ASCII. Blank lines and
   the spaces around a line aren't kept. Keywords and track letters are in capitals.
-- A line that isn't an event or a keyword is a comment, even without an asterisk, unless it begins
-  with a number or has four timecodes: that's taken for a damaged event, and refused.
+- A line that isn't an event or a keyword is a comment, even without an asterisk, unless its first
+  word is a number or it has four timecodes, whatever comes between them: that's taken for a damaged
+  event, and refused.
 - A comment belongs to the event above it, or to the list if it comes before them all. One under
   the cut of no frames that leads into a dissolve belongs to the dissolve.
 - The blanks before a comment's label are spaces, tabs or form feeds, as elsewhere in a list.

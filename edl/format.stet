@@ -4,7 +4,7 @@ part proofs/format
 
 import ./assignment { cut_comments }
 import ./list { EditList, Event, Source }
-import ./timecode { Timebase, frame_named, looks_like_timecode }
+import ./timecode { Timebase, frame_named, timecodes_in }
 import ./tracks { Track, are_letters, channel_names, is_channel, letters_name }
 
 // A text may begin with a byte order mark, and end with DOS's mark for the end of a file.
@@ -17,8 +17,7 @@ pub spec fn lines_of(text: [u8]) -> [[u8]] {
 pub type Kind = blank | title | frame_mode | channels | effect | event | comment
 
 pub spec fn kind_of(line: [u8]) -> Kind {
-  words = line.word_list()
-  first = words.first() else return :blank
+  first = line.word_list().first() else return :blank
   if line.starts_with("TITLE:") { return :title }
   if line.starts_with("FCM:") { return :frame_mode }
   if first == "AUD" { return :channels }
@@ -26,7 +25,7 @@ pub spec fn kind_of(line: [u8]) -> Kind {
   if first.starts_with("*") { return :comment }
 
   is_numbered = every byte in first { byte is '0'..='9' }
-  if is_numbered or words.count(looks_like_timecode) >= 4 { :event } else { :comment }
+  if is_numbered or timecodes_in(line) >= 4 { :event } else { :comment }
 }
 
 // An event's line, with the channels and comments that the lines under it add.

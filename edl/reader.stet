@@ -128,7 +128,7 @@ fn Reader.read_line(edit self, line_number: Int, line: [u8]) fails Reason {
     @read_audio_channels(words[1..])
   } else if first == "M2" or line.starts_with("SPLIT:") {
     fail :unsupported_effect
-  } else if is_event(words) {
+  } else if is_event(line, first) {
     @read_row(line_number, words)
   } else if edit @rows.last() is some(row) {
     row.comments.push(copy line)
@@ -139,10 +139,9 @@ fn Reader.read_line(edit self, line_number: Int, line: [u8]) fails Reason {
 
 // A comment needs no asterisk. But a line without one that has an event's four timecodes is a
 // damaged event, and taking that for a comment would lose its frames.
-fn is_event(words: [[u8]]) -> Bool {
-  first = words.first() else return false
-  if first.starts_with("*") { return false }
-  first.all(byte => byte.is_digit()) or words.count(timecode.is_well_formed) >= 4
+fn is_event(line: [u8], first_word: [u8]) -> Bool {
+  if first_word.starts_with("*") { return false }
+  first_word.all(byte => byte.is_digit()) or timecode.count_in(line) >= 4
 }
 
 fn Reader.read_frame_mode(edit self, mode: [u8]) fails Reason {

@@ -95,6 +95,15 @@ pub spec fn looks_like_timecode(text: [u8]) -> Bool {
   }
 }
 
+pub spec fn timecodes_in(text: [u8]) -> Int {
+  if text.size < 11 { return 0 }
+  if looks_like_timecode(text[..11]) {
+    1 + timecodes_in(text[11..])
+  } else {
+    timecodes_in(text[1..])
+  }
+}
+
 spec fn number_at(text: [u8], at: Int) -> Int {
   require 0 <= at < text.size - 1
 
@@ -204,10 +213,24 @@ fn push_two_digits(edit text: Text, number: Field) {
   text.push('0' + u8(number % 10))
 }
 
-pub fn is_well_formed(text: [u8]) -> Bool {
-  claim result == looks_like_timecode(text)
+// Counts the timecodes anywhere in a text, whatever comes between them.
+pub fn count_in(text: [u8]) -> Int {
+  claim result == timecodes_in(text)
 
-  Timecode.from_text(text) is not none
+  var count = 0, at = 0
+  while at + 11 <= text.size {
+    invariant 0 <= count <= at <= text.size
+    invariant count + timecodes_in(text[at..]) == timecodes_in(text)
+
+    if Timecode.from_text(text[at..at + 11]) is none {
+      at += 1
+    } else {
+      count += 1
+      at += 11
+    }
+  }
+
+  count
 }
 
 // Many lists write drop-frame with colons, so only a semicolon says anything about the timebase.
@@ -231,6 +254,16 @@ pub fn format(frame: Int, timebase: Timebase) -> Text {
 
   proof frames_come_back(frame, timebase)
   Timecode.from_frames(frame, timebase).to_text(timebase)
+}
+
+pub proof fn text_without_digits_adds_none(before: [u8], text: [u8]) {
+  require every byte in before { byte is not '0'..='9' }
+  claim timecodes_in(before + text) == timecodes_in(text)
+
+  if before.size > 0 {
+    text_without_digits_adds_none(before[1..], text)
+    prove (before + text)[1..] == before[1..] + text
+  }
 }
 
 pub proof fn frames_come_back(frame: Int, timebase: Timebase) {

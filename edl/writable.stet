@@ -138,6 +138,8 @@ proof fn relabelled_is_a_comment(comment: [u8]) {
       prove line == "FROM".bytes + (" ".bytes + name)
       words.begins_with_word("TO", " ".bytes + name)
       words.begins_with_word("FROM", " ".bytes + name)
+      timecode.text_without_digits_adds_none("TO ", name)
+      timecode.text_without_digits_adds_none("FROM ", name)
     }
   }
 }
