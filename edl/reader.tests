@@ -64,6 +64,17 @@ test "any system's line ends are read" {
   expect refusal("{text}002") == BadList { line: 3, reason: :bad_event }
 }
 
+test "two files that were joined are refused, whichever marks they had" {
+  marks = each("\u{feff}", "\u{1a}", "\u{1a}\u{feff}")
+  list = "TITLE: T\n001 X V C {one_second}\n"
+  expect refusal("{list}{marks}{list}") == BadList { line: 3, reason: :second_title }
+}
+
+test "the mark at a file's end isn't a comment, even if it's repeated or has a line end" {
+  text = "001 X V C {one_second}\r\n\u{1a}{each("\r\n", "\u{1a}\u{1a}")}"
+  expect parse(text, :fps30).events[0].comments.is_empty()
+}
+
 test "a title that isn't UTF-8 keeps its bytes" {
   expect parse(concat(["TITLE: a", [0xf1], "o"]), :fps24).title == ['a', 0xf1, 'o']
 }
