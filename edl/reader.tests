@@ -75,6 +75,32 @@ test "the mark at a file's end isn't a comment, even if it's repeated or has a l
   expect parse(text, :fps30).events[0].comments.is_empty()
 }
 
+table Mark    | text: Str {
+  byte_order  | "\u{feff}"
+  end_of_file | "\u{1a}"
+  blank       | " "
+}
+
+test "what can't be seen before a line doesn't change what the list means" (marks: List<Mark>) {
+  lines = [
+    "TITLE: T",
+    "FCM: DROP FRAME",
+    "* nota",
+    "001 X V C {one_second}",
+    "AUD 3",
+    "",
+    each("toma 2", "TITLE: U", "M2 X 059.9 00:00:00:00", "SPLIT: AUDIO DELAY= 00:00:00:05"),
+  ]
+  at = each(0..lines.size)
+  before = lines[..at].map(line => "{line}\n").join("")
+  after = lines[at..].join("\n")
+  marked = before + marks.map(mark => mark.text).join("") + after
+  expect refusal(marked) == refusal(before + after)
+  if refusal(marked) is none {
+    expect parse(marked, :fps30) == parse(before + after, :fps30)
+  }
+}
+
 test "a title that isn't UTF-8 keeps its bytes" {
   expect parse(concat(["TITLE: a", [0xf1], "o"]), :fps24).title == ['a', 0xf1, 'o']
 }
