@@ -44,8 +44,8 @@ These hold too.
 - A comment belongs to the event above it, or to the list if it comes before them all. One under
   the cut of no frames that leads into a dissolve belongs to the dissolve.
 - The blanks before a comment's label are spaces, tabs or form feeds, as elsewhere in a list.
-- Lines may end in LF, CR LF or CR. A byte order mark at the start and a DOS end-of-file mark at the
-  end are ignored, and a line with a zero byte is refused.
+- Lines may end in LF, CR LF or CR. Byte order marks and DOS end-of-file marks are ignored at the
+  start of any line, as is an end-of-file mark at the text's end. A line with a zero byte is refused.
 - An AUD line adds its channels to the event line above it. If that's a dissolve, the line before it
   gets them too, provided that it has the same number, ends where the dissolve starts, and is on the
   same tracks so far.

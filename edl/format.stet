@@ -7,11 +7,21 @@ import ./list { EditList, Event, Source }
 import ./timecode { Timebase, frame_named, timecodes_in }
 import ./tracks { Track, are_letters, channel_names, is_channel, letters_name }
 
-// A text may begin with a byte order mark, and end with DOS's mark for the end of a file.
+// A text may end with DOS's mark for the end of a file.
 pub spec fn lines_of(text: [u8]) -> [[u8]] {
-  unmarked = text.strip_prefix("\u{feff}") else text
-  body = unmarked.strip_suffix("\u{1a}") else unmarked
+  body = text.strip_suffix("\u{1a}") else text
   body.replace("\r\n", "\n").replace("\r", "\n").parts('\n')
+}
+
+// Any line may begin with that mark or a byte order mark. They mean no more than its blanks do.
+pub spec fn content_of(line: [u8]) -> [u8] {
+  decreases line.size
+
+  if after_mark(line.trim()) is some(rest) { content_of(rest) } else { line.trim() }
+}
+
+pub spec fn after_mark(text: [u8]) -> [u8]? {
+  text.strip_prefix("\u{feff}") else text.strip_prefix("\u{1a}")
 }
 
 pub type Kind = blank | title | frame_mode | channels | effect | event | comment
@@ -75,7 +85,7 @@ pub spec data Listing {
 pub spec fn listing_of(lines: [[u8]], given: Timebase) -> Listing? {
   last = lines.last() else return Listing { timebase: given }
   above = try listing_of(lines[..lines.size - 1], given)
-  above.with_line(lines.size, last.trim())
+  above.with_line(lines.size, content_of(last))
 }
 
 pub spec fn Listing.with_line(self, number: Int, line: [u8]) -> Listing? {
@@ -298,8 +308,8 @@ pub spec fn has_unsound_entry(entries: [Entry], line: Int) -> Bool {
 
 // The record frames that an event's line fills, if it fills any. No other line has a say in this.
 pub spec fn frames_filled(line: [u8], timebase: Timebase) -> (Int, Int)? {
-  words = line.trim().word_list()
-  if kind_of(line.trim()) != :event or words.size < 2 { return none }
+  words = content_of(line).word_list()
+  if kind_of(content_of(line)) != :event or words.size < 2 { return none }
 
   start = try frame_named(words[words.size - 2], timebase)
   end = try frame_named(words[words.size - 1], timebase)

@@ -77,7 +77,7 @@ pub fn parse(text: [u8], timebase: Timebase) -> EditList fails BadList {
   for index, line in lines {
     invariant format.listing_of(lines[..index], timebase) is some(listing) and reader.holds(listing)
 
-    reader.read_line(index + 1, line.trim()) catch reason {
+    reader.read_line(index + 1, without_margins(line)) catch reason {
       proof format.stays_refused(lines, index + 1, timebase)
       fail BadList { line: index + 1, reason }
     }
@@ -99,9 +99,21 @@ const byte_order_mark: [u8] = [0xef, 0xbb, 0xbf]
 const dos_end_of_file: [u8] = [0x1a]
 
 fn with_plain_line_ends(text: [u8]) -> List<u8> {
-  unmarked = text.strip_prefix(byte_order_mark) else text
-  body = unmarked.strip_suffix(dos_end_of_file) else unmarked
+  body = text.strip_suffix(dos_end_of_file) else text
   body.replace("\r\n", "\n").replace("\r", "\n")
+}
+
+// Where files were joined, their marks begin a line in the middle, and mustn't hide its keyword.
+fn without_margins(line: [u8]) -> [u8] {
+  claim result == format.content_of(line)
+
+  var text = line.trim()
+  loop {
+    invariant text.trim() == text and format.content_of(text) == format.content_of(line)
+
+    rest = text.strip_prefix(byte_order_mark) else text.strip_prefix(dos_end_of_file)
+    text = (rest else return text).trim()
+  }
 }
 
 fn Reader.read_line(edit self, line_number: Int, line: [u8]) fails Reason {

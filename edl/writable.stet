@@ -1,17 +1,17 @@
 // Says what a list may hold, so that it can be written and read again. None of it is built.
 
 import ./assignment { cut_comment, cut_comments }
-import ./format { Entry, Listing, kind_of }
+import ./format { Entry, Listing, after_mark, content_of, kind_of }
 import ./list { Event, Source }
 import ./timecode { Timebase }
 import ./tracks
 import ./words { has_no_break, is_line, is_word }
 
-// It mustn't be taken for an event or a keyword.
+// It mustn't be taken for an event or a keyword, or lose a mark at its start.
 pub spec fn is_comment(text: [u8]) -> Bool {
   opaque
 
-  is_line(text) and kind_of(text) == :comment
+  is_line(text) and after_mark(text) is none and kind_of(text) == :comment
 }
 
 pub spec fn are_comments(comments: [[u8]]) -> Bool {
@@ -61,8 +61,7 @@ pub proof fn what_is_read(text: [u8], given: Timebase, listing: Listing, events:
   )
   claim is_list(listing.title else [], listing.timebase, listing.comments, events)
 
-  unmarked = text.strip_prefix("\u{feff}") else text
-  body = (unmarked.strip_suffix("\u{1a}") else unmarked).replace("\r\n", "\n")
+  body = (text.strip_suffix("\u{1a}") else text).replace("\r\n", "\n")
   words.parts_have_no_break(body.replace("\r", "\n"))
   lines_give_a_listing(format.lines_of(text), given)
 
@@ -85,16 +84,27 @@ proof fn lines_give_a_listing(lines: [[u8]], given: Timebase) {
 
   if lines.size > 0 {
     lines_give_a_listing(lines[..lines.size - 1], given)
-    line = lines[lines.size - 1]
+    line = content_of(lines[lines.size - 1])
+    content_is_a_line(lines[lines.size - 1])
     if format.listing_of(lines[..lines.size - 1], given) is some(above)
-        and above.with_line(lines.size, line.trim()) is some(next) {
-      line_keeps_a_listing(above, lines.size, line.trim(), next, given.rate)
+        and above.with_line(lines.size, line) is some(next) {
+      line_keeps_a_listing(above, lines.size, line, next, given.rate)
     }
   }
 }
 
+proof fn content_is_a_line(line: [u8]) {
+  require has_no_break(line)
+  decreases line.size
+  claim after_mark(content_of(line)) is none
+  claim if not content_of(line).has(0) { is_line(content_of(line)) }
+
+  if after_mark(line.trim()) is some(rest) { content_is_a_line(rest) }
+}
+
 proof fn line_keeps_a_listing(above: Listing, number: Int, line: [u8], next: Listing, rate: Int) {
-  require is_listing(above, rate), is_line(line), above.with_line(number, line) == next
+  require is_listing(above, rate), is_line(line), after_mark(line) is none
+  require above.with_line(number, line) == next
   claim is_listing(next, rate)
 
   match kind_of(line) {

@@ -39,24 +39,24 @@ proof fn entries_have_every_line(lines: [[u8]], given: Timebase, timebase: Timeb
 }
 
 proof fn line_adds_its_frames(above: Listing, number: Int, line: [u8]) {
-  claim if above.with_line(number, line.trim()) is some(next) {
+  claim if above.with_line(number, content_of(line)) is some(next) {
     if not above.entries.is_empty() {
       next.timebase == above.timebase and not next.entries.is_empty()
     }
   }
 
-  claim if above.with_line(number, line.trim()) is some(next) {
-    if next.entries.is_empty() { kind_of(line.trim()) != :event }
+  claim if above.with_line(number, content_of(line)) is some(next) {
+    if next.entries.is_empty() { kind_of(content_of(line)) != :event }
   }
 
-  claim if above.with_line(number, line.trim()) is some(next) {
+  claim if above.with_line(number, content_of(line)) is some(next) {
     next.entries.filter_map(entry => entry.frames_filled())
       == above.entries.filter_map(entry => entry.frames_filled())
         + if frames_filled(line, next.timebase) is some(span) { [span] } else { [] }
   }
 
-  if above.with_line(number, line.trim()) is some(next) {
-    if kind_of(line.trim()) != :event { same_frames(above.entries, next.entries) }
+  if above.with_line(number, content_of(line)) is some(next) {
+    if kind_of(content_of(line)) != :event { same_frames(above.entries, next.entries) }
   }
 }
 

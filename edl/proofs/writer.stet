@@ -52,7 +52,7 @@ proof fn finds_the_lines(lines: [[u8]], listing: Listing) {
 }
 
 proof fn reads_one_more(lines: [[u8]], above: Listing, line: [u8], next: Listing) {
-  require say(lines, above), words.is_line(line)
+  require say(lines, above), words.is_line(line), format.after_mark(line) is none
   require above.with_line(lines.size + 1, line) == next, next.timebase == above.timebase
   claim say(lines + [line], next) and listing_in(lines + [line], next.timebase) == next
 }
