@@ -92,6 +92,12 @@ error=$(
 [ "$status" = 1 ]
 [ "$error" = "cut_reels: can't write $work/full/reel-1.edl" ]
 
+# So is a report that can't be printed, or its gaps and overlaps would go unseen.
+status=0
+"$work/cut_reels" 30 examples/episode.edl "$work/unseen" >/dev/full 2>"$work/error" || status=$?
+[ "$status" = 1 ]
+echo "cut_reels: can't write the report" | diff - "$work/error"
+
 # An event for every frame of a drop-frame day, numbered by counting. The reels have to hold the
 # same lines, with no gap or overlap reported.
 awk 'BEGIN {
