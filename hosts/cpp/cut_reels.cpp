@@ -88,6 +88,7 @@ int main(int argc, char **argv) try {
 
   print_flaws(list);
   write_reels(list, wanted, argv[3]);
+  if (!std::cout.flush()) throw std::runtime_error("can't write the report");
 } catch (const std::exception &error) {
   std::cerr << "cut_reels: " << error.what() << '\n';
   return 1;
