@@ -234,6 +234,12 @@ test "an AUD line serves the line before only if they're one event" {
     == [[:video], [:video, :audio(3)]]
 }
 
+// This is done in a moment, unless each line costs more than the one before.
+test "an AUD line may be repeated any number of times" {
+  text = "{lead}\n002 NEW V D 012 {one_second}\n" + "AUD 3 4\n".repeat(100_000)
+  expect parse(text, :fps24).events.map(event => event.tracks) == [[:video, :audio(3), :audio(4)]]
+}
+
 expect refusal("TITLE: T\nAUD 3") == BadList { line: 2, reason: :bad_tracks }
 
 test "a cut of no frames is refused unless a dissolve follows" {
