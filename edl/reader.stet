@@ -20,6 +20,8 @@ type Row {
   transition: Transition,
   comments: List<List<u8>> = [],
 } where start <= end
+  // Each AUD line goes through the tracks, so repeats mustn't pile up in them.
+  claim every track: Track { @tracks.count(other => other == track) <= 1 }
 
 type Transition = cut | dissolve(Int)
 
