@@ -206,7 +206,15 @@ fn Row.add_channels(edit self, channels: [[u8]]) {
     if (old self).is_read_from(entry) { @is_read_from(entry.with_channels(channels)) }
   }
 
-  @tracks.extend(channels.filter_map(tracks.parse_channel))
+  added = channels.filter_map(tracks.parse_channel)
+  for at, channel in added {
+    invariant identical(self, Row { ..old self, tracks: @tracks })
+    invariant every track: Track {
+      @tracks.has(track) == ((old @tracks).has(track) or added[..at].has(track))
+    }
+
+    @tracks.push_unique(channel)
+  }
 }
 
 fn is_one_event(first: Row, second: Row) -> Bool {
