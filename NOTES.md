@@ -1,7 +1,22 @@
 # Notes
 
 ## Open questions
-None.
+1. **Should a clip's name be copied between a cut and the dissolve that carries on from it?** Today
+   a name counts only for the event that it stands under, since the owner said that the comments of
+   cuts, and of the part that has the dissolve, stay. So a reel can have an AX with no name, though
+   the episode named that clip:
+   - If a dissolve's first line has frames, and FROM CLIP NAME stands only under its second line,
+     a reel that ends before the dissolve doesn't name the first line's clip. With a dissolve of no
+     frames, that name is dropped as the list is read.
+   - If a dissolve has only TO CLIP NAME, a reel that begins with it doesn't name what fades out.
+
+   The alternative is to copy the FROM comments to whichever of the two has none.
+2. **Should an AUD line under a dissolve reach a cut with frames above it?** Today it does, if they
+   have the same number and tracks, so the whole cut gains those channels. The alternative is to
+   refuse the list unless the cut has an AUD line of its own.
+3. **Should there be a highest audio channel?** Today there's none, and the time grows as the square
+   of the number of different channels: 1,000 take 0.02 s, and 20,000 about 7 s. The alternative is
+   to refuse a channel above, say, 999.
 
 ## Rules that must always hold
 1. A timecode becomes a frame count and comes back unchanged, and so does a frame count.
@@ -13,8 +28,8 @@ None.
 5. Every gap and every overlap is reported, and nothing else is.
 6. A list that the library writes reads back the same, with its comments.
 7. A bad list is refused with its line number, and never crashes the studio's program.
-8. By the FROM and TO labels in its comments, each frame of a reel comes from the clip that the
-   episode named for it, and never from another.
+8. By the FROM and TO labels in its event's comments, each frame of a reel comes from the clip that
+   the episode named for it, and never from another.
 
 ## Other rules
 The owner has decided these, on which SPEC.md is silent.
@@ -45,7 +60,8 @@ These hold too.
   the cut of no frames that leads into a dissolve belongs to the dissolve.
 - The blanks before a comment's label are spaces, tabs or form feeds, as elsewhere in a list.
 - Lines may end in LF, CR LF or CR. Byte order marks and DOS end-of-file marks are ignored at the
-  start of any line, as is an end-of-file mark at the text's end. A line with a zero byte is refused.
+  start of any line, as is an end-of-file mark at the text's end. A line with a zero byte is
+  refused.
 - An AUD line adds its channels to the event line above it. If that's a dissolve, the line before it
   gets them too, provided that it has the same number, ends where the dissolve starts, and is on the
   same tracks so far.
@@ -64,6 +80,8 @@ These hold too.
   once for each track, against the one that lasts longest.
 - Boundaries have to rise, and each needs some of the episode on both sides. A list with no events
   can't be cut into reels. Gaps and overlaps don't stop a cut, and are kept as they are.
+- A boundary in an opening or closing dissolve may move to the episode's start or end. The first or
+  last reel is then empty, and is still returned.
 - A reel's title is the episode's with " REEL n" after it, and it has the list's own comments. Both
   parts of an event that's cut in two have its number and its comments, except that a part
   after a dissolve has a cut's comments, as README.md says.

@@ -71,7 +71,8 @@ reel, and to a dissolve of no frames when it's read.
 - Other comments, and the order of all, stay. So do all comments of the part that has the dissolve,
   and of events that were cuts already.
 
-No other comment is interpreted.
+No other comment is interpreted, and no name is copied from one event to another. So a clip that's
+named only under a neighboring event has no name in a reel without that event (see NOTES.md).
 
 ## What's proved
 These hold for every input. Running out of memory, or passing the library a value that its header
@@ -95,8 +96,8 @@ rules out, still ends the process.
   often as the list does, and no others: the same track, record frame, source and source frame, and
   in a dissolve the same outgoing frame and step. Each reel has just those between its start and its
   end.
-- **Clip names.** By the labels above, each frame of a reel has exactly the clip names that the list
-  gave it, and so has the frame that fades out in a dissolve.
+- **Clip names.** By the labels above, each frame of a reel has exactly the clip names that its own
+  event's comments gave it in the list, and so has the frame that fades out in a dissolve.
 - **Gaps and overlaps.** The report covers exactly the frames that a track in use leaves empty
   between the list's first frame and its last, and those that a track fills more than once. It's in
   order of time.
@@ -109,6 +110,8 @@ project too, and none is an export from an editing program.
 
 These are only tested, by examples, damaged input and generated lists:
 
+- That a damaged event isn't taken for a comment, and that a file's marks hide no keyword. The
+  proofs take edl/format.stet's word for what kind each line is.
 - The reason that a refusal gives, its words, and which boundary it names.
 - The layout of the written text: its columns, its blank lines, its choice of track letters, and
   when a dissolve gets a cut of no frames before it.

@@ -122,6 +122,33 @@ test "the black after a fade names no clip" {
   expect outline(cut_at(edits, ["01:00:30:00"])[1]) == ["C 00:10:10:00\n* toma 2"]
 }
 
+// The next two show what the first question in NOTES.md is about.
+test "a cut with frames gets no name from the dissolve that carries on from it" {
+  text = """
+    001  AX  V  C      00:00:00:00 00:00:20:00 01:00:00:00 01:00:20:00
+    001  AX  V  D 030  00:10:00:00 00:10:20:00 01:00:20:00 01:00:40:00
+    {street_to_kitchen}
+    """
+  expect cut_at(parse(text, :fps30), ["01:00:20:00"]).map(outline)
+    == [["C 00:00:00:00\n"], ["D 00:10:00:00\n{street_to_kitchen}"]]
+}
+
+test "a dissolve gets no name from the cut that it carries on from" {
+  to_kitchen = "* TO CLIP NAME: cocina.mov"
+  expect cut_at(parse(chapter + to_kitchen, :fps30), ["01:00:20:00"]).map(outline)
+    == [["C 00:00:00:00\n{street}"], ["D 00:10:00:00\n{to_kitchen}"]]
+}
+
+test "a boundary that moves to the episode's start or end leaves an empty reel there" {
+  text = """
+    001  BL  V  C      00:00:00:00 00:00:00:00 01:00:00:00 01:00:00:00
+    001  AX  V  D 030  00:10:00:00 00:10:20:00 01:00:00:00 01:00:20:00
+    002  BL  V  D 030  00:00:00:00 00:00:01:00 01:00:20:00 01:00:21:00
+    """
+  expect cut_at(parse(text, :fps30), ["01:00:00:05", "01:00:20:25"]).map(reel => events(reel).size)
+    == [0, 2, 0]
+}
+
 test "only a label in capitals at the start of a comment counts, and other bytes stay" {
   year = each(copy "Año 2".bytes, concat(["A", [0xf1], "o 2"]))
   others = "\n* to clip name: x\n* NOTE FROM FILE: y\nEFFECTS NAME IS CROSS DISSOLVE"
