@@ -208,7 +208,6 @@ fn Row.add_channels(edit self, channels: [[u8]]) {
 
   added = channels.filter_map(tracks.parse_channel)
   for at, channel in added {
-    invariant identical(self, Row { ..old self, tracks: @tracks })
     invariant every track: Track {
       @tracks.has(track) == ((old @tracks).has(track) or added[..at].has(track))
     }

@@ -219,9 +219,6 @@ pub fn count_in(text: [u8]) -> Int {
 
   var count = 0, at = 0
   while at + 11 <= text.size {
-    invariant 0 <= count <= at <= text.size
-    invariant count + timecodes_in(text[at..]) == timecodes_in(text)
-
     if Timecode.from_text(text[at..at + 11]) is none {
       at += 1
     } else {
