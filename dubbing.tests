@@ -71,22 +71,25 @@ const chapter = """
   """
 
 const street = "* FROM CLIP NAME: calle.mov"
-const street_to_kitchen = "{street}\n* TO CLIP NAME: cocina.mov\n* toma 2"
-const kitchen = "* FROM CLIP NAME: cocina.mov\n* toma 2"
+const to_kitchen = "* TO CLIP NAME: cocina.mov"
+const from_kitchen = "* FROM CLIP NAME: cocina.mov"
+const street_to_kitchen = "{street}\n{to_kitchen}\n* toma 2"
+const kitchen = "{from_kitchen}\n* toma 2"
 
 fn cut_at(edits: EditList, timecodes: [Str]) -> List<EditList> {
-  split(edits, timecodes.map(text => timecode_to_frames(text, :fps30))).map(reel => reel.edits)
+  boundaries = timecodes.map(text => timecode_to_frames(text, edits.timebase))
+  split(edits, boundaries).map(reel => reel.edits)
 }
 
 // Describes each event by its transition, its first source frame and its comments. The list's text
 // has to say the same.
 fn outline(edits: EditList) -> List<Text> {
-  expect parse(write(edits), :fps30) == edits
+  expect parse(write(edits), edits.timebase) == edits
 
   events(edits).map(event => {
     transition = if event.dissolve is none { "C" } else { "D" }
     lines = event.comments.map(comment => comment.utf8_lossy()).join("\n")
-    "{transition} {frames_to_timecode(event.source.frame, :fps30)}\n{lines}"
+    "{transition} {frames_to_timecode(event.source.frame, edits.timebase)}\n{lines}"
   })
 }
 
@@ -122,19 +125,17 @@ test "the black after a fade names no clip" {
   expect outline(cut_at(edits, ["01:00:30:00"])[1]) == ["C 00:10:10:00\n* toma 2"]
 }
 
-// The next two show what the first question in NOTES.md is about.
-test "a cut with frames gets no name from the dissolve that carries on from it" {
+test "a cut with frames gets its name from the dissolve that carries on from it" {
   text = """
     001  AX  V  C      00:00:00:00 00:00:20:00 01:00:00:00 01:00:20:00
     001  AX  V  D 030  00:10:00:00 00:10:20:00 01:00:20:00 01:00:40:00
     {street_to_kitchen}
     """
   expect cut_at(parse(text, :fps30), ["01:00:20:00"]).map(outline)
-    == [["C 00:00:00:00\n"], ["D 00:10:00:00\n{street_to_kitchen}"]]
+    == [["C 00:00:00:00\n{street}"], ["D 00:10:00:00\n{street_to_kitchen}"]]
 }
 
-test "a dissolve gets no name from the cut that it carries on from" {
-  to_kitchen = "* TO CLIP NAME: cocina.mov"
+test "a dissolve gets no name from above the cut of no frames that leads into it" {
   expect cut_at(parse(chapter + to_kitchen, :fps30), ["01:00:20:00"]).map(outline)
     == [["C 00:00:00:00\n{street}"], ["D 00:10:00:00\n{to_kitchen}"]]
 }
@@ -163,6 +164,53 @@ test "a dissolve of no frames is read and written with a cut's comments" {
   edits = parse(chapter.replace("D 030", "D 000") + street_to_kitchen, :fps30)
   expect outline(edits) == ["C 00:00:00:00\n{street}", "C 00:10:00:00\n{kitchen}"]
   expect write(edits).replace("\r\n", "\n").ends_with("01:00:40:00\n{kitchen}\n")
+}
+
+const cut_line = "001 AX V C     00:00:00:00 00:00:10:00 01:00:00:00 01:00:10:00"
+const lead_line = "001 AX V C     00:00:10:00 00:00:10:00 01:00:10:00 01:00:10:00"
+const mix_line = "001 AX V D 024 00:01:00:00 00:01:10:00 01:00:10:00 01:00:20:00"
+const fade_line = "002 BL V D 024 00:00:00:00 00:00:01:00 01:00:20:00 01:00:21:00"
+
+fn list_of(lines: [Str]) -> EditList { parse(lines.join("\n"), :fps24) }
+
+test "a reel that ends before a dissolve names the clip that only the dissolve named" {
+  edits = list_of([cut_line, mix_line, street_to_kitchen])
+  expect cut_at(edits, ["01:00:05:00"]).map(outline) == [
+    ["C 00:00:00:00\n{street}"],
+    ["C 00:00:05:00\n{street}", "D 00:01:00:00\n{street_to_kitchen}"],
+  ]
+}
+
+test "a dissolve of no frames gives its names to the line above before it loses them" {
+  edits = list_of([cut_line, mix_line.replace("D 024", "D 000"), street_to_kitchen])
+  expect outline(edits) == ["C 00:00:00:00\n{street}", "C 00:01:00:00\n{kitchen}"]
+}
+
+test "a reel that opens on a dissolve names what fades out, whatever the lines' numbers" {
+  names = "{street}\nFROM FILE: /calle.mov"
+  edits = list_of([cut_line, "* toma 1", names, mix_line.replace("001", "002"), to_kitchen])
+  expect cut_at(edits, ["01:00:10:05"]).map(outline)
+    == [["C 00:00:00:00\n* toma 1\n{names}"], ["D 00:01:00:00\n{names}\n{to_kitchen}"]]
+}
+
+test "a dissolve's TO is the FROM of the dissolve below it" {
+  edits = list_of([cut_line, mix_line, street_to_kitchen, fade_line])
+  expect outline(cut_at(edits, ["01:00:20:00"])[1]) == ["D 00:00:00:00\n{from_kitchen}"]
+}
+
+test "a dissolve's FROM is the TO of the dissolve above it, and two names that differ both stay" {
+  (a, b) = ("* FROM CLIP: a", "* FROM CLIP NAME: b")
+  edits = list_of([cut_line, a, mix_line, b, fade_line, from_kitchen])
+  expect outline(edits)
+    == ["C 00:00:00:00\n{a}", "D 00:01:00:00\n{b}\n{to_kitchen}", "D 00:00:00:00\n{from_kitchen}"]
+  expect outline(cut_at(edits, ["01:00:15:00"])[1])[0] == "C 00:01:05:00\n{from_kitchen}"
+}
+
+test "no name is copied across a cut of no frames, even once the list is written and read back" {
+  expect outline(list_of([cut_line, street, lead_line, mix_line, to_kitchen]))
+    == ["C 00:00:00:00\n{street}", "D 00:01:00:00\n{to_kitchen}"]
+  expect outline(list_of([cut_line, lead_line, mix_line, street]))
+    == ["C 00:00:00:00\n", "D 00:01:00:00\n{street}"]
 }
 
 table Margin | bytes: [u8] | allows_label: Bool {
