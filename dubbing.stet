@@ -76,6 +76,9 @@ export fn parse(text: [u8], timebase: Timebase) -> EditList fails BadList {
     format.no_line_is_lost(text, timebase, result)
   }
 
+  // **No clip loses its name, or gets another's.** `split` keeps the names of every frame.
+  claim if succeeds { format.names_every_clip(text, timebase, result) }
+
   reader.parse(text, timebase)
 }
 

@@ -2,7 +2,7 @@
 
 part proofs/format
 
-import ./assignment { cut_comments }
+import ./assignment { cut_comments, from_clip, playing_clip, to_clip }
 import ./list { EditList, Event, Source }
 import ./timecode { Timebase, frame_named, timecodes_in }
 import ./tracks { Track, are_letters, channel_names, is_channel, letters_name }
@@ -320,4 +320,44 @@ pub spec fn frames_filled(line: [u8], timebase: Timebase) -> (Int, Int)? {
 pub spec fn has_every_line(text: [u8], list: EditList) -> Bool {
   list.events.map(event => (Int(event.start), Int(event.end)))
     == lines_of(text).filter_map(line => frames_filled(line, list.timebase))
+}
+
+// A dissolve's comments may be under either of its lines.
+pub spec fn own_comments(entries: [Entry], at: Int) -> [[u8]] {
+  if not 0 <= at < entries.size { return [] }
+  (if is_lead(entries, at - 1) { entries[at - 1].comments } else { [] }) + entries[at].comments
+}
+
+// The entry is a dissolve from a line with frames, so it fades out the clip that that line plays.
+pub spec fn shares_clip(entries: [Entry], at: Int) -> Bool {
+  0 < at < entries.size
+    and entries[at].dissolve_frames is not none
+    and entries[at - 1].record_in != entries[at - 1].record_out
+}
+
+// What an entry's own comments call the clip that it plays.
+pub spec fn own_clip(entries: [Entry], at: Int) -> [[u8]] {
+  is_cut = entries.get(at)?.dissolve_frames is none
+  if is_cut { from_clip(own_comments(entries, at)) } else { to_clip(own_comments(entries, at)) }
+}
+
+// A line's own names for a clip come first. If it has none, it has those of the line that shares
+// the clip.
+pub spec fn names_clips(entries: [Entry], at: Int, event: Event) -> Bool {
+  playing = own_clip(entries, at)
+  fading = from_clip(own_comments(entries, at))
+  below = if shares_clip(entries, at + 1) { from_clip(own_comments(entries, at + 1)) } else { [] }
+  above = if shares_clip(entries, at) { own_clip(entries, at - 1) } else { [] }
+  playing_clip(event) == (if playing.is_empty() { below } else { playing })
+    and if event.dissolve is not none {
+      from_clip(event.comments) == if fading.is_empty() { above } else { fading }
+    }
+}
+
+// Each event has just the names that the text gives the clips that it plays and fades out.
+pub spec fn names_every_clip(text: [u8], given: Timebase, list: EditList) -> Bool {
+  entries = listing_of(lines_of(text), given)?.entries else return false
+  positions = event_positions(entries, entries.size)
+  list.events.size == positions.size
+    and every index, at in positions { names_clips(entries, at, list.events[index]) }
 }
