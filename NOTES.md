@@ -1,20 +1,7 @@
 # Notes
 
 ## Open questions
-1. **Should a clip's name be copied between a cut and the dissolve that carries on from it?** Today
-   a name counts only for the event that it stands under, since the owner said that the comments of
-   cuts, and of the part that has the dissolve, stay. So a reel can have an AX with no name, though
-   the episode named that clip:
-   - If a dissolve's first line has frames, and FROM CLIP NAME stands only under its second line,
-     a reel that ends before the dissolve doesn't name the first line's clip. With a dissolve of no
-     frames, that name is dropped as the list is read.
-   - If a dissolve has only TO CLIP NAME, a reel that begins with it doesn't name what fades out.
-
-   The alternative is to copy the FROM comments to whichever of the two has none.
-2. **Should an AUD line under a dissolve reach a cut with frames above it?** Today it does, if they
-   have the same number and tracks, so the whole cut gains those channels. The alternative is to
-   refuse the list unless the cut has an AUD line of its own.
-3. **Should there be a highest audio channel?** Today there's none, and the time grows as the square
+1. **Should there be a highest audio channel?** Today there's none, and the time grows as the square
    of the number of different channels: 1,000 take 0.02 s, and 20,000 about 7 s. The alternative is
    to refuse a channel above, say, 999.
 
@@ -28,8 +15,9 @@
 5. Every gap and every overlap is reported, and nothing else is.
 6. A list that the library writes reads back the same, with its comments.
 7. A bad list is refused with its line number, and never crashes the studio's program.
-8. By the FROM and TO labels in its event's comments, each frame of a reel comes from the clip that
-   the episode named for it, and never from another.
+8. Each frame of a reel comes from the clip that the episode named for it, and never from another.
+   Where a dissolve follows straight on from a line with frames, and either names the clip that they
+   share, every reel that plays or fades out that clip there names it.
 
 ## Other rules
 The owner has decided these, on which SPEC.md is silent.
@@ -63,8 +51,8 @@ These hold too.
   start of any line, as is an end-of-file mark at the text's end. A line with a zero byte is
   refused.
 - An AUD line adds its channels to the event line above it. If that's a dissolve, the line before it
-  gets them too, provided that it has the same number, ends where the dissolve starts, and is on the
-  same tracks so far.
+  gets them too, even one with frames, provided that it has the same number, ends where the dissolve
+  starts, and is on the same tracks so far.
 - A refusal names the first line that can't be read. An event that has no frames or no tracks, or a
   dissolve that doesn't fit, is named only if every line can be.
 - A source's name is one word, and its timecodes have to span as many frames as the record's.
@@ -75,6 +63,8 @@ These hold too.
   is a cut. An event with no frames is refused, unless it's the cut that leads into a dissolve.
 - Lists are written with CR LF, a semicolon in each drop-frame timecode, and an FCM line wherever
   the sources' mode changes. Events keep their numbers and their order, and names aren't shortened.
+- A dissolve is written with a cut of no frames before it, unless it carries on from the event
+  above, has that event's number, and either both or neither name the clip that they share.
 - Each track that a list uses is checked from the list's earliest frame to its latest, so a track
   that starts late or stops early has a gap. An event that overlaps several earlier ones is reported
   once for each track, against the one that lasts longest.

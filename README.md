@@ -68,11 +68,28 @@ reel, and to a dissolve of no frames when it's read.
   byte stays.
 - A label counts only in capitals, as spelled here, at the start of the comment, after its asterisk
   and any blanks if it has those.
-- Other comments, and the order of all, stay. So do all comments of the part that has the dissolve,
-  and of events that were cuts already.
+- Other comments, and the order of all, stay. Cutting changes no comment of the part that has the
+  dissolve, or of an event that was a cut already.
 
-No other comment is interpreted, and no name is copied from one event to another. So a clip that's
-named only under a neighboring event has no name in a reel without that event (see NOTES.md).
+When the event line above a dissolve has frames, the clip that it plays is the one that fades out,
+whatever their numbers. If just one of the two names that clip, the other gets those comments too,
+as the list is read. If both do, nothing is copied, even if the names differ.
+
+- The line above names it by FROM comments if it's a cut, and by TO comments if it's a dissolve. A
+  dissolve of no frames counts as the cut that it becomes. The dissolve below names it by FROM
+  comments. Any one of the labels above is a name.
+- All of those comments are copied, in their order. The line above gets them after its own, and the
+  dissolve below gets them before its own.
+- In a copy, FROM and TO are swapped where that's needed to name the same clip. Every other byte
+  stays.
+- A dissolve of no frames gives its names to the line above before it loses them.
+
+**Nothing is copied across a cut of no frames.** That line brings in a source of its own, and where
+every source is AX, it would be a guess that it's the clip that played before. So a clip that's
+named on just one side of such a line has no name on the other. The written text has such a line
+wherever it needs one to read back the same.
+
+No other comment is interpreted or copied.
 
 ## What's proved
 These hold for every input. Running out of memory, or passing the library a value that its header

@@ -67,6 +67,15 @@ pub spec fn cut_comments(comments: [[u8]]) -> [[u8]] { comments.filter_map(cut_c
 
 pub spec fn cut_comment(comment: [u8]) -> [u8]? {
   if name_after("FROM ", comment) is not none { return none }
-  name = name_after("TO ", comment) else return comment
-  comment[..comment.size - name.size - "TO ".size] + "FROM ".bytes + name
+  copied_comment(comment, "TO ", "FROM ") else comment
+}
+
+// The comments whose label begins with `direction`, as they read with `new_direction` in its place.
+pub spec fn copied_comments(comments: [[u8]], direction: [u8], new_direction: [u8]) -> [[u8]] {
+  comments.filter_map(comment => copied_comment(comment, direction, new_direction))
+}
+
+pub spec fn copied_comment(comment: [u8], direction: [u8], new_direction: [u8]) -> [u8]? {
+  name = try name_after(direction, comment)
+  comment[..comment.size - name.size - direction.size] + new_direction + name
 }

@@ -2,7 +2,7 @@
 
 part proofs/format
 
-import ./assignment { cut_comments, from_clip, playing_clip, to_clip }
+import ./assignment { copied_comments, cut_comments, from_clip, playing_clip, to_clip }
 import ./list { EditList, Event, Source }
 import ./timecode { Timebase, frame_named, timecodes_in }
 import ./tracks { Track, are_letters, channel_names, is_channel, letters_name }
@@ -238,20 +238,58 @@ pub spec fn Entry.has_source_at(self, source: Source, frame: Int) -> Bool {
   source.name == @source_name and source.timebase == @source_timebase and source.frame == frame
 }
 
-// A dissolve fades out from where the line above left off, and its comments may be under either
-// line.
+// A dissolve fades out from where the line above left off.
 pub spec fn Entry.gives_transition(self, above: Entry?, event: Event) -> Bool {
-  frames = @dissolve_frames else return event.dissolve is none and event.comments == @comments
+  frames = @dissolve_frames else return event.dissolve is none
   before = above else return false
-  comments = if before.is_empty_cut() { before.comments + @comments } else { @comments }
-  if frames == 0 {
-    return event.dissolve is none and event.comments == cut_comments(comments)
-  }
+  if frames == 0 { return event.dissolve is none }
 
   event.dissolve is some(mix)
     and mix.frames == frames
     and before.has_source_at(mix.outgoing, before.source_out)
-    and event.comments == comments
+}
+
+// A dissolve's comments may be under either of its lines.
+pub spec fn own_comments(entries: [Entry], at: Int) -> [[u8]] {
+  if not 0 <= at < entries.size { return [] }
+  (if is_lead(entries, at - 1) { entries[at - 1].comments } else { [] }) + entries[at].comments
+}
+
+// The entry is a dissolve from a line with frames, so it fades out the clip that that line plays.
+pub spec fn shares_clip(entries: [Entry], at: Int) -> Bool {
+  0 < at < entries.size
+    and entries[at].dissolve_frames is not none
+    and entries[at - 1].record_in != entries[at - 1].record_out
+}
+
+// What an entry's own comments call the clip that it plays.
+pub spec fn own_clip(entries: [Entry], at: Int) -> [[u8]] {
+  is_cut = entries.get(at)?.dissolve_frames is none
+  if is_cut { from_clip(own_comments(entries, at)) } else { to_clip(own_comments(entries, at)) }
+}
+
+pub spec fn playing_label(entries: [Entry], at: Int) -> [u8] {
+  if entries.get(at)?.dissolve_frames is none { "FROM " } else { "TO " }
+}
+
+// A line that doesn't name a clip that it shares gets the other line's comments that do. A dissolve
+// of no frames then has a cut's comments.
+pub spec fn event_comments(entries: [Entry], at: Int) -> [[u8]] {
+  own = own_comments(entries, at)
+  before = if shares_clip(entries, at) and from_clip(own).is_empty() {
+    copied_comments(own_comments(entries, at - 1), playing_label(entries, at - 1), "FROM ")
+  } else {
+    []
+  }
+
+  after = if shares_clip(entries, at + 1) and own_clip(entries, at).is_empty() {
+    copied_comments(own_comments(entries, at + 1), "FROM ", playing_label(entries, at))
+  } else {
+    []
+  }
+
+  comments = before + own + after
+  if entries.get(at)?.dissolve_frames == 0 { cut_comments(comments) } else { comments }
 }
 
 // The positions of the entries that are events, among the first `count`.
@@ -261,7 +299,9 @@ pub spec fn event_positions(entries: [Entry], count: Int) -> [Int] {
 
 pub spec fn give_events(entries: [Entry], positions: [Int], events: [Event]) -> Bool {
   events.size == positions.size and every index, at in positions {
-    0 <= at < entries.size and entries[at].gives(entry_above(entries, at), events[index])
+    0 <= at < entries.size
+      and entries[at].gives(entry_above(entries, at), events[index])
+      and events[index].comments == event_comments(entries, at)
   }
 }
 
@@ -320,25 +360,6 @@ pub spec fn frames_filled(line: [u8], timebase: Timebase) -> (Int, Int)? {
 pub spec fn has_every_line(text: [u8], list: EditList) -> Bool {
   list.events.map(event => (Int(event.start), Int(event.end)))
     == lines_of(text).filter_map(line => frames_filled(line, list.timebase))
-}
-
-// A dissolve's comments may be under either of its lines.
-pub spec fn own_comments(entries: [Entry], at: Int) -> [[u8]] {
-  if not 0 <= at < entries.size { return [] }
-  (if is_lead(entries, at - 1) { entries[at - 1].comments } else { [] }) + entries[at].comments
-}
-
-// The entry is a dissolve from a line with frames, so it fades out the clip that that line plays.
-pub spec fn shares_clip(entries: [Entry], at: Int) -> Bool {
-  0 < at < entries.size
-    and entries[at].dissolve_frames is not none
-    and entries[at - 1].record_in != entries[at - 1].record_out
-}
-
-// What an entry's own comments call the clip that it plays.
-pub spec fn own_clip(entries: [Entry], at: Int) -> [[u8]] {
-  is_cut = entries.get(at)?.dissolve_frames is none
-  if is_cut { from_clip(own_comments(entries, at)) } else { to_clip(own_comments(entries, at)) }
 }
 
 // A line's own names for a clip come first. If it has none, it has those of the line that shares

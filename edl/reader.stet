@@ -1,8 +1,7 @@
 // Reads the text of a CMX 3600 list.
 
-import ./assignment { from_clip, playing_clip, to_clip }
 import ./format { Entry, Listing }
-import ./labels
+import ./labels { Label }
 import ./list { Dissolve, EditList, Event, Source }
 import ./problem { BadList, Reason }
 import ./timecode { Frame, Timebase }
@@ -316,7 +315,7 @@ fn to_events(rows: [Row], timebase: Timebase, entries: ProofOnly<List<Entry>>) -
 
     // Anywhere else, such a cut is refused, since it means that a dissolve's line has been lost.
     if row.is_only_a_lead() and rows.get(at + 1)?.transition is some(:dissolve(_)) { continue }
-    events.push(row.to_event(rows.get(at - 1)) catch reason {
+    events.push(row.to_event(rows.get(at - 1), event_comments(rows, at, entries)) catch reason {
       fail BadList { line: row.line, reason }
     })
   }
@@ -324,16 +323,46 @@ fn to_events(rows: [Row], timebase: Timebase, entries: ProofOnly<List<Entry>>) -
   events
 }
 
-// The clip that a line brings in. A dissolve's comments may stand under either of its two lines.
-spec fn Row.incoming_clip(self, previous: read Row?) -> [[u8]] {
-  if @transition is :cut {
-    from_clip(@comments)
-  } else if previous is some(lead) and lead.is_only_a_lead() {
-    to_clip(lead.comments + @comments)
+// Returns a line's comments, with the names that it lacks for a clip that it shares.
+fn event_comments(rows: [Row], at: Size, entries: ProofOnly<List<Entry>>) -> List<List<u8>> {
+  proved require at < rows.size, are_read_from(rows, entries)
+  claim result == format.event_comments(entries, at)
+
+  own = own_comments(rows, at)
+  label = rows[at].playing_label()
+  from_above = if shares_clip(rows, at) and not labels.has_name(own, :from) {
+    labels.copy_names(own_comments(rows, at - 1), rows[at - 1].playing_label(), :from)
   } else {
-    to_clip(@comments)
+    []
   }
+
+  from_below = if shares_clip(rows, at + 1) and not labels.has_name(own, label) {
+    labels.copy_names(rows[at + 1].comments, :from, label)
+  } else {
+    []
+  }
+
+  comments = from_above + own + from_below
+  if rows[at].transition == :dissolve(0) { labels.for_cut(comments) } else { comments }
 }
+
+// A dissolve's comments may stand under either of its two lines.
+fn own_comments(rows: [Row], at: Size) -> List<List<u8>> {
+  proved require at < rows.size
+
+  has_lead = at > 0 and rows[at - 1].is_only_a_lead() and rows[at].transition is :dissolve(_)
+  if has_lead { rows[at - 1].comments + rows[at].comments } else { rows[at].comments }
+}
+
+// Whether the line fades out the clip that the line above plays. A cut of no frames plays none, and
+// brings in a source of its own.
+fn shares_clip(rows: [Row], at: Int) -> Bool {
+  0 < at < rows.size
+    and rows[at].transition is :dissolve(_)
+    and rows[at - 1].start < rows[at - 1].end
+}
+
+fn Row.playing_label(self) -> Label { labels.for_playing(@transition is :cut) }
 
 spec fn is_above(row: read Row?, entry: Entry?) -> Bool {
   if row is some(lead) {
@@ -343,8 +372,8 @@ spec fn is_above(row: read Row?, entry: Entry?) -> Bool {
   }
 }
 
-fn Row.to_event(self, previous: read Row?) -> Event fails Reason {
-  claim if succeeds { playing_clip(result) == @incoming_clip(previous) }
+fn Row.to_event(self, previous: read Row?, take comments: List<List<u8>>) -> Event fails Reason {
+  claim if succeeds { result.comments == comments }
   claim every entry: Entry {
     every above: Entry? {
       if @is_read_from(entry) and is_above(previous, above) {
@@ -363,7 +392,7 @@ fn Row.to_event(self, previous: read Row?) -> Event fails Reason {
     end: @end,
     source: @source,
     dissolve: none,
-    comments: @comments,
+    comments,
   }
 
   :dissolve(frames) = @transition else return event
@@ -371,11 +400,8 @@ fn Row.to_event(self, previous: read Row?) -> Event fails Reason {
   lead = previous else fail :dissolve_from_nothing
   if not leads_into(lead, self) { fail :dissolve_from_nothing }
   if frames > event.length() { fail :dissolve_too_long }
-  if lead.is_only_a_lead() { event.comments = lead.comments + @comments }
   if frames > 0 {
     event.dissolve = Dissolve { outgoing: lead.source.after(lead.end - lead.start), frames }
-  } else {
-    event.comments = labels.for_cut(event.comments)
   }
 
   event

@@ -4,6 +4,7 @@ part proofs/writer
 
 import ./assignment
 import ./format { Entry, Listing }
+import ./labels
 import ./list { EditList, Event, Source }
 import ./timecode { Frame, Timebase }
 import ./tracks { Channel, Track }
@@ -57,6 +58,13 @@ fn is_lead(previous: Event, event: Event) -> Bool {
     and previous.tracks == event.tracks
     and previous.end == event.start
     and event.dissolve?.outgoing == previous.source_end()
+    and not would_copy_names(previous, event)
+}
+
+// If just one of the two names the clip that they'd share, a reader gives its names to the other.
+fn would_copy_names(previous: Event, event: Event) -> Bool {
+  labels.has_name(previous.comments, labels.for_playing(previous.dissolve is none))
+    != labels.has_name(event.comments, :from)
 }
 
 fn Writer.new(title: [u8], timebase: Timebase) -> Writer {

@@ -74,3 +74,18 @@ test "an event stands as a dissolve's first line only if the dissolve carries on
   expect write(list).utf8_lossy().lines().count(line => line.starts_with("00"))
     == (if sketch.outgoing is none { 1 } else { 2 }) + if carries_on { 1 } else { 2 }
 }
+
+test "a cut of no frames stays before a dissolve only if a name would be copied without it" {
+  (above, below) = (each("", "* FROM CLIP: a"), each("", "* FROM CLIP: b"))
+  text = """
+    001 AX V C     00:00:00:00 00:00:10:00 01:00:00:00 01:00:10:00
+    {above}
+    001 AX V C     00:00:10:00 00:00:10:00 01:00:10:00 01:00:10:00
+    001 AX V D 024 00:01:00:00 00:01:10:00 01:00:10:00 01:00:20:00
+    {below}
+    """
+  list = reader.parse(text, :fps24)
+  expect reader.parse(write(list), :fps24) == list
+  expect write(list).utf8_lossy().lines().count(line => line.starts_with("001"))
+    == if above.is_empty() == below.is_empty() { 2 } else { 3 }
+}
