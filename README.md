@@ -113,8 +113,11 @@ rules out, still ends the process.
   often as the list does, and no others: the same track, record frame, source and source frame, and
   in a dissolve the same outgoing frame and step. Each reel has just those between its start and its
   end.
-- **Clip names.** By the labels above, each frame of a reel has exactly the clip names that its own
-  event's comments gave it in the list, and so has the frame that fades out in a dissolve.
+- **Clip names.** By the labels above, each frame of a reel has exactly the clip names that the
+  episode's text gave it, and so has the frame that fades out in a dissolve. Those are its own
+  event's names for that clip, or if it has none, those of the line that shares the clip. So where a
+  dissolve follows straight on from a line with frames, and either names the clip that they share,
+  every reel that plays or fades out that clip there names it.
 - **Gaps and overlaps.** The report covers exactly the frames that a track in use leaves empty
   between the list's first frame and its last, and those that a track fills more than once. It's in
   order of time.

@@ -77,7 +77,9 @@ export fn parse(text: [u8], timebase: Timebase) -> EditList fails BadList {
   }
 
   // **No clip loses its name, or gets another's.** `split` keeps the names of every frame.
-  claim if succeeds { format.names_every_clip(text, timebase, result) }
+  claim if succeeds { format.names_every_clip(text, timebase, result) } by {
+    format.no_name_is_lost(text, timebase, result)
+  }
 
   reader.parse(text, timebase)
 }

@@ -1,5 +1,7 @@
 // Says what a list means, frame by frame, for the claims about it. None of it is built.
 
+part proofs/assignment
+
 import ./list { Event, Source }
 import ./tracks { Track }
 
@@ -63,7 +65,11 @@ pub spec fn name_after(direction: [u8], comment: [u8]) -> [u8]? {
 }
 
 // A dissolve's comments, as they read under a cut to its incoming clip.
-pub spec fn cut_comments(comments: [[u8]]) -> [[u8]] { comments.filter_map(cut_comment) }
+pub spec fn cut_comments(comments: [[u8]]) -> [[u8]] {
+  claim from_clip(result) == to_clip(comments) by { cuts_keep_names(comments) }
+
+  comments.filter_map(cut_comment)
+}
 
 pub spec fn cut_comment(comment: [u8]) -> [u8]? {
   if name_after("FROM ", comment) is not none { return none }

@@ -272,23 +272,27 @@ pub spec fn playing_label(entries: [Entry], at: Int) -> [u8] {
   if entries.get(at)?.dissolve_frames is none { "FROM " } else { "TO " }
 }
 
-// A line that doesn't name a clip that it shares gets the other line's comments that do. A dissolve
-// of no frames then has a cut's comments.
+// A line that doesn't name a clip that it shares gets the other line's comments that do.
+pub spec fn shared_comments(entries: [Entry], at: Int) -> [[u8]] {
+  copied_down(entries, at) + own_comments(entries, at) + copied_up(entries, at)
+}
+
+pub spec fn copied_down(entries: [Entry], at: Int) -> [[u8]] {
+  if not (shares_clip(entries, at) and from_clip(own_comments(entries, at)).is_empty()) {
+    return []
+  }
+
+  copied_comments(own_comments(entries, at - 1), playing_label(entries, at - 1), "FROM ")
+}
+
+pub spec fn copied_up(entries: [Entry], at: Int) -> [[u8]] {
+  if not (shares_clip(entries, at + 1) and own_clip(entries, at).is_empty()) { return [] }
+  copied_comments(own_comments(entries, at + 1), "FROM ", playing_label(entries, at))
+}
+
+// A dissolve of no frames has a cut's comments, once it has shared its names.
 pub spec fn event_comments(entries: [Entry], at: Int) -> [[u8]] {
-  own = own_comments(entries, at)
-  before = if shares_clip(entries, at) and from_clip(own).is_empty() {
-    copied_comments(own_comments(entries, at - 1), playing_label(entries, at - 1), "FROM ")
-  } else {
-    []
-  }
-
-  after = if shares_clip(entries, at + 1) and own_clip(entries, at).is_empty() {
-    copied_comments(own_comments(entries, at + 1), "FROM ", playing_label(entries, at))
-  } else {
-    []
-  }
-
-  comments = before + own + after
+  comments = shared_comments(entries, at)
   if entries.get(at)?.dissolve_frames == 0 { cut_comments(comments) } else { comments }
 }
 
@@ -362,17 +366,24 @@ pub spec fn has_every_line(text: [u8], list: EditList) -> Bool {
     == lines_of(text).filter_map(line => frames_filled(line, list.timebase))
 }
 
-// A line's own names for a clip come first. If it has none, it has those of the line that shares
-// the clip.
+// A line's own names for a clip stand. Without any, it has those of the line that shares the clip.
+pub spec fn clip_played(entries: [Entry], at: Int) -> [[u8]] {
+  own = own_clip(entries, at)
+  if own.is_empty() and shares_clip(entries, at + 1) {
+    from_clip(own_comments(entries, at + 1))
+  } else {
+    own
+  }
+}
+
+pub spec fn clip_faded(entries: [Entry], at: Int) -> [[u8]] {
+  own = from_clip(own_comments(entries, at))
+  if own.is_empty() and shares_clip(entries, at) { own_clip(entries, at - 1) } else { own }
+}
+
 pub spec fn names_clips(entries: [Entry], at: Int, event: Event) -> Bool {
-  playing = own_clip(entries, at)
-  fading = from_clip(own_comments(entries, at))
-  below = if shares_clip(entries, at + 1) { from_clip(own_comments(entries, at + 1)) } else { [] }
-  above = if shares_clip(entries, at) { own_clip(entries, at - 1) } else { [] }
-  playing_clip(event) == (if playing.is_empty() { below } else { playing })
-    and if event.dissolve is not none {
-      from_clip(event.comments) == if fading.is_empty() { above } else { fading }
-    }
+  playing_clip(event) == clip_played(entries, at)
+    and if event.dissolve is not none { from_clip(event.comments) == clip_faded(entries, at) }
 }
 
 // Each event has just the names that the text gives the clips that it plays and fades out.

@@ -18,6 +18,9 @@ pub fn for_playing(is_cut: Bool) -> Label {
 }
 
 pub fn has_name(comments: [List<u8>], label: Label) -> Bool {
+  claim result
+    == not (if label == :from { from_clip(comments) } else { to_clip(comments) }).is_empty()
+
   comments.any(comment => name_in(comment, label) is not none)
 }
 

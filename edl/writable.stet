@@ -1,6 +1,6 @@
 // Says what a list may hold, so that it can be written and read again. None of it is built.
 
-import ./assignment { cut_comment, cut_comments }
+import ./assignment { copied_comment, copied_comments, cut_comment, cut_comments, is_direction }
 import ./format { Entry, Listing, after_mark, content_of, kind_of }
 import ./list { Event, Source }
 import ./timecode { Timebase }
@@ -69,6 +69,7 @@ pub proof fn what_is_read(text: [u8], given: Timebase, listing: Listing, events:
   positions = format.event_positions(entries, entries.size)
   prove every index in 0..events.size { is_event(events[index], listing.timebase) } by {
     at = positions[index]
+    entries_give_comments(entries, at)
     entry_gives_an_event(
       entries[at],
       format.entry_above(entries, at),
@@ -117,10 +118,22 @@ proof fn line_keeps_a_listing(above: Listing, number: Int, line: [u8], next: Lis
 proof fn entry_gives_an_event(entry: Entry, above: Entry?, event: Event, timebase: Timebase) {
   require is_entry(entry, timebase.rate),
     if above is some(before) { is_entry(before, timebase.rate) }
-  require entry.can_follow(above), entry.gives(above, event)
+  require entry.can_follow(above), entry.gives(above, event), are_comments(event.comments)
   claim is_event(event, timebase)
+}
 
-  if above is some(before) { cuts_keep_comments(before.comments + entry.comments) }
+proof fn entries_give_comments(entries: [Entry], at: Int) {
+  require every entry in entries { are_comments(entry.comments) }
+  claim are_comments(format.event_comments(entries, at))
+
+  label = format.playing_label(entries, at)
+  copies_are_comments(
+    format.own_comments(entries, at - 1),
+    format.playing_label(entries, at - 1),
+    "FROM ",
+  )
+  copies_are_comments(format.own_comments(entries, at + 1), "FROM ", label)
+  cuts_keep_comments(format.shared_comments(entries, at))
 }
 
 pub proof fn cuts_keep_comments(comments: [[u8]]) {
@@ -129,27 +142,47 @@ pub proof fn cuts_keep_comments(comments: [[u8]]) {
   prove every comment in comments {
     if is_comment(comment) and cut_comment(comment) is some(line) { is_comment(line) }
   } by {
-    relabelled_is_a_comment(comment)
+    copy_is_a_comment(comment, "TO ", "FROM ")
   }
 }
 
-proof fn relabelled_is_a_comment(comment: [u8]) {
-  require is_comment(comment)
-  claim if cut_comment(comment) is some(line) { is_comment(line) }
+proof fn copies_are_comments(comments: [[u8]], direction: [u8], new_direction: [u8]) {
+  require are_comments(comments), is_direction(direction), is_direction(new_direction)
+  claim are_comments(copied_comments(comments, direction, new_direction))
 
-  if cut_comment(comment) is some(line) and assignment.name_after("TO ", comment) is some(name) {
+  prove every comment in comments {
+    if copied_comment(comment, direction, new_direction) is some(line) { is_comment(line) }
+  } by {
+    copy_is_a_comment(comment, direction, new_direction)
+  }
+}
+
+proof fn copy_is_a_comment(comment: [u8], direction: [u8], new_direction: [u8]) {
+  require is_comment(comment), is_direction(direction), is_direction(new_direction)
+  claim if copied_comment(comment, direction, new_direction) is some(line) { is_comment(line) }
+
+  if copied_comment(comment, direction, new_direction) is some(line)
+      and assignment.name_after(direction, comment) is some(name) {
     prove is_line(line)
     if comment.starts_with("*") {
       prove line[0] == '*'
       prove line.word_start(0) == 0
       prove line.word_list()[0][0] == '*'
     } else {
-      prove comment == "TO".bytes + (" ".bytes + name)
-      prove line == "FROM".bytes + (" ".bytes + name)
-      words.begins_with_word("TO", " ".bytes + name)
-      words.begins_with_word("FROM", " ".bytes + name)
-      timecode.text_without_digits_adds_none("TO ", name)
-      timecode.text_without_digits_adds_none("FROM ", name)
+      prove comment == direction + name
+      prove line == new_direction + name
+      label_hides_no_event(direction, name)
+      label_hides_no_event(new_direction, name)
     }
   }
+}
+
+proof fn label_hides_no_event(direction: [u8], name: [u8]) {
+  require is_direction(direction)
+  claim (kind_of(direction + name) == :comment) == (timecode.timecodes_in(name) < 4)
+
+  word = if direction == "FROM " { "FROM".bytes } else { "TO".bytes }
+  prove direction + name == word + (" ".bytes + name)
+  words.begins_with_word(word, " ".bytes + name)
+  timecode.text_without_digits_adds_none(direction, name)
 }

@@ -83,6 +83,51 @@ proof fn events_have_every_entry(entries: [Entry], count: Int, events: [Event]) 
   }
 }
 
+pub proof fn no_name_is_lost(text: [u8], given: Timebase, list: EditList) {
+  require describes(text, given, list)
+  claim names_every_clip(text, given, list)
+
+  entries = listing_of(lines_of(text), given)?.entries else []
+  positions = event_positions(entries, entries.size)
+  prove every index in 0..positions.size {
+    names_clips(entries, positions[index], list.events[index])
+  } by {
+    comments_name_clips(entries, positions[index], list.events[index])
+  }
+}
+
+proof fn comments_name_clips(entries: [Entry], at: Int, event: Event) {
+  require 0 <= at < entries.size, entries[at].gives(entry_above(entries, at), event)
+  require event.comments == event_comments(entries, at)
+  claim names_clips(entries, at, event)
+
+  shares_names(entries, at)
+  prove (event.dissolve is none) == ((entries[at].dissolve_frames else 0) == 0)
+}
+
+proof fn shares_names(entries: [Entry], at: Int) {
+  require 0 <= at < entries.size
+
+  spec comments = shared_comments(entries, at)
+  claim (if entries[at].dissolve_frames is none { from_clip(comments) } else { to_clip(comments) })
+    == clip_played(entries, at)
+  claim if entries[at].dissolve_frames is not none {
+    from_clip(comments) == clip_faded(entries, at)
+  }
+
+  assignment.copies_keep_names(
+    own_comments(entries, at - 1),
+    playing_label(entries, at - 1),
+    "FROM ",
+  )
+  assignment.copies_keep_names(own_comments(entries, at + 1), "FROM ", playing_label(entries, at))
+  assignment.names_add_up(copied_down(entries, at), own_comments(entries, at))
+  assignment.names_add_up(
+    copied_down(entries, at) + own_comments(entries, at),
+    copied_up(entries, at),
+  )
+}
+
 // A text describes only one list.
 pub proof fn has_one_meaning(text: [u8], given: Timebase, list: EditList) {
   require describes(text, given, list)
@@ -107,7 +152,7 @@ proof fn same_events(entries: [Entry], a: [Event], b: [Event]) {
 }
 
 proof fn gives_one_event(entry: Entry, above: Entry?, a: Event, b: Event) {
-  require entry.gives(above, a), entry.gives(above, b)
+  require entry.gives(above, a), entry.gives(above, b), a.comments == b.comments
   claim a == b
 
   same_members_sorted(a.tracks, b.tracks, (x, y) => tracks.rank(x) < tracks.rank(y))

@@ -244,7 +244,9 @@ spec fn stand_for(entries: [Entry], events: [Event]) -> Bool {
   (every at in 0..entries.size { format.is_sound(entries, at) })
     and format.give_events(entries, format.event_positions(entries, entries.size), events)
     and if events.last() is some(event) {
-      entries.last() is some(entry) and is_main_line(entry, event, event.comments)
+      entries.last() is some(entry)
+        and is_main_line(entry, event, event.comments)
+        and format.own_comments(entries, entries.size - 1) == event.comments
     } else {
       entries.is_empty()
     }
@@ -255,6 +257,8 @@ spec fn carries_on(previous: Event, event: Event) -> Bool {
     and previous.end == event.start
     and event.dissolve is some(mix)
     and assignment.is_ahead(mix.outgoing, previous.source, previous.end - previous.start)
+    and assignment.playing_clip(previous).is_empty()
+      == assignment.from_clip(event.comments).is_empty()
 }
 
 spec fn has_tracks(entry: Entry, event: Event) -> Bool {
@@ -324,4 +328,47 @@ proof fn stand_for_one_more(
   prove format.event_positions(after, before.size) == format.event_positions(before, before.size)
   prove format.event_positions(after, after.size)
     == format.event_positions(after, before.size) + [last]
+
+  // The new lines and the old ones give each other no names.
+  prove format.own_comments(after, last) == event.comments
+  prove if has_lead {
+    format.own_clip(after, last - 1).is_empty() == assignment.from_clip(event.comments).is_empty()
+  }
+
+  prove format.shares_clip(after, last) == has_lead
+  needs_no_copies(after, last)
+  prove format.event_comments(after, last) == event.comments
+  prove if format.shares_clip(after, before.size) { has_lead }
+  prove every at in 0..before.size {
+    format.event_comments(after, at) == format.event_comments(before, at)
+  } by {
+    keeps_comments(before, after, at)
+  }
+}
+
+spec fn copies_no_names(entries: [Entry], at: Int) -> Bool {
+  if format.shares_clip(entries, at) {
+    format.own_clip(entries, at - 1).is_empty()
+      == assignment.from_clip(format.own_comments(entries, at)).is_empty()
+  }
+}
+
+proof fn needs_no_copies(entries: [Entry], at: Int) {
+  require copies_no_names(entries, at)
+  claim format.copied_down(entries, at).is_empty() and format.copied_up(entries, at - 1).is_empty()
+
+  label = format.playing_label(entries, at - 1)
+  assignment.copies_keep_names(format.own_comments(entries, at - 1), label, "FROM ")
+  assignment.copies_keep_names(format.own_comments(entries, at), "FROM ", label)
+}
+
+proof fn keeps_comments(before: [Entry], after: [Entry], at: Int) {
+  require 0 <= at < before.size <= after.size, after[..before.size] == before
+  require format.copied_up(after, before.size - 1).is_empty()
+  claim format.event_comments(after, at) == format.event_comments(before, at)
+
+  prove format.own_comments(after, at) == format.own_comments(before, at)
+  prove format.own_comments(after, at - 1) == format.own_comments(before, at - 1)
+  prove format.copied_down(after, at) == format.copied_down(before, at)
+  prove format.copied_up(after, at) == format.copied_up(before, at)
 }

@@ -1,0 +1,42 @@
+// Lemmas about the names in comments that are copied or joined.
+
+part of assignment
+
+pub spec fn is_direction(text: [u8]) -> Bool { text == "FROM " or text == "TO " }
+
+proof fn copy_keeps_name(comment: [u8], direction: [u8], new_direction: [u8]) {
+  require is_direction(direction), is_direction(new_direction)
+  claim if copied_comment(comment, direction, new_direction) is some(line) {
+    name_after(new_direction, line) == name_after(direction, comment)
+      and (name_after("FROM ", line) is none or name_after("TO ", line) is none)
+  }
+}
+
+pub proof fn copies_keep_names(comments: [[u8]], direction: [u8], new_direction: [u8]) {
+  require is_direction(direction), is_direction(new_direction)
+
+  spec copies = copied_comments(comments, direction, new_direction)
+  spec clip = if direction == "FROM " { from_clip(comments) } else { to_clip(comments) }
+  claim from_clip(copies) == if new_direction == "FROM " { clip } else { [] }
+  claim to_clip(copies) == if new_direction == "TO " { clip } else { [] }
+  claim copies.size == clip.size
+
+  if comments.last() is some(last) {
+    copies_keep_names(comments[..comments.size - 1], direction, new_direction)
+    copy_keeps_name(last, direction, new_direction)
+  }
+}
+
+proof fn cuts_keep_names(comments: [[u8]]) {
+  claim from_clip(comments.filter_map(cut_comment)) == to_clip(comments)
+
+  if comments.last() is some(last) {
+    cuts_keep_names(comments[..comments.size - 1])
+    copy_keeps_name(last, "TO ", "FROM ")
+  }
+}
+
+pub proof fn names_add_up(a: [[u8]], b: [[u8]]) {
+  claim from_clip(a + b) == from_clip(a) + from_clip(b)
+  claim to_clip(a + b) == to_clip(a) + to_clip(b)
+}
