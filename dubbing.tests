@@ -55,8 +55,8 @@ test "each way that a list can be refused is put into words" {
   for (line, message) in cases { expect refusal("{above}\n{line}") == "line 3: {message}" }
 }
 
-fn refusal(text: Str) -> Text {
-  _ = parse(text, :fps30) catch problem { return explain_list(problem) }
+fn refusal(text: Str, timebase: Timebase = :fps30) -> Text {
+  _ = parse(text, timebase) catch problem { return explain_list(problem) }
   "accepted"
 }
 
@@ -211,6 +211,21 @@ test "no name is copied across a cut of no frames, even once the list is written
     == ["C 00:00:00:00\n{street}", "D 00:01:00:00\n{to_kitchen}"]
   expect outline(list_of([cut_line, lead_line, mix_line, street]))
     == ["C 00:00:00:00\n", "D 00:01:00:00\n{street}"]
+}
+
+const too_high = "the highest audio channel is 999"
+
+test "the highest audio channel is 999, in an event's letters or in an AUD line" {
+  expect events(list_of([cut_line.replace(" V ", " A999 ")]))[0].tracks == [:audio(999)]
+  expect events(list_of([cut_line, "AUD 999"]))[0].tracks == [:video, :audio(999)]
+  expect refusal(cut_line.replace(" V ", " V/A1000 "), :fps24) == "line 1: {too_high}"
+  expect refusal("{cut_line}\nAUD 3 1000", :fps24) == "line 2: {too_high}"
+}
+
+test "thousands of audio channels under a dissolve are refused at the first that's too high" {
+  var text = "{lead_line}\n{mix_line}\n"
+  for channel in 3..=20_002 { text.add("AUD {channel}\n") }
+  expect refusal(text, :fps24) == "line 1000: {too_high}"
 }
 
 table Margin | bytes: [u8] | allows_label: Bool {
