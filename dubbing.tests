@@ -228,6 +228,21 @@ test "thousands of audio channels under a dissolve are refused at the first that
   expect refusal(text, :fps24) == "line 1000: {too_high}"
 }
 
+type Digit = Int where 0 <= it <= 9
+
+// The number may have leading zeros, or be too long for an Int.
+test "a channel of any length is accepted up to 999, wherever it stands" (digits: List<Digit>) {
+  numeral = digits.map(digit => "{digit}").join("") + each("1", "999", "1000", "9".repeat(20))
+  (text, line) = each(
+    (cut_line.replace(" V ", " A{numeral} "), 1),
+    (cut_line.replace(" V ", " A2/A{numeral}/V "), 1),
+    ("{cut_line}\nAUD {numeral} 3", 2),
+    ("{lead_line}\n{mix_line}\nAUD 3\nAUD 4 {numeral}", 4),
+  )
+  is_too_high = numeral.trim_start_chars("0").size > 3
+  expect refusal(text, :fps24) == if is_too_high { "line {line}: {too_high}" } else { "accepted" }
+}
+
 table Margin | bytes: [u8] | allows_label: Bool {
   bare       | ""          | true
   asterisk   | "*"         | true

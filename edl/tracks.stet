@@ -40,7 +40,7 @@ pub fn are_same(a: [Track], b: [Track]) -> Bool {
 }
 
 pub spec fn is_channel(digits: [u8]) -> Bool {
-  digits.parse_digits(10) is some(number) and number >= 1
+  digits.parse_digits(10) is some(number) and 1 <= number <= 999
 }
 
 pub spec fn channel_names(digits: [u8], track: Track) -> Bool {
