@@ -1,9 +1,7 @@
 # Notes
 
 ## Open questions
-1. **Should there be a highest audio channel?** Today there's none, and the time grows as the square
-   of the number of different channels: 1,000 take 0.02 s, and 20,000 about 7 s. The alternative is
-   to refuse a channel above, say, 999.
+None.
 
 ## Rules that must always hold
 1. A timecode becomes a frame count and comes back unchanged, and so does a frame count.

@@ -48,6 +48,8 @@ int main() try {
 - Frames are counted from midnight. A range includes its start, and not its end.
 - Each boundary is the first frame of a reel, so two boundaries give three reels. Reels keep the
   episode's record timecodes.
+- Audio channels go from 1 to 999. A higher one, in an event's track letters or in an AUD line, is
+  refused at that line.
 - Titles, names and comments keep their bytes, whether they're UTF-8 or Windows-1252.
 
 An episode of 5,000 events takes about 10 ms. A list with an event for every frame of a day, 2.6

@@ -1,6 +1,7 @@
 // Why a list was refused.
 
 import ./timecode { TimecodeProblem }
+import ./tracks
 
 // Lines are counted from 1.
 pub data BadList { line: Int, reason: Reason }
@@ -19,6 +20,7 @@ pub type Reason =
   | lengths_differ
   | dissolve_from_nothing
   | dissolve_too_long
+  | channel_too_high
 
 pub BadList is Shown {
   fn text(self) -> Text { "line {@line}: {explain(@reason)}" }
@@ -40,5 +42,6 @@ fn explain(reason: Reason) -> Text {
     :dissolve_from_nothing =>
       "a dissolve has to follow a line on the same tracks that ends where it starts"
     :dissolve_too_long => "the dissolve is longer than its event"
+    :channel_too_high => "the highest audio channel is {tracks.highest_channel}"
   }
 }

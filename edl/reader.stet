@@ -186,6 +186,7 @@ fn Reader.read_audio_channels(edit self, channels: [[u8]]) fails Reason {
     }
   }
 
+  if channels.any(tracks.is_too_high) { fail :channel_too_high }
   if @rows.is_empty() or channels.any(digits => tracks.parse_channel(digits) is none) {
     fail :bad_tracks
   }
@@ -245,7 +246,7 @@ fn Reader.read_row(edit self, line: Int, words: [[u8]]) fails Reason {
   @rows.push(Row {
     line,
     number: digits.parse_digits(10) else fail :bad_event,
-    tracks: tracks.parse_letters(letters) else fail :bad_tracks,
+    tracks: read_letters(letters),
     start,
     end,
     source,
@@ -260,6 +261,12 @@ fn Reader.source_timebase(self, is_source_marked: Bool, is_record_marked: Bool) 
   // A program that marks the record timecodes would have marked a drop-frame source too.
   if is_record_marked { return @record_timebase.non_drop() }
   @declared else @record_timebase
+}
+
+fn read_letters(letters: [u8]) -> List<Track> fails Reason {
+  tracks.parse_letters(letters) else {
+    fail if tracks.letters_go_too_high(letters) { :channel_too_high } else { :bad_tracks }
+  }
 }
 
 fn read_transition(words: [[u8]]) -> Transition fails Reason {

@@ -150,6 +150,9 @@ test "a bad line is refused with its number" {
     ("002 X Q C {one_second}", :bad_tracks),
     ("002 X NONE C {one_second}", :bad_tracks),
     ("AUD three", :bad_tracks),
+    ("AUD 0", :bad_tracks),
+    ("002 X A/1000 C {one_second}", :bad_tracks),
+    ("AUD 1000", :channel_too_high),
     ("002 X V W001 030 {one_second}", :unsupported_effect),
     ("002 X V K B {one_second}", :unsupported_effect),
     ("M2 X 059.9 00:00:00:00", :unsupported_effect),

@@ -2,8 +2,11 @@
 
 import ./words
 
+// The time to read an AUD line grows with its event's channels, so there has to be a limit.
+pub const highest_channel = 999
+
 // Audio channels are numbered from 1.
-pub type Channel = Int where it >= 1
+pub type Channel = Int where 1 <= it <= highest_channel
 pub type Track = video | audio(Channel)
 
 // Tracks are listed with video first, and then the channels in order.
@@ -107,6 +110,16 @@ pub fn parse_channel(digits: [u8]) -> Track? {
   claim every track: Track { (result == track) == channel_names(digits, track) }
 
   :audio(try Channel.of(try digits.parse_digits(10)))
+}
+
+// Whether the text is a number above the highest channel, even one that's too large for an Int.
+pub fn is_too_high(digits: [u8]) -> Bool {
+  if digits.parse_digits(10) is some(number) { return number > highest_channel }
+  not digits.is_empty() and digits.all(byte => byte.is_digit())
+}
+
+pub fn letters_go_too_high(field: [u8]) -> Bool {
+  field.split('/').any(part => part.strip_prefix("A") is some(digits) and is_too_high(digits))
 }
 
 // CMX 3600 has letters for video and the first two channels, and puts the rest on an AUD line.
