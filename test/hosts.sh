@@ -73,6 +73,7 @@ expect_refusal() {
 
 expect_refusal "$work/reels isn't empty" 30 examples/episode.edl "$work/reels"
 expect_refusal "can't read missing.edl" 30 missing.edl "$work/none"
+expect_refusal "can't read examples" 24 examples "$work/none"
 expect_refusal '01:11:00;00: drop-frame timecode skips this frame number' \
   30 examples/episode.edl "$work/none" '01:11:00;00'
 
