@@ -2,7 +2,6 @@
 #include <filesystem>
 #include <fstream>
 #include <iostream>
-#include <iterator>
 #include <map>
 
 #include "dubbing.hpp"
@@ -24,8 +23,13 @@ const std::map<std::string, Timebase> rates = {
 
 std::string read_file(const fs::path &path) {
   std::ifstream file(path, std::ios::binary);
-  if (!file) throw std::runtime_error("can't read " + path.string());
-  return {std::istreambuf_iterator<char>(file), {}};
+  std::string contents;
+  char block[65536];
+  while (file.read(block, sizeof block).gcount() > 0) contents.append(block, file.gcount());
+
+  // A file that opens may still fail before its end, as a folder does.
+  if (!file.eof()) throw std::runtime_error("can't read " + path.string());
+  return contents;
 }
 
 void write_file(const fs::path &path, std::string_view contents) {
