@@ -166,8 +166,6 @@ proof fn copy_is_a_comment(comment: [u8], direction: [u8], new_direction: [u8]) 
     prove is_line(line)
     if comment.starts_with("*") {
       prove line[0] == '*'
-      prove line.word_start(0) == 0
-      prove line.word_list()[0][0] == '*'
     } else {
       prove comment == direction + name
       prove line == new_direction + name
@@ -181,8 +179,7 @@ proof fn label_hides_no_event(direction: [u8], name: [u8]) {
   require is_direction(direction)
   claim (kind_of(direction + name) == :comment) == (timecode.timecodes_in(name) < 4)
 
-  word = if direction == "FROM " { "FROM".bytes } else { "TO".bytes }
-  prove direction + name == word + (" ".bytes + name)
-  words.begins_with_word(word, " ".bytes + name)
+  // The line's first word is FROM or TO, which is no keyword and no number.
+  words.begins_with_word(direction[..direction.size - 1], " ".bytes + name)
   timecode.text_without_digits_adds_none(direction, name)
 }

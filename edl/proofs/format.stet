@@ -102,7 +102,6 @@ proof fn comments_name_clips(entries: [Entry], at: Int, event: Event) {
   claim names_clips(entries, at, event)
 
   shares_names(entries, at)
-  prove (event.dissolve is none) == ((entries[at].dissolve_frames else 0) == 0)
 }
 
 proof fn shares_names(entries: [Entry], at: Int) {

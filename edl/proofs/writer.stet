@@ -331,18 +331,12 @@ proof fn stand_for_one_more(
 
   // The new lines and the old ones give each other no names.
   prove format.own_comments(after, last) == event.comments
-  prove if has_lead {
-    format.own_clip(after, last - 1).is_empty() == assignment.from_clip(event.comments).is_empty()
-  }
-
   prove format.shares_clip(after, last) == has_lead
   needs_no_copies(after, last)
   prove format.event_comments(after, last) == event.comments
   prove if format.shares_clip(after, before.size) { has_lead }
   prove every at in 0..before.size {
     format.event_comments(after, at) == format.event_comments(before, at)
-  } by {
-    keeps_comments(before, after, at)
   }
 }
 
@@ -359,16 +353,4 @@ proof fn needs_no_copies(entries: [Entry], at: Int) {
 
   label = format.playing_label(entries, at - 1)
   assignment.copies_keep_names(format.own_comments(entries, at - 1), label, "FROM ")
-  assignment.copies_keep_names(format.own_comments(entries, at), "FROM ", label)
-}
-
-proof fn keeps_comments(before: [Entry], after: [Entry], at: Int) {
-  require 0 <= at < before.size <= after.size, after[..before.size] == before
-  require format.copied_up(after, before.size - 1).is_empty()
-  claim format.event_comments(after, at) == format.event_comments(before, at)
-
-  prove format.own_comments(after, at) == format.own_comments(before, at)
-  prove format.own_comments(after, at - 1) == format.own_comments(before, at - 1)
-  prove format.copied_down(after, at) == format.copied_down(before, at)
-  prove format.copied_up(after, at) == format.copied_up(before, at)
 }
