@@ -28,8 +28,9 @@ pub data Event {
   source: Source,
   // An event without one begins with a cut.
   dissolve: Dissolve?,
-  // The lines that followed the event, each with its asterisk if it had one. FROM CLIP NAME names
-  // `source` under a cut. Under a dissolve it names the outgoing one, and TO CLIP NAME `source`.
+  // The lines that followed the event, each with its asterisk if it had one, and any clip names
+  // that were copied from the line above or below. FROM CLIP NAME names `source` under a cut. Under
+  // a dissolve it names the outgoing one, and TO CLIP NAME `source`.
   comments: List<List<u8>>,
 } where start < end, if dissolve is some(mix) { start + mix.frames <= end }
 
