@@ -5,12 +5,15 @@ pub module
 // A panic would end the studio's program.
 must not panic
 
+import ./edl/assignment
 import ./edl/coverage
 import ./edl/format
 import ./edl/list
+import ./edl/playing
 import ./edl/problem
 import ./edl/reader
 import ./edl/reels
+import ./edl/speeds
 import ./edl/timecode
 import ./edl/tracks
 import ./edl/writer
@@ -25,9 +28,11 @@ pub type Event = list.Event
 pub type Finding = coverage.Finding
 pub type Flaw = coverage.Flaw
 pub type Frame = timecode.Frame
+pub type OutsideEvent = playing.OutsideEvent
 pub type Reason = problem.Reason
 pub type Reel = reels.Reel
 pub type Source = list.Source
+pub type Speed = speeds.Speed
 pub type Timebase = timecode.Timebase
 pub type TimecodeProblem = timecode.TimecodeProblem
 pub type Track = tracks.Track
@@ -129,6 +134,32 @@ export fn split(edits: EditList, boundaries: [Int]) -> List<Reel> fails BadSplit
   reels.split(edits, boundaries)
 }
 
+// Returns the frame of `event.source` that plays at one of the event's record frames.
+export fn frame_played(event: Event, record_frame: Int) -> Int fails OutsideEvent {
+  claim succeeds == (event.start <= record_frame < event.end)
+  claim if succeeds {
+    result == assignment.frame_ahead(event.source, record_frame - event.start)
+  }
+
+  playing.frame_played(event, record_frame)
+}
+
+// Returns the frame of the outgoing source that fades out at one of the event's record frames, or
+// none if that frame isn't in a dissolve.
+export fn frame_faded(event: Event, record_frame: Int) -> Frame? fails OutsideEvent {
+  spec offset = record_frame - event.start
+  claim succeeds == (event.start <= record_frame < event.end)
+  claim if succeeds {
+    if event.dissolve is some(mix) and offset < mix.frames {
+      result == assignment.frame_ahead(mix.outgoing, offset)
+    } else {
+      result is none
+    }
+  }
+
+  playing.frame_faded(event, record_frame)
+}
+
 // The next four borrow from the list, and are good for as long as it is.
 export fn title(edits: EditList) -> [u8] { edits.title }
 export fn timebase(edits: EditList) -> Timebase { edits.timebase }
@@ -139,3 +170,4 @@ export fn events(edits: EditList) -> [Event] { edits.events }
 export fn explain_timecode(failure: TimecodeProblem) -> Text { "{failure}" }
 export fn explain_list(failure: BadList) -> Text { "{failure}" }
 export fn explain_split(failure: BadSplit) -> Text { "{failure}" }
+export fn explain_frame(failure: OutsideEvent) -> Text { "{failure}" }

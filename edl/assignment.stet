@@ -3,6 +3,7 @@
 part proofs/assignment
 
 import ./list { Event, Source }
+import ./speeds
 import ./tracks { Track }
 
 // One frame of one track of the episode, and the source frame that fills it.
@@ -35,11 +36,16 @@ pub spec fn assigns(event: Event, assignment: Assignment) -> Bool {
     }
 }
 
-// Whether `place` is `offset` frames on from `origin`, on a clock that starts again at midnight.
+// Whether `origin` has got to `place` after `offset` record frames.
 pub spec fn is_ahead(place: Source, origin: Source, offset: Int) -> Bool {
   place.name == origin.name
     and place.timebase == origin.timebase
-    and place.frame == (origin.frame + offset) % origin.timebase.frames_per_day()
+    and place.speed == origin.speed
+    and place.frame == frame_ahead(origin, offset)
+}
+
+pub spec fn frame_ahead(origin: Source, offset: Int) -> Int {
+  speeds.frame_after(origin.frame, origin.timebase, origin.speed, offset)
 }
 
 // Under a cut, FROM names the clip that plays. Under a dissolve, it names the one that fades out.

@@ -235,7 +235,10 @@ pub spec fn Entry.gives(self, above: Entry?, event: Event) -> Bool {
 }
 
 pub spec fn Entry.has_source_at(self, source: Source, frame: Int) -> Bool {
-  source.name == @source_name and source.timebase == @source_timebase and source.frame == frame
+  source.name == @source_name
+    and source.timebase == @source_timebase
+    and source.frame == frame
+    and source.speed == 10 * @source_timebase.rate
 }
 
 // A dissolve fades out from where the line above left off.

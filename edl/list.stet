@@ -3,17 +3,27 @@
 // Names, titles and comments are bytes, since a list doesn't say how it's encoded, and one from an
 // older system is seldom in UTF-8.
 
+import ./speeds { Speed }
 import ./timecode { Frame, Timebase }
 import ./tracks { Track }
 import ./writable
 
-// A place in a tape or a file. Its timebase may differ from the episode's in being drop-frame.
-pub data Source { name: List<u8>, timebase: Timebase, frame: Frame }
+// A place in a tape or a file, and the speed that it plays at from there. Its timebase may differ
+// from the episode's in being drop-frame. The speed is in tenths of a source frame a second, so at
+// 24 frames a second, 240 is normal, 0 is a freeze and -240 plays backwards.
+pub data Source { name: List<u8>, timebase: Timebase, frame: Frame, speed: Speed }
   where frame < timebase.frames_per_day()
 
-// Returns the place that's some frames further on. A source's timecode may run through midnight.
+// Returns the frame that plays some record frames later. It may pass midnight in either direction.
+pub fn Source.frame_after(self, frames: Frame) -> Frame {
+  claim result == speeds.frame_after(@frame, @timebase, @speed, frames)
+  claim result < @timebase.frames_per_day()
+
+  (@frame + frames * @speed / speeds.normal(@timebase)).floor_mod(@timebase.frames_per_day())
+}
+
 pub fn Source.after(self, frames: Frame) -> Source {
-  Source { ..self, frame: (@frame + frames) % @timebase.frames_per_day() }
+  Source { ..self, frame: @frame_after(frames) }
 }
 
 // The event's source fades in over its first `frames`, while `outgoing` plays on and fades out.

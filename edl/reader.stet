@@ -4,6 +4,7 @@ import ./format { Entry, Listing }
 import ./labels { Label }
 import ./list { Dissolve, EditList, Event, Source }
 import ./problem { BadList, Reason }
+import ./speeds
 import ./timecode { Frame, Timebase }
 import ./tracks { Track }
 import ./writable
@@ -33,9 +34,7 @@ spec fn Row.is_read_from(self, entry: Entry) -> Bool {
     and (every track: Track { @tracks.has(track) == entry.is_on(track) })
     and @start == entry.record_in
     and @end == entry.record_out
-    and @source.name == entry.source_name
-    and @source.timebase == entry.source_timebase
-    and @source.frame == entry.source_in
+    and entry.has_source_at(@source, entry.source_in)
     and entry.has_one_length()
     and @comments == entry.comments
     and match @transition {
@@ -240,8 +239,14 @@ fn Reader.read_row(edit self, line: Int, words: [[u8]]) fails Reason {
 
   is_source_marked = [source_in, source_out].any(timecode.is_marked_drop_frame)
   timebase = @source_timebase(is_source_marked, is_record_marked)
-  source = Source { name: copy name, timebase, frame: read_timecode(source_in, timebase) }
-  if source.after(end - start).frame != read_timecode(source_out, timebase) { fail :lengths_differ }
+  source = Source {
+    name: copy name,
+    timebase,
+    frame: read_timecode(source_in, timebase),
+    speed: speeds.normal(timebase),
+  }
+
+  if source.frame_after(end - start) != read_timecode(source_out, timebase) { fail :lengths_differ }
 
   @rows.push(Row {
     line,

@@ -26,7 +26,7 @@ test "a list of cuts is read with its title and comments" {
     tracks: [:video, :audio(1), :audio(2)],
     start: 107_892,
     end: 107_896,
-    source: Source { name: copy "TAPE1".bytes, timebase: :fps30_drop, frame: 1798 },
+    source: Source { name: copy "TAPE1".bytes, timebase: :fps30_drop, frame: 1798, speed: 300 },
     dissolve: none,
     comments: [copy "* FROM CLIP NAME: La canción".bytes, copy "no asterisk here".bytes],
   }
@@ -206,7 +206,7 @@ const lead = "002 OLD V C 00:00:05:00 00:00:05:00 01:00:00:00 01:00:00:00"
 
 test "a dissolve's two lines are one event" {
   events = parse("{lead}\n* a\n002 NEW V D 012 {one_second}\n* b", :fps24).events
-  outgoing = Source { name: copy "OLD".bytes, timebase: :fps24, frame: 120 }
+  outgoing = Source { name: copy "OLD".bytes, timebase: :fps24, frame: 120, speed: 240 }
   expect events.size == 1 and events[0].source.name == "NEW".bytes
   expect events[0].dissolve == Dissolve { outgoing, frames: 12 }
   expect events[0].comments == [copy "* a".bytes, copy "* b".bytes]

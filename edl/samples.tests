@@ -64,7 +64,7 @@ fn source_of(tape: Tape, rate: Int, offset: Int) -> Source {
   choices = Timebase.all.filter(timebase => timebase.rate == rate)
   timebase = if tape == :non_drop { choices[0] } else { choices[choices.size - 1] }
   landmark = if tape == :near_midnight { frames_in_a_day(timebase) } else { 60 * rate }
-  Source { name: copy tape.name.bytes, timebase, frame: landmark - 5 + offset }
+  Source { name: copy tape.name.bytes, timebase, frame: landmark - 5 + offset, speed: 10 * rate }
 }
 
 pub table frames_in_a_day(timebase: Timebase) -> Int {
@@ -75,4 +75,22 @@ pub table frames_in_a_day(timebase: Timebase) -> Int {
   :fps50      => 4_320_000
   :fps60      => 5_184_000
   :fps60_drop => 5_178_816
+}
+
+// Returns the first frames that a source plays. It counts, and never multiplies or divides by a
+// speed: each record frame earns the source some tenths, and it pays a second's worth to move.
+pub fn frames_of(source: Source, count: Int) -> List<Int> {
+  (price, last) = (10 * source.timebase.rate, frames_in_a_day(source.timebase) - 1)
+  var frames = List<Int>(), frame = Int(source.frame), earned = 0
+  for _ in 0..count {
+    frames.push(frame)
+    earned += source.speed.abs()
+    while earned >= price {
+      earned -= price
+      frame += source.speed.sign()
+      if frame > last { frame = 0 } else if frame < 0 { frame = last }
+    }
+  }
+
+  frames
 }

@@ -2,6 +2,7 @@
 #pragma once
 
 #include <memory>
+#include <optional>
 #include <span>
 #include <stdexcept>
 #include <string>
@@ -75,6 +76,22 @@ inline std::string to_timecode(int64_t frames, Timebase timebase) {
   auto result = dubbing_frames_to_timecode(frames, dubbing_Timebase(timebase));
   if (result.kind == dubbing_TextOrTimecodeProblem_ok) return detail::take(result.ok);
   throw Error(detail::take(dubbing_explain_timecode(result.failed)));
+}
+
+// The frame of the event's source that plays at one of its record frames.
+inline int64_t frame_played(const Event &event, int64_t record_frame) {
+  auto result = dubbing_frame_played(&event, record_frame);
+  if (result.kind == dubbing_IntOrOutsideEvent_ok) return result.ok;
+  throw Error(detail::take(dubbing_explain_frame(&result.failed)));
+}
+
+// The frame of the outgoing source that fades out there, if that's in a dissolve.
+inline std::optional<int64_t> frame_faded(const Event &event, int64_t record_frame) {
+  auto result = dubbing_frame_faded(&event, record_frame);
+  if (result.kind == dubbing_IntOrNoneOrOutsideEvent_failed) {
+    throw Error(detail::take(dubbing_explain_frame(&result.failed)));
+  }
+  return result.ok.is_some ? std::optional(result.ok.value) : std::nullopt;
 }
 
 struct Reel;

@@ -92,6 +92,17 @@ void reads_and_writes() {
   expect(list.write() == sample);
 }
 
+void says_which_frames_play() {
+  auto list = EditList::parse(sample, Timebase::fps30);
+  const Event &event = list.events()[1];
+  expect(event.source.speed == 300 && event.dissolve.value.outgoing.speed == 300);
+  expect(frame_played(event, event.start + 29) == 1679);
+  expect(frame_faded(event, event.start + 29) == 329 && !frame_faded(event, event.start + 30));
+  expect(error_of([&] { frame_played(event, event.end); }) ==
+         "record frame 108492 isn't inside the event");
+  expect(error_of([&] { frame_faded(event, -1); }) == "record frame -1 isn't inside the event");
+}
+
 void refuses_bad_lists() {
   expect(error_of([] { EditList::parse(sample, Timebase::fps24); }) ==
          "line 2: this frame rate has no drop-frame timecode");
@@ -152,6 +163,7 @@ int main() {
   converts_timecodes();
   tells_timebases_apart();
   reads_and_writes();
+  says_which_frames_play();
   refuses_bad_lists();
   reports_gaps();
   cuts_reels_that_outlive_their_list();

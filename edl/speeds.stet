@@ -1,0 +1,19 @@
+// How fast a source plays.
+
+import ./timecode { Timebase }
+
+// Tenths of a source frame a second, so 125 is a list's 012.5. Zero is a freeze, and less than that
+// plays backwards.
+pub type Speed = Int where -99_999 <= it <= 99_999
+
+// Returns the speed that plays one source frame for each record frame.
+pub fn normal(timebase: Timebase) -> Speed { 10 * timebase.rate }
+
+// Returns the source frame that plays `offset` record frames after `frame` did. The distance is
+// rounded toward zero, on a clock that passes midnight in either direction.
+pub spec fn frame_after(frame: Int, timebase: Timebase, speed: Int, offset: Int) -> Int {
+  opaque
+
+  day = timebase.frames_per_day()
+  ((frame + offset * speed / (10 * timebase.rate)) % day + day) % day
+}
