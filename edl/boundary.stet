@@ -25,9 +25,9 @@ pub fn place_all(events: [Event], wanted: [Frame]) -> List<Frame> {
   claim result.size == wanted.size
   claim every at in 0..wanted.size { is_nearest_clear(events, wanted[at], result[at]) }
 
-  dissolves = events.filter_map(dissolve_span).sorted_by(span => span.start)
-  prove every frame: Int { is_clear(events, frame) == is_outside(dissolves, frame) }
-  wanted.map(frame => place(dissolves, frame))
+  barred = joined(events.filter_map(dissolve_span).sorted_by(span => span.start))
+  prove every frame: Int { is_clear(events, frame) == is_outside(barred, frame) }
+  wanted.map(frame => place(barred, frame))
 }
 
 fn dissolve_span(event: Event) -> Span? {
@@ -39,32 +39,45 @@ spec fn is_outside(spans: [Span], frame: Int) -> Bool {
   every span in spans { not span.start < frame < span.end }
 }
 
-// One dissolve's end may be inside another, on another track. They're sorted, so one pass in each
-// direction gets clear of them all.
-fn place(dissolves: [Span], wanted: Frame) -> Frame {
-  proved require dissolves.is_sorted_by(span => span.start)
-  claim is_outside(dissolves, result)
+spec fn are_apart(spans: [Span]) -> Bool {
+  every later in 0..spans.size {
+    spans[later].start <= spans[later].end
+      and every earlier in 0..later { spans[earlier].end <= spans[later].start }
+  }
+}
+
+// One span's end may be inside another, from another track, and then they count as one.
+fn joined(spans: [Span]) -> List<Span> {
+  proved require spans.is_sorted_by(span => span.start)
+  proved require every span in spans { span.start <= span.end }
+  claim are_apart(result)
+  claim every frame: Int { is_outside(result, frame) == is_outside(spans, frame) }
+
+  var runs = List<Span>()
+  for span in spans {
+    if edit runs.last() is some(run) and span.start < run.end {
+      run.end = max(run.end, span.end)
+    } else {
+      runs.push(span)
+    }
+  }
+
+  runs
+}
+
+fn place(barred: [Span], wanted: Frame) -> Frame {
+  proved require are_apart(barred)
+  claim is_outside(barred, result)
   claim every other: Int {
-    if is_outside(dissolves, other) {
+    if is_outside(barred, other) {
       (result - wanted).abs() < (other - wanted).abs()
         or ((result - wanted).abs() == (other - wanted).abs() and result <= other)
     }
   }
 
-  var before = wanted, after = wanted
-  for span in reverse dissolves {
-    invariant every frame in before + 1..=wanted { not is_outside(dissolves, frame) }
-
-    if span.start < before < span.end { before = span.start }
-  }
-
-  for span in dissolves {
-    invariant every frame in wanted..after { not is_outside(dissolves, frame) }
-
-    if span.start < after < span.end { after = span.end }
-  }
-
-  if wanted - before <= after - wanted { before } else { after }
+  run = barred.get(barred.partition_point(span => span.end <= wanted)) else return wanted
+  if wanted <= run.start { return wanted }
+  if wanted - run.start <= run.end - wanted { run.start } else { run.end }
 }
 
 pub proof fn stays_between(events: [Event], wanted: Int, chosen: Int, low: Int, high: Int) {
