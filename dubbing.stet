@@ -109,7 +109,8 @@ export fn find_flaws(edits: EditList) -> List<Finding> {
 }
 
 // Cuts a list into one more reel than there are boundaries. Each boundary is the record frame at
-// which a reel should begin, and one that's inside a dissolve moves to its nearer end.
+// which a reel should begin, and moves to the nearest frame that's inside no dissolve, and where no
+// event is partway through a source frame.
 export fn split(edits: EditList, boundaries: [Int]) -> List<Reel> fails BadSplit {
   spec episode = events(edits)
   claim succeeds == reels.can_split(episode, boundaries)

@@ -1,14 +1,24 @@
-// Moves reel boundaries out of dissolves. A boundary is the first frame of the reel that it begins.
+// Moves reel boundaries to where a list can be cut. A boundary is the first frame of the reel that
+// it begins.
 
-import ./list { Event, Span }
+import ./list { EditList, Event, Span }
+import ./speeds
 import ./timecode { Frame }
 
 pub spec fn splits_dissolve(event: Event, boundary: Int) -> Bool {
   event.dissolve is some(mix) and event.start < boundary < event.start + mix.frames
 }
 
+// A list can't say that an event begins partway through a source frame.
+pub spec fn splits_frame(event: Event, boundary: Int) -> Bool {
+  event.start < boundary < event.end
+    and not speeds.is_whole(event.source.timebase, event.source.speed, boundary - event.start)
+}
+
 pub spec fn is_clear(events: [Event], boundary: Int) -> Bool {
-  every event in events { not splits_dissolve(event, boundary) }
+  every event in events {
+    not splits_dissolve(event, boundary) and not splits_frame(event, boundary)
+  }
 }
 
 // No clear place is nearer to `wanted` than `chosen` is, and none that's as near is earlier.
@@ -21,18 +31,62 @@ pub spec fn is_nearest_clear(events: [Event], wanted: Int, chosen: Int) -> Bool 
   }
 }
 
-pub fn place_all(events: [Event], wanted: [Frame]) -> List<Frame> {
+pub fn place_all(list: EditList, wanted: [Frame]) -> List<Frame> {
   claim result.size == wanted.size
-  claim every at in 0..wanted.size { is_nearest_clear(events, wanted[at], result[at]) }
+  claim every at in 0..wanted.size { is_nearest_clear(list.events, wanted[at], result[at]) }
 
-  barred = joined(events.filter_map(dissolve_span).sorted_by(span => span.start))
-  prove every frame: Int { is_clear(events, frame) == is_outside(barred, frame) }
+  spans = list.events.filter_map(dissolve_span) + partway_spans(list)
+  barred = joined(spans.sorted_by(span => span.start))
+  prove every frame: Int { is_clear(list.events, frame) == is_outside(barred, frame) }
   wanted.map(frame => place(barred, frame))
 }
 
 fn dissolve_span(event: Event) -> Span? {
   mix = try event.dissolve
   Span { start: event.start, end: event.start + mix.frames }
+}
+
+// Returns a span around each frame at which some event is partway through a source frame.
+//
+// At any speed, a source moves a whole number of frames in ten seconds, so an event bars the same
+// frames in each such cycle. It marks only its first, and then one pass carries all the marks on.
+// That way, long events cost little however many of them overlap.
+fn partway_spans(list: EditList) -> List<Span> {
+  claim every span in result { span.start <= span.end }
+  claim every frame: Int {
+    is_outside(result, frame) == every event in list.events { not splits_frame(event, frame) }
+  }
+
+  uneven = list.events.filter_map(event => {
+    if event.source.is_whole_after(1) {
+      none
+    } else {
+      some(Span { start: event.start, end: event.end })
+    }
+  })
+
+  first = uneven.min_by(span => span.start)?.start else return []
+  last = uneven.max_by(span => span.end)?.end else return []
+  cycle = 10 * list.timebase.rate
+
+  // For each frame from `first`, the latest end of an event that has marked it.
+  var ends = List.filled(last - first, Frame(0))
+  for event in list.events {
+    if event.source.is_whole_after(1) { continue }
+    for offset in 0..min(event.length(), cycle) {
+      at = event.start + offset - first
+      if not event.source.is_whole_after(offset) { ends[at] = max(ends[at], event.end) }
+    }
+  }
+
+  var spans = List<Span>()
+  for at in 0..ends.size {
+    if at >= cycle { ends[at] = max(ends[at], ends[at - cycle]) }
+    frame = first + at
+    if frame < ends[at] { spans.push(Span { start: frame - 1, end: frame + 1 }) }
+  }
+
+  spans
 }
 
 spec fn is_outside(spans: [Span], frame: Int) -> Bool {

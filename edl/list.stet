@@ -26,6 +26,13 @@ pub fn Source.after(self, frames: Frame) -> Source {
   Source { ..self, frame: @frame_after(frames) }
 }
 
+// Whether it has moved a whole number of frames, some record frames later.
+pub fn Source.is_whole_after(self, frames: Frame) -> Bool {
+  claim result == speeds.is_whole(@timebase, @speed, frames)
+
+  frames * @speed % speeds.normal(@timebase) == 0
+}
+
 // The event's source fades in over its first `frames`, while `outgoing` plays on and fades out.
 pub data Dissolve { outgoing: Source, frames: Frame } where frames > 0
 

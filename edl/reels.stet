@@ -1,7 +1,7 @@
 // Cuts a list into reels.
 
 import ./assignment { Assignment, assigns, times_assigned }
-import ./boundary { is_clear, is_nearest_clear, splits_dissolve }
+import ./boundary { is_clear, is_nearest_clear, splits_dissolve, splits_frame }
 import ./labels
 import ./list { EditList, Event }
 import ./timecode { Frame, Timebase }
@@ -35,7 +35,7 @@ pub spec fn can_split(events: [Event], wanted: [Int]) -> Bool {
     and every at in 1..wanted.size { wanted[at - 1] < wanted[at] }
 }
 
-// Each reel ends where the next one starts, as near to the wanted boundary as the dissolves allow.
+// Each reel ends where the next one starts, as near to the wanted boundary as the events allow.
 pub spec fn meet_near(reels: [Reel], events: [Event], wanted: [Int]) -> Bool {
   reels.size == wanted.size + 1 and every at in 0..wanted.size {
     reels[at].end == reels[at + 1].start and is_nearest_clear(events, wanted[at], reels[at].end)
@@ -85,7 +85,7 @@ pub fn split(list: EditList, wanted: [Int]) -> List<Reel> fails BadSplit {
     if at > 0 and frame <= wanted[at - 1] { fail :out_of_order(at) }
   }
 
-  placed = boundary.place_all(list.events, wanted.map(frame => Frame(frame)))
+  placed = boundary.place_all(list, wanted.map(frame => Frame(frame)))
   prove is_clear(list.events, span.start) and is_clear(list.events, span.end)
 
   // The episode's own ends are clear, so no boundary moves past them.
@@ -187,6 +187,7 @@ fn events_within(events: [Event], start: Frame, end: Frame) -> List<Event> {
 // with a cut, since the dissolve is over by then.
 fn trim(event: Event, reel_start: Frame, reel_end: Frame) -> Event? {
   proved require not splits_dissolve(event, reel_start), not splits_dissolve(event, reel_end)
+  proved require not splits_frame(event, reel_start)
   claim if result is some(piece) { piece.end <= event.end }
   claim every timebase: Timebase {
     if result is some(piece) and writable.is_event(event, timebase) {

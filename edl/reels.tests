@@ -1,6 +1,6 @@
-import ./reader
-import ./samples { Sketch }
 import ./list { Source }
+import ./reader
+import ./samples { PacedSketch, Sketch }
 import ./timecode { Timebase }
 import ./writer
 
@@ -73,26 +73,23 @@ test "the reels of a list with no title are still numbered" {
 fn play(list: EditList) -> List<Text> {
   var frames = List<Text>()
   for event in list.events {
-    var source = event.source.frame, outgoing = event.dissolve?.outgoing.frame else 0
-    for frame in event.start..event.end {
-      var shown = "{event.number} {event.comments} {event.source.name.utf8_lossy()} {event.source.timebase} {source}"
-      if event.dissolve is some(mix) and frame - event.start < mix.frames {
-        shown.add(
-          " {frame - event.start}/{mix.frames} {mix.outgoing.name.utf8_lossy()} {mix.outgoing.timebase} {outgoing}"
-        )
+    played = samples.frames_of(event.source, event.length())
+    for at, source in played {
+      var shown = "{event.number} {event.comments} {describe(event.source)} {source}"
+      if event.dissolve is some(mix) and at < mix.frames {
+        outgoing = samples.frames_of(mix.outgoing, mix.frames)[at]
+        shown.add(" {at}/{mix.frames} {describe(mix.outgoing)} {outgoing}")
       }
 
-      for track in event.tracks { frames.push("{frame} {track} {shown}") }
-      source = next_frame(source, event.source)
-      if event.dissolve is some(mix) { outgoing = next_frame(outgoing, mix.outgoing) }
+      for track in event.tracks { frames.push("{event.start + at} {track} {shown}") }
     }
   }
 
   frames
 }
 
-fn next_frame(frame: Int, source: Source) -> Int {
-  if frame + 1 == samples.frames_in_a_day(source.timebase) { 0 } else { frame + 1 }
+fn describe(source: Source) -> Text {
+  "{source.name.utf8_lossy()} {source.timebase} {source.speed}"
 }
 
 type Sketches = List<Sketch> where 1 <= it.size <= 8
@@ -103,11 +100,27 @@ test "the written reels play what the episode did" (
 ) {
   timebase = each(Timebase.all)
   list = samples.build(sketches, timebase)
-  span = list.span() else panic("there are events")
+  played = split_at(list, offsets)
+    .flat_map(reel => play(reader.parse(writer.write(reel), timebase.non_drop())))
+  expect played.sorted() == play(list).sorted()
+}
+
+type PacedSketches = List<PacedSketch> where 1 <= it.size <= 8
+
+// Cuts at the given distances from the list's start, where those are inside it.
+fn split_at(list: EditList, offsets: [samples.Offset]) -> List<EditList> {
+  span = list.span() else return []
   wanted =
     Set.of(offsets.map(offset => span.start + 1 + offset)).keys().filter(frame => frame < span.end)
+  split(list, wanted.sorted()).map(reel => reel.edits)
+}
 
-  reels = split(list, wanted.sorted())
-  played = reels.flat_map(reel => play(reader.parse(writer.write(reel.edits), timebase.non_drop())))
-  expect played.sorted() == play(list).sorted()
+test "at any speeds, reels play what the episode did, even once they're cut again" (
+  sketches: PacedSketches,
+  first: List<samples.Offset>,
+  second: List<samples.Offset>,
+) {
+  list = samples.build_paced(sketches, each(Timebase.all))
+  parts = split_at(list, first).flat_map(reel => split_at(reel, second))
+  expect parts.flat_map(play).sorted() == play(list).sorted()
 }

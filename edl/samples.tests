@@ -48,6 +48,33 @@ pub fn build(sketches: [Sketch], timebase: Timebase = :fps30_drop) -> EditList {
   EditList.new(copy "Prueba".bytes, timebase, [copy "* nota".bytes], events)
 }
 
+// In hundredths of the normal speed. The last two seldom come to a whole frame.
+pub table Pace | percent: Int {
+  normal       | 100
+  half         | 50
+  fifth        | 20
+  double       | 200
+  freeze       | 0
+  backwards    | -150
+  uneven       | 199
+  crawl        | -1
+}
+
+pub data PacedSketch { sketch: Sketch, pace: Pace, outgoing_pace: Pace }
+
+pub fn build_paced(sketches: [PacedSketch], timebase: Timebase = :fps30_drop) -> EditList {
+  list = build(sketches.map(paced => paced.sketch), timebase)
+  var events = copy list.events
+  for at, paced in sketches {
+    events[at].source.speed = paced.pace.percent * timebase.rate / 10
+    if edit events[at].dissolve is some(mix) {
+      mix.outgoing.speed = paced.outgoing_pace.percent * timebase.rate / 10
+    }
+  }
+
+  EditList.new(list.title, timebase, list.comments, events)
+}
+
 fn tracks_of(choice: Tracks) -> List<Track> {
   match choice {
     :video => [:video]

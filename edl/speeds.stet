@@ -17,3 +17,10 @@ pub spec fn frame_after(frame: Int, timebase: Timebase, speed: Int, offset: Int)
   day = timebase.frames_per_day()
   ((frame + offset * speed / (10 * timebase.rate)) % day + day) % day
 }
+
+// Whether the source has moved a whole number of frames, `offset` record frames in.
+pub spec fn is_whole(timebase: Timebase, speed: Int, offset: Int) -> Bool {
+  opaque
+
+  offset * speed % (10 * timebase.rate) == 0
+}
