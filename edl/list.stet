@@ -4,7 +4,7 @@
 // older system is seldom in UTF-8.
 
 import ./speeds { Speed }
-import ./timecode { Frame, Timebase }
+import ./timecode { Frame, Timebase, Timecode }
 import ./tracks { Track }
 import ./writable
 
@@ -14,8 +14,17 @@ import ./writable
 pub data Source { name: List<u8>, timebase: Timebase, frame: Frame, speed: Speed }
   where frame < timebase.frames_per_day()
 
+internal fn Source.is_at_normal_speed(self) -> Bool { @speed == speeds.normal(@timebase) }
+
+internal fn Source.timecode(self) -> Timecode { Timecode.from_frames(@frame, @timebase) }
+
+// Whether an M2 line with this name and timecode fits an event line that begins here.
+internal fn Source.fits(self, name: [u8], code: Timecode) -> Bool {
+  @name == name and @timecode() == code
+}
+
 // Returns the frame that plays some record frames later. It may pass midnight in either direction.
-pub fn Source.frame_after(self, frames: Frame) -> Frame {
+internal fn Source.frame_after(self, frames: Frame) -> Frame {
   claim result == speeds.frame_after(@frame, @timebase, @speed, frames)
   claim result < @timebase.frames_per_day()
 
@@ -27,7 +36,7 @@ pub fn Source.after(self, frames: Frame) -> Source {
 }
 
 // Whether it has moved a whole number of frames, some record frames later.
-pub fn Source.is_whole_after(self, frames: Frame) -> Bool {
+internal fn Source.is_whole_after(self, frames: Frame) -> Bool {
   claim result == speeds.is_whole(@timebase, @speed, frames)
 
   frames * @speed % speeds.normal(@timebase) == 0

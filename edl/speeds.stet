@@ -24,3 +24,9 @@ pub spec fn is_whole(timebase: Timebase, speed: Int, offset: Int) -> Bool {
 
   offset * speed % (10 * timebase.rate) == 0
 }
+
+// Returns the speed as an M2 line has it, such as 012.5 or -036.0.
+pub fn format(speed: Speed) -> Text {
+  tenths = speed.abs()
+  "{if speed < 0 { "-" } else { "" }}{(tenths / 10).zero_pad(3)}.{tenths % 10}"
+}

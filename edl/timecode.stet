@@ -149,7 +149,7 @@ fn Timecode.to_frames(self, timebase: Timebase) -> Frame fails TimecodeProblem {
   numbered - (minutes - minutes / 10) * timebase.skipped
 }
 
-fn Timecode.from_frames(frame: Int, timebase: Timebase) -> Timecode {
+pub fn Timecode.from_frames(frame: Int, timebase: Timebase) -> Timecode {
   require 0 <= frame < timebase.frames_per_day()
   claim is_on_the_clock(result, timebase) and not is_skipped(result, timebase)
 

@@ -6,6 +6,7 @@ import ./assignment
 import ./format { Entry, Listing }
 import ./labels
 import ./list { EditList, Event, Source }
+import ./speeds
 import ./timecode { Frame, Timebase }
 import ./tracks { Channel, Track }
 import ./words
@@ -136,6 +137,7 @@ fn Writer.add_event(edit self, event: Event, has_lead: Bool, written: ProofOnly<
 
   spec before = @listing().entries
   @add_rows(event, has_lead)
+  @add_speeds(event, has_lead)
   for at, comment in event.comments {
     invariant are_added(before, @listing().entries, event, has_lead, event.comments[..at])
 
@@ -193,6 +195,33 @@ fn Writer.add_channels(edit self, channels: [Channel]) {
     @listing().with_channels(numerals(channels)) else @listing(),
   )
   @add_line(line)
+}
+
+// An event that stands as a dissolve's first line already has its own M2 line.
+fn Writer.add_speeds(edit self, event: Event, has_lead: Bool) {
+  var needs_line = not event.source.is_at_normal_speed()
+  if event.dissolve is some(mix) and not has_lead and not mix.outgoing.is_at_normal_speed() {
+    @add_speed(mix.outgoing)
+
+    // If that fits both lines and stood alone, it would be taken for the dissolve's.
+    if event.source.fits(mix.outgoing.name, mix.outgoing.timecode()) { needs_line = true }
+  }
+
+  if needs_line { @add_speed(event.source) }
+}
+
+fn Writer.add_speed(edit self, source: Source) {
+  @add_line(
+    speed_line(
+      source.name,
+      speeds.format(source.speed),
+      timecode.format(source.frame, source.timebase),
+    )
+  )
+}
+
+fn speed_line(name: [u8], speed: Str, code: Str) -> List<u8> {
+  concat(["M2   ", name, " ".repeat(max(8 - name.size, 0)), " {speed}          {code}"])
 }
 
 fn Writer.add_row(

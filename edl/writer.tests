@@ -1,6 +1,7 @@
 import ./list { Dissolve }
 import ./reader
 import ./samples { Sketch }
+import ./speeds { Speed }
 import ./timecode { Timebase }
 
 test "a list in the standard layout is written as it was read" {
@@ -88,4 +89,41 @@ test "a cut of no frames stays before a dissolve only if a name would be copied 
   expect reader.parse(write(list), :fps24) == list
   expect write(list).utf8_lossy().lines().count(line => line.starts_with("001"))
     == if above.is_empty() == below.is_empty() { 2 } else { 3 }
+}
+
+// Returns a dissolve from AX at 00:00:10:00, as it's written at these speeds.
+fn written_dissolve(outgoing: Speed, incoming: Speed, source_in: Str) -> List<Text> {
+  source_out = source_in.replace(":10:", ":12:")
+  text = """
+    001 AX V C     00:00:10:00 00:00:10:00 01:00:00:00 01:00:00:00
+    001 AX V D 012 {source_in} {source_out} 01:00:00:00 01:00:02:00
+    * toma 1
+    """
+  var events = copy reader.parse(text, :fps24).events
+  events[0].source.speed = incoming
+  if edit events[0].dissolve is some(mix) { mix.outgoing.speed = outgoing }
+  write(EditList.new([], :fps24, [], events)).utf8_lossy().lines()[3..].map(line => "{line}")
+}
+
+test "each speed that isn't normal gets an M2 line, and the source out is what would play next" {
+  expect written_dissolve(480, -125, "00:01:10:00") == [
+    "001  AX       V     C        00:00:10:00 00:00:10:00 01:00:00:00 01:00:00:00",
+    "001  AX       V     D    012 00:01:10:00 00:01:08:23 01:00:00:00 01:00:02:00",
+    "M2   AX       048.0          00:00:10:00",
+    "M2   AX       -012.5          00:01:10:00",
+    "* toma 1",
+  ]
+}
+
+test "a normal speed gets an M2 line only where the outgoing source's would be taken for it" {
+  cases: List<(Speed, Speed, Str, List<Str>)> = [
+    (480, 240, "00:00:10:00", ["048.0", "024.0"]),
+    (480, 240, "00:01:10:00", ["048.0"]),
+    (240, 480, "00:00:10:00", ["048.0"]),
+    (240, 240, "00:00:10:00", []),
+  ]
+  for (outgoing, incoming, source_in, expected) in cases {
+    lines = written_dissolve(outgoing, incoming, source_in).filter(line => line.starts_with("M2"))
+    expect lines.map(line => line.words().list()[2]) == expected
+  }
 }
