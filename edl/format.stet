@@ -182,14 +182,13 @@ pub spec fn Listing.with_event(self, line: Int, words: [[u8]]) -> Listing? {
     record_out: try frame_named(times[3], timebase),
   }
 
-  if not entry.has_one_length() { return none }
+  if entry.record_out < entry.record_in { return none }
   Listing { ..self, timebase, entries: @entries + [entry] }
 }
 
-// The source's timecodes may run through midnight, and the record's may not.
+// The source's timecodes may run through midnight.
 pub spec fn Entry.has_one_length(self) -> Bool {
-  length = @record_out - @record_in
-  length >= 0 and @source_out == (@source_in + length) % @source_timebase.frames_per_day()
+  @source_out == (@source_in + @record_out - @record_in) % @source_timebase.frames_per_day()
 }
 
 pub spec fn Entry.is_empty_cut(self) -> Bool {
@@ -219,6 +218,7 @@ pub spec fn entry_above(entries: [Entry], at: Int) -> Entry? {
 
 pub spec fn is_sound(entries: [Entry], at: Int) -> Bool {
   0 <= at < entries.size
+    and entries[at].has_one_length()
     and (is_lead(entries, at) or entries[at].can_follow(entry_above(entries, at)))
 }
 

@@ -17,6 +17,8 @@ type Row {
   start: Frame,
   end: Frame,
   source: Source,
+  // Whether its source timecodes span as many frames as its record timecodes.
+  has_one_length: Bool,
   transition: Transition,
   comments: List<List<u8>> = [],
 } where start <= end
@@ -35,7 +37,7 @@ spec fn Row.is_read_from(self, entry: Entry) -> Bool {
     and @start == entry.record_in
     and @end == entry.record_out
     and entry.has_source_at(@source, entry.source_in)
-    and entry.has_one_length()
+    and @has_one_length == entry.has_one_length()
     and @comments == entry.comments
     and match @transition {
       :cut => entry.dissolve_frames is none
@@ -246,7 +248,7 @@ fn Reader.read_row(edit self, line: Int, words: [[u8]]) fails Reason {
     speed: speeds.normal(timebase),
   }
 
-  if source.frame_after(end - start) != read_timecode(source_out, timebase) { fail :lengths_differ }
+  has_one_length = source.frame_after(end - start) == read_timecode(source_out, timebase)
 
   @rows.push(Row {
     line,
@@ -255,6 +257,7 @@ fn Reader.read_row(edit self, line: Int, words: [[u8]]) fails Reason {
     start,
     end,
     source,
+    has_one_length,
     transition,
   })
 }
@@ -319,6 +322,10 @@ fn to_events(rows: [Row], timebase: Timebase, entries: ProofOnly<List<Entry>>) -
   }
 
   claim if fails bad { format.has_unsound_entry(entries, bad.line) }
+
+  if rows.first_where(row => not row.has_one_length) is some(row) {
+    fail BadList { line: row.line, reason: :lengths_differ }
+  }
 
   var events = List<Event>()
   for at, row in rows {

@@ -169,6 +169,15 @@ test "a bad line is refused with its number" {
   }
 }
 
+test "lengths that differ are named only if every line can be read, and before other faults" {
+  short = "002 X V C {one_second.replace(" 00:00:01", " 00:00:02")}"
+  expect refusal("{short}\n003") == BadList { line: 2, reason: :bad_event }
+  expect refusal("001 X NONE C {one_second}\n{short}\n{short}")
+    == BadList { line: 2, reason: :lengths_differ }
+  expect refusal("{lead.replace("00:00:05:00 01", "00:00:06:00 01")}\n002 NEW V D 012 {one_second}")
+    == BadList { line: 1, reason: :lengths_differ }
+}
+
 test "an event with something else in place of its spaces is refused" {
   line = "002 X V C {one_second}".replace(" ", each("\u{a0}", ",", ";"))
   expect refusal("001 X V C {one_second}\n{line}") == BadList { line: 2, reason: :bad_event }
