@@ -35,7 +35,7 @@ test "each way that a list can be refused is put into words" {
     ("FCM: SOMETIMES", "FCM has to be DROP FRAME or NON-DROP FRAME"),
     ("002", "an event needs a number, a source, tracks, a transition and four timecodes"),
     ("002 X Q C {times}", "the event's tracks are missing or unknown"),
-    ("002 X V K {times}", "wipes, keys, speed changes and split edits aren't supported"),
+    ("002 X V K {times}", "wipes, keys and split edits aren't supported"),
     ("002 X V C {times.replace(":01:", ":00:")}", "the event has to end after it starts"),
     (
       "002 X V C {times.replace(" 00:00:01", " 00:00:02")}",
@@ -49,6 +49,8 @@ test "each way that a list can be refused is put into words" {
       "002 X A D 030 {times}",
       "a dissolve has to follow a line on the same tracks that ends where it starts",
     ),
+    ("M2 X 012.0", "an M2 line needs just a source, a speed such as 012.5 and a timecode"),
+    ("M2 Y 012.0 00:00:00:00", "the M2 line's source and timecode don't fit the event above it"),
     ("002 X V D 031 {times}", "the dissolve is longer than its event"),
   ]
   above = "TITLE: T\n001 X V C 00:00:00:00 00:00:01:00 00:59:59:00 01:00:00:00"

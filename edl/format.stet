@@ -4,7 +4,8 @@ part proofs/format
 
 import ./assignment { copied_comments, cut_comments, from_clip, playing_clip, to_clip }
 import ./list { EditList, Event, Source }
-import ./timecode { Timebase, frame_named, timecodes_in }
+import ./speeds
+import ./timecode { Timebase, Timecode, code_in, frame_named, timecodes_in }
 import ./tracks { Track, are_letters, channel_names, is_channel, letters_name }
 
 // A text may end with DOS's mark for the end of a file.
@@ -24,21 +25,22 @@ pub spec fn after_mark(text: [u8]) -> [u8]? {
   text.strip_prefix("\u{feff}") else text.strip_prefix("\u{1a}")
 }
 
-pub type Kind = blank | title | frame_mode | channels | effect | event | comment
+pub type Kind = blank | title | frame_mode | channels | speed | effect | event | comment
 
 pub spec fn kind_of(line: [u8]) -> Kind {
   first = line.word_list().first() else return :blank
   if line.starts_with("TITLE:") { return :title }
   if line.starts_with("FCM:") { return :frame_mode }
   if first == "AUD" { return :channels }
-  if first == "M2" or line.starts_with("SPLIT:") { return :effect }
+  if first == "M2" { return :speed }
+  if line.starts_with("SPLIT:") { return :effect }
   if first.starts_with("*") { return :comment }
 
   is_numbered = every byte in first { byte is '0'..='9' }
   if is_numbered or timecodes_in(line) >= 4 { :event } else { :comment }
 }
 
-// An event's line, with the channels and comments that the lines under it add.
+// An event's line, with the channels, speed and comments that the lines under it add.
 pub spec data Entry {
   line: Int,
   number: Int,
@@ -48,10 +50,14 @@ pub spec data Entry {
   source_name: [u8],
   source_timebase: Timebase,
   source_in: Int,
+  // The four numbers that the source in is written with.
+  source_code: Timecode,
   source_out: Int,
   record_in: Int,
   record_out: Int,
   channels: List<[u8]> = [],
+  // A line without an M2 line has none.
+  speed: Int? = none,
   comments: List<[u8]> = [],
 }
 
@@ -97,6 +103,7 @@ pub spec fn Listing.with_line(self, number: Int, line: [u8]) -> Listing? {
     :title => @with_title(try line.strip_prefix("TITLE:"))
     :frame_mode => @with_frame_mode(try line.strip_prefix("FCM:"))
     :channels => @with_channels(line.word_list()[1..])
+    :speed => @with_speed_line(line.word_list())
     :effect => none
     :event => @with_event(number, line.word_list())
     :comment => @with_comment(line)
@@ -135,6 +142,42 @@ pub spec fn Listing.with_channels(self, channels: [[u8]]) -> Listing? {
 
 pub spec fn are_one_event(first: Entry, second: Entry) -> Bool {
   first.number == second.number and second.dissolves_from(first)
+}
+
+// M2  TAPE  012.5  source-in
+pub spec fn Listing.with_speed_line(self, words: [[u8]]) -> Listing? {
+  if words.size != 4 { return none }
+
+  entries =
+    try with_speed(@entries, words[1], try speeds.speed_named(words[2]), try code_in(words[3]))
+  Listing { ..self, entries }
+}
+
+// The speed is for the entry above, or under a dissolve, perhaps for the one before that. If it
+// fits both, a lone one is the dissolve's, and of two, the first is the earlier entry's.
+pub spec fn with_speed(entries: [Entry], name: [u8], speed: Int, code: Timecode) -> [Entry]? {
+  last = entries.size - 1
+  above = try entries.last()
+  if above.fits(name, code) and above.speed is none { return set_speed(entries, last, speed) }
+  if last == 0 or above.dissolve_frames is none { return none }
+
+  before = entries[last - 1]
+  if not before.fits(name, code) or before.speed is not none { return none }
+  if above.fits(name, code) {
+    set_speed(set_speed(entries, last - 1, above.speed), last, speed)
+  } else {
+    set_speed(entries, last - 1, speed)
+  }
+}
+
+pub spec fn Entry.fits(self, name: [u8], code: Timecode) -> Bool {
+  @source_name == name and @source_code == code
+}
+
+pub spec fn set_speed(entries: [Entry], at: Int, speed: Int?) -> [Entry] {
+  require 0 <= at < entries.size
+
+  entries.with_item_at(at, Entry { ..entries[at], speed })
 }
 
 pub spec fn Listing.with_comment(self, comment: [u8]) -> Listing {
@@ -177,6 +220,7 @@ pub spec fn Listing.with_event(self, line: Int, words: [[u8]]) -> Listing? {
     source_name: words[1],
     source_timebase,
     source_in: try frame_named(times[0], source_timebase),
+    source_code: try code_in(times[0]),
     source_out: try frame_named(times[1], source_timebase),
     record_in: try frame_named(times[2], timebase),
     record_out: try frame_named(times[3], timebase),
@@ -218,7 +262,7 @@ pub spec fn entry_above(entries: [Entry], at: Int) -> Entry? {
 
 pub spec fn is_sound(entries: [Entry], at: Int) -> Bool {
   0 <= at < entries.size
-    and entries[at].has_one_length()
+    and (entries[at].speed is not none or entries[at].has_one_length())
     and (is_lead(entries, at) or entries[at].can_follow(entry_above(entries, at)))
 }
 
@@ -238,10 +282,17 @@ pub spec fn Entry.has_source_at(self, source: Source, frame: Int) -> Bool {
   source.name == @source_name
     and source.timebase == @source_timebase
     and source.frame == frame
-    and source.speed == 10 * @source_timebase.rate
+    and source.speed == @playing_speed()
 }
 
-// A dissolve fades out from where the line above left off.
+pub spec fn Entry.playing_speed(self) -> Int { @speed else (10 * @source_timebase.rate) }
+
+// The source out has no say in this.
+pub spec fn Entry.next_frame(self) -> Int {
+  speeds.frame_after(@source_in, @source_timebase, @playing_speed(), @record_out - @record_in)
+}
+
+// A dissolve fades out from where the line above left off, at that line's speed.
 pub spec fn Entry.gives_transition(self, above: Entry?, event: Event) -> Bool {
   frames = @dissolve_frames else return event.dissolve is none
   before = above else return false
@@ -249,7 +300,7 @@ pub spec fn Entry.gives_transition(self, above: Entry?, event: Event) -> Bool {
 
   event.dissolve is some(mix)
     and mix.frames == frames
-    and before.has_source_at(mix.outgoing, before.source_out)
+    and before.has_source_at(mix.outgoing, before.next_frame())
 }
 
 // A dissolve's comments may be under either of its lines.

@@ -21,6 +21,9 @@ pub type Reason =
   | dissolve_from_nothing
   | dissolve_too_long
   | channel_too_high
+  | bad_speed_change
+  | speed_fits_no_line
+  | too_many_speeds
 
 pub BadList is Shown {
   fn text(self) -> Text { "line {@line}: {explain(@reason)}" }
@@ -36,12 +39,15 @@ fn explain(reason: Reason) -> Text {
     :bad_event => "an event needs a number, a source, tracks, a transition and four timecodes"
     :bad_tracks => "the event's tracks are missing or unknown"
     :bad_timecode(problem) => "{problem}"
-    :unsupported_effect => "wipes, keys, speed changes and split edits aren't supported"
+    :unsupported_effect => "wipes, keys and split edits aren't supported"
     :no_frames => "the event has to end after it starts"
     :lengths_differ => "the source and record timecodes give different lengths"
     :dissolve_from_nothing =>
       "a dissolve has to follow a line on the same tracks that ends where it starts"
     :dissolve_too_long => "the dissolve is longer than its event"
     :channel_too_high => "the highest audio channel is {tracks.highest_channel}"
+    :bad_speed_change => "an M2 line needs just a source, a speed such as 012.5 and a timecode"
+    :speed_fits_no_line => "the M2 line's source and timecode don't fit the event above it"
+    :too_many_speeds => "there's one M2 line too many for this source"
   }
 }

@@ -4,8 +4,8 @@ import ./format { Entry, Listing }
 import ./labels { Label }
 import ./list { Dissolve, EditList, Event, Source }
 import ./problem { BadList, Reason }
-import ./speeds
-import ./timecode { Frame, Timebase }
+import ./speeds { Speed }
+import ./timecode { Frame, Timebase, Timecode }
 import ./tracks { Track }
 import ./writable
 
@@ -19,6 +19,7 @@ type Row {
   source: Source,
   // Whether its source timecodes span as many frames as its record timecodes.
   has_one_length: Bool,
+  has_speed_line: Bool = false,
   transition: Transition,
   comments: List<List<u8>> = [],
 } where start <= end
@@ -37,6 +38,8 @@ spec fn Row.is_read_from(self, entry: Entry) -> Bool {
     and @start == entry.record_in
     and @end == entry.record_out
     and entry.has_source_at(@source, entry.source_in)
+    and @source.timecode() == entry.source_code
+    and @has_speed_line == (entry.speed is not none)
     and @has_one_length == entry.has_one_length()
     and @comments == entry.comments
     and match @transition {
@@ -140,7 +143,9 @@ fn Reader.read_line(edit self, line_number: Int, line: [u8]) fails Reason {
     @read_frame_mode(mode)
   } else if first == "AUD" {
     @read_audio_channels(words[1..])
-  } else if first == "M2" or line.starts_with("SPLIT:") {
+  } else if first == "M2" {
+    @read_speed_line(words)
+  } else if line.starts_with("SPLIT:") {
     fail :unsupported_effect
   } else if is_event(line, first) {
     @read_row(line_number, words)
@@ -219,6 +224,45 @@ fn Row.add_channels(edit self, channels: [[u8]]) {
 
 fn is_one_event(first: Row, second: Row) -> Bool {
   first.number == second.number and leads_into(first, second)
+}
+
+fn Reader.read_speed_line(edit self, words: [[u8]]) fails Reason {
+  claim every listing: Listing {
+    if (old self).holds(listing) {
+      if listing.with_speed_line(words) is some(next) { succeeds and @holds(next) } else { fails }
+    }
+  }
+
+  [_, name, digits, source_in] = words else fail :bad_speed_change
+  speed = speeds.parse(digits) else fail :bad_speed_change
+  code = Timecode.from_text(source_in) else fail :bad_speed_change
+  if @rows.is_empty() { fail :speed_fits_no_line }
+
+  last = @rows.size - 1
+  fits_last = @rows[last].source.fits(name, code)
+  fits_before =
+    last > 0 and @rows[last].transition is :dissolve(_) and @rows[last - 1].source.fits(name, code)
+  if fits_last and not @rows[last].has_speed_line {
+    @rows[last].set_speed(speed)
+  } else if not fits_before or @rows[last - 1].has_speed_line {
+    fail if fits_last or fits_before { :too_many_speeds } else { :speed_fits_no_line }
+  } else if fits_last {
+    // This is the second of two that fit both lines, so the first wasn't the dissolve's after all.
+    @rows[last - 1].set_speed(@rows[last].source.speed)
+    @rows[last].set_speed(speed)
+  } else {
+    @rows[last - 1].set_speed(speed)
+  }
+}
+
+fn Row.set_speed(edit self, speed: Speed) {
+  claim @end == old @end
+  claim every entry: Entry {
+    if (old self).is_read_from(entry) { @is_read_from(Entry { ..entry, speed }) }
+  }
+
+  @source.speed = speed
+  @has_speed_line = true
 }
 
 fn Reader.read_row(edit self, line: Int, words: [[u8]]) fails Reason {
@@ -323,7 +367,8 @@ fn to_events(rows: [Row], timebase: Timebase, entries: ProofOnly<List<Entry>>) -
 
   claim if fails bad { format.has_unsound_entry(entries, bad.line) }
 
-  if rows.first_where(row => not row.has_one_length) is some(row) {
+  // Editing programs disagree about the source out of a line that has an M2 line.
+  if rows.first_where(row => not (row.has_one_length or row.has_speed_line)) is some(row) {
     fail BadList { line: row.line, reason: :lengths_differ }
   }
 

@@ -155,7 +155,13 @@ test "a bad line is refused with its number" {
     ("AUD 1000", :channel_too_high),
     ("002 X V W001 030 {one_second}", :unsupported_effect),
     ("002 X V K B {one_second}", :unsupported_effect),
-    ("M2 X 059.9 00:00:00:00", :unsupported_effect),
+    ("M2", :bad_speed_change),
+    ("M2 X 059.9", :bad_speed_change),
+    ("M2 X 059.9 00:00:00:00 00:00:01:00", :bad_speed_change),
+    ("M2 X 59.94 00:00:00:00", :bad_speed_change),
+    ("M2 X 059.9 0:00:00:00", :bad_speed_change),
+    ("M2 x 059.9 00:00:00:00", :speed_fits_no_line),
+    ("M2 X 059.9 00:00:01:00", :speed_fits_no_line),
     ("SPLIT: AUDIO DELAY= 00:00:00:05", :unsupported_effect),
     ("002 X V C 00:01:00:00 00:01:01:00 01:00:00:00 01:00:01:00", :bad_timecode(:skipped_number)),
     ("002 X V C 00:00:00:00 00:00:01:00 01:00:59:01 01:01:00:01", :bad_timecode(:skipped_number)),
@@ -271,4 +277,87 @@ test "a dissolve that doesn't fit is refused" {
   before = each("TITLE: T", lead.replace(" V ", " A "), lead.replace("01:00:00:00", "01:00:00:01"))
   expect refusal("{before}\n002 NEW V D 012 {one_second}")
     == BadList { line: 2, reason: :dissolve_from_nothing }
+}
+
+// Returns the speed of each event, after that of any source that it fades out.
+fn speeds_in(lines: [Str], timebase: Timebase = :fps24) -> List<Int> {
+  parse(lines.join("\n"), timebase).events.flat_map(event => {
+    var found = List<Int>()
+    if event.dissolve is some(mix) { found.push(mix.outgoing.speed) }
+    found + [event.source.speed]
+  })
+}
+
+const old_cut = "001 OLD V C 00:00:04:00 00:00:05:00 00:59:59:00 01:00:00:00"
+const new_mix = "002 NEW V D 012 {one_second}"
+const twin_mix = "002 OLD V D 012 00:00:04:00 00:00:05:00 01:00:00:00 01:00:01:00"
+const old_slow = "M2 OLD 012.0 00:00:04:00"
+const old_fast = "M2 OLD 048.0 00:00:04:00"
+const new_back = "M2 NEW -24 00:00:00:00"
+
+test "an M2 line may stand anywhere under its event line, and isn't a comment" {
+  var lines: List<Str> = [old_cut, "* a", "AUD 3", "", "FCM: NON-DROP FRAME", "* b"]
+  lines.insert(each(1..=6), old_slow)
+  expect speeds_in(lines) == [120]
+  expect parse(lines.join("\n"), :fps24).events[0].comments.join(" ") == "* a * b".bytes
+}
+
+test "under a dissolve, M2 lines go to whichever line they fit, in either order" {
+  expect speeds_in([old_cut, new_mix, old_slow]) == [120, 120, 240]
+  expect speeds_in([old_cut, new_mix, new_back]) == [240, 240, -240]
+  expect speeds_in([old_cut, new_mix, old_slow, new_back]) == [120, 120, -240]
+  expect speeds_in([old_cut, new_mix, new_back, old_slow]) == [120, 120, -240]
+  expect speeds_in([old_cut, old_slow, new_mix, new_back]) == [120, 120, -240]
+  expect speeds_in([old_cut, new_mix.replace("D 012", "D 000"), old_slow]) == [120, 240]
+}
+
+test "where they fit both, a lone one is the dissolve's, and the first of two is the other's" {
+  expect speeds_in([old_cut, twin_mix, old_slow]) == [240, 240, 120]
+  expect speeds_in([old_cut, twin_mix, old_slow, "* a", old_fast]) == [120, 120, 480]
+  expect speeds_in([old_cut, old_slow, twin_mix, old_fast]) == [120, 120, 480]
+}
+
+test "an M2 line that fits no line that it could belong to, or is one too many, is refused" {
+  cases: List<(List<Str>, Reason)> = [
+    (["TITLE: T", old_slow], :speed_fits_no_line),
+    ([old_cut, "002 NEW V C {one_second}", old_slow], :speed_fits_no_line),
+    ([old_cut, lead, new_mix, old_slow], :speed_fits_no_line),
+    ([old_cut, "M2 OLD 24 00:00:04:00", old_slow], :too_many_speeds),
+    ([old_cut, old_slow, new_mix, old_slow], :too_many_speeds),
+    ([old_cut, new_mix, new_back, new_back], :too_many_speeds),
+    ([old_cut, twin_mix, old_slow, old_fast, old_slow], :too_many_speeds),
+    ([old_cut, old_slow, twin_mix, old_slow, old_fast], :too_many_speeds),
+  ]
+  for (lines, reason) in cases {
+    expect refusal(lines.join("\n"), :fps24) == BadList { line: lines.size, reason }
+  }
+}
+
+test "an M2 line fits by its four numbers, whichever of the sources are drop-frame" {
+  lines: List<Str> = [
+    "001 AX V C     00:10:00;00 00:10:00;00 01:00:00;00 01:00:00;00",
+    "001 AX V D 012 00:10:00:00 00:10:01:00 01:00:00;00 01:00:01;00",
+    "M2 AX 015.0 {each("00:10:00:00", "00:10:00;00", "00;10;00;00")}",
+  ]
+  expect speeds_in(lines, :fps30) == [300, 150]
+  expect speeds_in(lines + ["M2 AX 060.0 00:10:00:00"], :fps30) == [150, 600]
+}
+
+test "a line with an M2 line may have any valid source out, which changes nothing" {
+  out = each("00:00:00:00", "00:00:04:00", "23:59:59:23")
+  expect parse([old_cut.replace("00:00:05:00", out), new_mix, old_slow].join("\n"), :fps24)
+    == parse([old_cut, new_mix, old_slow].join("\n"), :fps24)
+  expect parse(
+    "{lead.replace("00:00:05:00 01", "{out} 01")}\n{new_mix}\nM2 OLD 0 00:00:05:00",
+    :fps24,
+  ).events[0].dissolve?.outgoing.frame == 120
+  expect refusal("{old_cut.replace("00:00:05:00", "00:00:05:24")}\n{old_slow}", :fps24)
+    == BadList { line: 1, reason: :bad_timecode(:out_of_range) }
+}
+
+test "an M2 line excuses only its own line's source out" {
+  expect refusal(
+    [old_cut.replace("00:00:05:00", "00:00:06:00"), twin_mix, old_slow].join("\n"),
+    :fps24,
+  ) == BadList { line: 1, reason: :lengths_differ }
 }

@@ -100,12 +100,15 @@ test "the written reels play what the episode did" (
 ) {
   timebase = each(Timebase.all)
   list = samples.build(sketches, timebase)
-  played = split_at(list, offsets)
-    .flat_map(reel => play(reader.parse(writer.write(reel), timebase.non_drop())))
+  played = split_at(list, offsets).flat_map(reel => play(read_back(reel)))
   expect played.sorted() == play(list).sorted()
 }
 
 type PacedSketches = List<PacedSketch> where 1 <= it.size <= 8
+
+fn read_back(list: EditList) -> EditList {
+  reader.parse(writer.write(list), list.timebase.non_drop())
+}
 
 // Cuts at the given distances from the list's start, where those are inside it.
 fn split_at(list: EditList, offsets: [samples.Offset]) -> List<EditList> {
@@ -115,12 +118,12 @@ fn split_at(list: EditList, offsets: [samples.Offset]) -> List<EditList> {
   split(list, wanted.sorted()).map(reel => reel.edits)
 }
 
-test "at any speeds, reels play what the episode did, even once they're cut again" (
+test "at any speeds, reels play what the episode did, even once they're read back and cut again" (
   sketches: PacedSketches,
   first: List<samples.Offset>,
   second: List<samples.Offset>,
 ) {
   list = samples.build_paced(sketches, each(Timebase.all))
-  parts = split_at(list, first).flat_map(reel => split_at(reel, second))
-  expect parts.flat_map(play).sorted() == play(list).sorted()
+  parts = split_at(list, first).flat_map(reel => split_at(read_back(reel), second))
+  expect parts.flat_map(part => play(read_back(part))).sorted() == play(list).sorted()
 }

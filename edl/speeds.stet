@@ -25,8 +25,37 @@ pub spec fn is_whole(timebase: Timebase, speed: Int, offset: Int) -> Bool {
   offset * speed % (10 * timebase.rate) == 0
 }
 
+// Perhaps a minus, then one to four digits, then perhaps a point and one digit.
+pub spec fn speed_named(text: [u8]) -> Int? {
+  opaque
+
+  (whole, fraction) = (text.strip_prefix("-") else text).cut('.')
+  if whole.size > 4 { return none }
+
+  var tenths = 10 * (try whole.parse_digits(10))
+  if fraction is some(digit) {
+    if digit.size != 1 { return none }
+    tenths += try digit.parse_digits(10)
+  }
+
+  if text.starts_with("-") { -tenths } else { tenths }
+}
+
+pub fn parse(text: [u8]) -> Speed? {
+  claim result == speed_named(text)
+
+  (whole, fraction) = (text.strip_prefix("-") else text).cut('.')
+  tenth = fraction else "0".bytes
+  if whole.size > 4 or tenth.size != 1 { return none }
+
+  tenths = 10 * (try whole.parse_digits(10)) + (try tenth.parse_digits(10))
+  if text.starts_with("-") { -tenths } else { tenths }
+}
+
 // Returns the speed as an M2 line has it, such as 012.5 or -036.0.
 pub fn format(speed: Speed) -> Text {
+  claim speed_named(result) == speed
+
   tenths = speed.abs()
   "{if speed < 0 { "-" } else { "" }}{(tenths / 10).zero_pad(3)}.{tenths % 10}"
 }

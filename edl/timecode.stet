@@ -110,7 +110,7 @@ spec fn number_at(text: [u8], at: Int) -> Int {
   (Int(text[at]) - '0') * 10 + Int(text[at + 1]) - '0'
 }
 
-spec fn code_in(text: [u8]) -> Timecode? {
+pub spec fn code_in(text: [u8]) -> Timecode? {
   if not looks_like_timecode(text) { return none }
 
   Timecode {
@@ -175,7 +175,7 @@ pub fn Timecode.from_frames(frame: Int, timebase: Timebase) -> Timecode {
 }
 
 // Reads 01:00:00:00, with a semicolon in place of any of its colons.
-fn Timecode.from_text(text: [u8]) -> Timecode? {
+pub fn Timecode.from_text(text: [u8]) -> Timecode? {
   claim result == code_in(text)
 
   if text.size != 11 or not [2, 5, 8].all(at => text[at] is ':' | ';') { return none }

@@ -1,6 +1,6 @@
 import ./list { Dissolve }
 import ./reader
-import ./samples { Sketch }
+import ./samples { PacedSketch, Sketch }
 import ./speeds { Speed }
 import ./timecode { Timebase }
 
@@ -126,4 +126,27 @@ test "a normal speed gets an M2 line only where the outgoing source's would be t
     lines = written_dissolve(outgoing, incoming, source_in).filter(line => line.starts_with("M2"))
     expect lines.map(line => line.words().list()[2]) == expected
   }
+}
+
+test "a list reads back the same at any speeds" (sketches: List<PacedSketch>) {
+  list = samples.build_paced(sketches, each(Timebase.all))
+  expect reader.parse(write(list), list.timebase) == list
+}
+
+// Every line has one name and one source in, so each M2 line under a dissolve fits both lines.
+test "speeds read back where only their order tells them apart" {
+  var text = ""
+  for at, transition in ["C", "D 002", "D 002"] {
+    (start, end) = ("01:00:0{at}:00", "01:00:0{at + 1}:00")
+    if at > 0 and each(false, true) {
+      text.add("1 AX V C 00:00:10:00 00:00:10:00 {start} {start}\n")
+      text.add("M2 AX {each("0", "24")} 00:00:10:00\n")
+    }
+
+    text.add("1 AX V {transition} 00:00:10:00 00:00:10:00 {start} {end}\n")
+    text.add("M2 AX {each("0", "24", "-12")} 00:00:10:00\n")
+  }
+
+  list = reader.parse(text, :fps24)
+  expect reader.parse(write(list), :fps24) == list
 }

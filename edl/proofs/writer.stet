@@ -200,7 +200,8 @@ spec fn entry_for(
     source_name: source.name,
     source_timebase: source.timebase,
     source_in: source.frame,
-    source_out: (source.frame + length) % source.timebase.frames_per_day(),
+    source_code: source.timecode(),
+    source_out: assignment.frame_ahead(source, length),
     record_in: event.start,
     record_out: event.start + length,
   }
