@@ -99,6 +99,23 @@ status=0
 [ "$status" = 1 ]
 echo "cut_reels: can't write the report" | diff - "$work/error"
 
+# A day at 60, with 100,000 slow shots that overlap. Half of them are always partway through a
+# frame, so a boundary has to move all the way to the episode's start or end.
+awk 'BEGIN {
+  for (number = 1; number <= 100000; number++) {
+    printf "%d T V C 00:00:00:00 00:00:00:00 00:00:00:0%d 23:59:59:00\n", number, 1 - number % 2
+    print "M2 T 030.0 00:00:00:00"
+  }
+}' >"$work/slow.edl"
+"$work/cut_reels" 60 "$work/slow.edl" "$work/slow" 11:00:00:00 13:00:00:00 >"$work/printed"
+grep -v '^overlap' "$work/printed" >"$work/moved"
+diff - "$work/moved" <<'END'
+reel-1.edl: 00:00:00:00 to 00:00:00:00, empty
+reel-2.edl: 00:00:00:00 to 23:59:59:00, start moved from 11:00:00:00
+reel-3.edl: 23:59:59:00 to 23:59:59:00, start moved from 13:00:00:00, empty
+END
+[ "$(grep -c '^M2 ' "$work/slow/reel-2.edl")" = 100000 ]
+
 # An event for every frame of a drop-frame day, numbered by counting. The reels have to hold the
 # same lines, with no gap or overlap reported.
 awk 'BEGIN {

@@ -103,6 +103,19 @@ void says_which_frames_play() {
   expect(error_of([&] { frame_faded(event, -1); }) == "record frame -1 isn't inside the event");
 }
 
+void sees_both_speeds_of_a_dissolve() {
+  auto list = EditList::parse(
+      "002 AX V C     00:00:15:00 00:00:15:00 01:00:10:00 01:00:10:00\n"
+      "002 AX V D 025 00:01:00:00 00:01:10:00 01:00:10:00 01:00:20:00\n"
+      "M2 AX -047.6 00:00:15:00\n"
+      "M2 AX 012.0 00:01:00:00\n",
+      Timebase::fps24);
+  const Event &event = list.events()[0];
+  expect(event.source.speed == 120 && event.dissolve.value.outgoing.speed == -476);
+  expect(frame_played(event, event.start + 5) == 1442 && frame_faded(event, event.start + 5) == 351);
+  expect(list.split({event.start + 20}).at(1).start == event.start + 26);
+}
+
 void refuses_bad_lists() {
   expect(error_of([] { EditList::parse(sample, Timebase::fps24); }) ==
          "line 2: this frame rate has no drop-frame timecode");
@@ -164,6 +177,7 @@ int main() {
   tells_timebases_apart();
   reads_and_writes();
   says_which_frames_play();
+  sees_both_speeds_of_a_dissolve();
   refuses_bad_lists();
   reports_gaps();
   cuts_reels_that_outlive_their_list();
