@@ -124,7 +124,7 @@ export fn split(edits: EditList, boundaries: [Int]) -> List<Reel> fails BadSplit
     }
   }
 
-  // **No dissolve is cut in two.**
+  // **No dissolve is cut in two,** and nor is a source frame.
   claim if succeeds {
     every reel in result { reels.cuts_no_dissolve(reel, episode) }
   }

@@ -1,9 +1,11 @@
 // Moves reel boundaries to where a list can be cut. A boundary is the first frame of the reel that
 // it begins.
 
+part proofs/boundary
+
 import ./list { EditList, Event, Span }
 import ./speeds
-import ./timecode { Frame }
+import ./timecode { Frame, Timebase }
 
 pub spec fn splits_dissolve(event: Event, boundary: Int) -> Bool {
   event.dissolve is some(mix) and event.start < boundary < event.start + mix.frames
@@ -54,39 +56,102 @@ fn dissolve_span(event: Event) -> Span? {
 fn partway_spans(list: EditList) -> List<Span> {
   claim every span in result { span.start <= span.end }
   claim every frame: Int {
-    is_outside(result, frame) == every event in list.events { not splits_frame(event, frame) }
+    is_outside(result, frame) == not is_split(list.events, frame)
   }
 
-  uneven = list.events.filter_map(event => {
-    if event.source.is_whole_after(1) {
-      none
-    } else {
-      some(Span { start: event.start, end: event.end })
-    }
-  })
+  uneven = list.events.filter_map(uneven_span)
+  prove every event in list.events {
+    if uneven_span(event) is some(span) { uneven.has(span) }
+  }
 
   first = uneven.min_by(span => span.start)?.start else return []
   last = uneven.max_by(span => span.end)?.end else return []
   cycle = 10 * list.timebase.rate
 
-  // For each frame from `first`, the latest end of an event that has marked it.
-  var ends = List.filled(last - first, Frame(0))
-  for event in list.events {
-    if event.source.is_whole_after(1) { continue }
-    for offset in 0..min(event.length(), cycle) {
-      at = event.start + offset - first
-      if not event.source.is_whole_after(offset) { ends[at] = max(ends[at], event.end) }
-    }
-  }
-
-  var spans = List<Span>()
+  var ends = first_marks(list.events, Span { start: first, end: last }, cycle), spans = List<Span>()
+  spec marks = ends
   for at in 0..ends.size {
-    if at >= cycle { ends[at] = max(ends[at], ends[at - cycle]) }
+    invariant ends.size == marks.size
+      and every later in at..ends.size { ends[later] == marks[later] }
+    invariant every done in 0..at {
+      is_latest_end(ends[done], list.events, first + done, done + 1)
+    }
+
+    invariant every span in spans { span.start <= span.end }
+    invariant every frame: Int {
+      is_outside(spans, frame) == not (first <= frame < first + at and is_split(list.events, frame))
+    }
+
+    if at >= cycle {
+      proof carries_marks(
+        list.events,
+        first + at,
+        list.timebase,
+        ends[at],
+        ends[at - cycle],
+        at + 1 - cycle,
+      )
+      ends[at] = max(ends[at], ends[at - cycle])
+    }
+
     frame = first + at
+    proof marks_split_frames(ends[at], list.events, frame, at + 1)
     if frame < ends[at] { spans.push(Span { start: frame - 1, end: frame + 1 }) }
   }
 
   spans
+}
+
+// Returns the frames of an event whose speed isn't a whole multiple of the normal one.
+fn uneven_span(event: Event) -> Span? {
+  if event.source.is_whole_after(1) { none } else { Span { start: event.start, end: event.end } }
+}
+
+// Returns, for each frame of `within`, the latest end of an event whose first cycle bars it.
+fn first_marks(events: [Event], within: Span, cycle: Int) -> List<Frame> {
+  proved require within.start <= within.end
+  proved require every event in events { is_within(event, within) }
+  claim result.size == within.end - within.start
+  claim every at in 0..result.size { is_latest_end(result[at], events, within.start + at, cycle) }
+
+  var ends = List.filled(within.end - within.start, Frame(0))
+  for index, event in events {
+    invariant every at in 0..ends.size {
+      is_latest_end(ends[at], events[..index], within.start + at, cycle)
+    }
+
+    mark(edit ends, within, event, cycle)
+  }
+
+  ends
+}
+
+fn mark(edit ends: [Frame], within: Span, event: Event, cycle: Int) {
+  proved require ends.size == within.end - within.start, is_within(event, within)
+  claim every at in 0..ends.size {
+    frame = within.start + at
+    ends[at]
+      == if frame < event.end and is_partway(event, frame, cycle) {
+        max((old ends)[at], event.end)
+      } else {
+        (old ends)[at]
+      }
+  }
+
+  if event.source.is_whole_after(1) { return }
+  for offset in 0..min(event.length(), cycle) {
+    invariant every at in 0..ends.size {
+      ends[at]
+        == if is_partway(event, within.start + at, offset) {
+          max((old ends)[at], event.end)
+        } else {
+          (old ends)[at]
+        }
+    }
+
+    at = event.start + offset - within.start
+    if not event.source.is_whole_after(offset) { ends[at] = max(ends[at], event.end) }
+  }
 }
 
 spec fn is_outside(spans: [Span], frame: Int) -> Bool {
@@ -108,7 +173,11 @@ fn joined(spans: [Span]) -> List<Span> {
   claim every frame: Int { is_outside(result, frame) == is_outside(spans, frame) }
 
   var runs = List<Span>()
-  for span in spans {
+  for at, span in spans {
+    invariant are_apart(runs)
+    invariant every run in runs { at > 0 and run.start <= spans[at - 1].start }
+    invariant every frame: Int { is_outside(runs, frame) == is_outside(spans[..at], frame) }
+
     if edit runs.last() is some(run) and span.start < run.end {
       run.end = max(run.end, span.end)
     } else {

@@ -292,6 +292,7 @@ fn Reader.read_row(edit self, line: Int, words: [[u8]]) fails Reason {
     speed: speeds.normal(timebase),
   }
 
+  proof speeds.normal_keeps_step(source.frame, timebase, end - start)
   has_one_length = source.frame_after(end - start) == read_timecode(source_out, timebase)
 
   @rows.push(Row {

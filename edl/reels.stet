@@ -1,9 +1,10 @@
 // Cuts a list into reels.
 
-import ./assignment { Assignment, assigns, times_assigned }
+import ./assignment { Assignment, assigns, frame_ahead, times_assigned }
 import ./boundary { is_clear, is_nearest_clear, splits_dissolve, splits_frame }
 import ./labels
 import ./list { EditList, Event }
+import ./speeds
 import ./timecode { Frame, Timebase }
 import ./words
 import ./writable
@@ -205,6 +206,21 @@ fn trim(event: Event, reel_start: Frame, reel_end: Frame) -> Event? {
   start = max(event.start, reel_start)
   end = min(event.end, reel_end)
   if start >= end { return none }
+
+  spec source = event.source
+  proof speeds.starts_in_place(source.frame, source.timebase, source.speed)
+  prove every frame in start..end {
+    frame_ahead(source.after(start - event.start), frame - start)
+      == frame_ahead(source, frame - event.start)
+  } by {
+    speeds.carries_on(
+      source.frame,
+      source.timebase,
+      source.speed,
+      start - event.start,
+      frame - start,
+    )
+  }
 
   loses_dissolve = event.dissolve is not none and start > event.start
   Event {

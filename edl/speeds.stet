@@ -1,6 +1,9 @@
 // How fast a source plays.
 
+part proofs/speeds
+
 import ./timecode { Timebase }
+import ./words
 
 // Tenths of a source frame a second, so 125 is a list's 012.5. Zero is a freeze, and less than that
 // plays backwards.
@@ -48,14 +51,16 @@ pub fn parse(text: [u8]) -> Speed? {
   tenth = fraction else "0".bytes
   if whole.size > 4 or tenth.size != 1 { return none }
 
+  proof four_digits_fit(whole)
   tenths = 10 * (try whole.parse_digits(10)) + (try tenth.parse_digits(10))
   if text.starts_with("-") { -tenths } else { tenths }
 }
 
 // Returns the speed as an M2 line has it, such as 012.5 or -036.0.
 pub fn format(speed: Speed) -> Text {
-  claim speed_named(result) == speed
+  claim speed_named(result) == speed and words.is_word(result)
 
   tenths = speed.abs()
+  proof reads_back(speed)
   "{if speed < 0 { "-" } else { "" }}{(tenths / 10).zero_pad(3)}.{tenths % 10}"
 }

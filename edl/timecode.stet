@@ -237,6 +237,10 @@ pub fn parse(text: [u8], timebase: Timebase) -> Frame fails TimecodeProblem {
   claim succeeds == (frame_named(text, timebase) is not none)
   claim if succeeds { result == frame_named(text, timebase) }
   claim if succeeds { result < timebase.frames_per_day() }
+  claim if succeeds { code_in(text) == Timecode.from_frames(result, timebase) } by {
+    if code_in(text) is some(code) { timecodes_come_back(code, timebase) }
+  }
+
   claim if Timecode.from_text(text) is some(code) and is_skipped(code, timebase) { fails }
 
   code = Timecode.from_text(text) else fail :malformed
@@ -248,6 +252,7 @@ pub fn format(frame: Int, timebase: Timebase) -> Text {
   require 0 <= frame < timebase.frames_per_day()
   claim looks_like_timecode(result) and frame_named(result, timebase) == frame
   claim result.has(';') == timebase.is_drop_frame()
+  claim code_in(result) == Timecode.from_frames(frame, timebase)
 
   proof frames_come_back(frame, timebase)
   Timecode.from_frames(frame, timebase).to_text(timebase)

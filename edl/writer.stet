@@ -137,9 +137,10 @@ fn Writer.add_event(edit self, event: Event, has_lead: Bool, written: ProofOnly<
 
   spec before = @listing().entries
   @add_rows(event, has_lead)
-  @add_speeds(event, has_lead)
+  @add_speeds(event, has_lead, proof_only(before))
   for at, comment in event.comments {
     invariant are_added(before, @listing().entries, event, has_lead, event.comments[..at])
+    invariant have_speeds(@listing().entries, event, has_lead)
 
     @add_comment(comment)
   }
@@ -156,6 +157,7 @@ fn Writer.add_rows(edit self, event: Event, has_lead: Bool) {
 
   claim @is_readable() and have_same_heading(@listing(), (old self).listing())
   claim are_added((old self).listing().entries, @listing().entries, event, has_lead, [])
+  claim have_no_speeds(@listing().entries, (old self).listing().entries.size)
 
   spelling = tracks.spell(event.tracks)
   if event.dissolve is some(mix) and not has_lead {
@@ -198,7 +200,14 @@ fn Writer.add_channels(edit self, channels: [Channel]) {
 }
 
 // An event that stands as a dissolve's first line already has its own M2 line.
-fn Writer.add_speeds(edit self, event: Event, has_lead: Bool) {
+fn Writer.add_speeds(edit self, event: Event, has_lead: Bool, before: ProofOnly<List<Entry>>) {
+  proved require @is_readable(), writable.is_event(event, @record_timebase)
+  proved require are_added(before, @listing().entries, event, has_lead, [])
+  proved require have_no_speeds(@listing().entries, before.size)
+  claim @is_readable() and have_same_heading(@listing(), (old self).listing())
+  claim are_added(before, @listing().entries, event, has_lead, [])
+  claim have_speeds(@listing().entries, event, has_lead)
+
   var needs_line = not event.source.is_at_normal_speed()
   if event.dissolve is some(mix) and not has_lead and not mix.outgoing.is_at_normal_speed() {
     @add_speed(mix.outgoing)
@@ -211,17 +220,27 @@ fn Writer.add_speeds(edit self, event: Event, has_lead: Bool) {
 }
 
 fn Writer.add_speed(edit self, source: Source) {
-  @add_line(
-    speed_line(
-      source.name,
-      speeds.format(source.speed),
-      timecode.format(source.frame, source.timebase),
-    )
-  )
+  proved require @is_readable(), words.is_word(source.name)
+  proved require with_speed_of(@listing().entries, source) is not none
+  claim @is_readable() and have_same_heading(@listing(), (old self).listing())
+  claim with_speed_of((old self).listing().entries, source) == @listing().entries
+
+  speed = speeds.format(source.speed)
+  code = timecode.format(source.frame, source.timebase)
+  line = speed_line(source.name, speed, code)
+  spec next = Listing { ..@listing(), entries: with_speed_of(@listing().entries, source) else [] }
+  proof reads_speed(@listing(), @lines.size + 1, source, line, speed, code)
+  proof reads_one_more(@lines, @listing(), line, next)
+  @add_line(line)
 }
 
 fn speed_line(name: [u8], speed: Str, code: Str) -> List<u8> {
-  concat(["M2   ", name, " ".repeat(max(8 - name.size, 0)), " {speed}          {code}"])
+  proved require words.is_word(name), words.is_word(speed), timecode.looks_like_timecode(code)
+  claim words.has_words(result, ["M2", name, speed, code]) and result[0] == 'M'
+
+  padding = " ".repeat(max(8 - name.size, 0))
+  proof lays_out_speed(name, padding, speed, code)
+  concat(["M2   ", name, padding, " {speed}          {code}"])
 }
 
 fn Writer.add_row(

@@ -215,11 +215,12 @@ proof fn reads_row(above: Listing, entry: Entry, line: [u8], timecodes: [[u8]]) 
   require above.declared == entry.source_timebase, entry.source_timebase.rate == above.timebase.rate
   require 0 <= entry.number <= Int.max_value(),
     tracks.are_letters(entry.letters),
-    entry.has_one_length()
+    entry.record_in <= entry.record_out
   require 0 <= (entry.dissolve_frames else 0) <= Int.max_value(),
     entry.channels.is_empty(),
+    entry.speed is none,
     entry.comments.is_empty()
-  require timecodes.size == 4
+  require timecodes.size == 4, timecode.code_in(timecodes[0]) == entry.source_code
   require spells(timecodes[0], entry.source_in, entry.source_timebase),
     spells(timecodes[1], entry.source_out, entry.source_timebase)
   require spells(timecodes[2], entry.record_in, above.timebase),
@@ -240,6 +241,45 @@ proof fn reads_row(above: Listing, entry: Entry, line: [u8], timecodes: [[u8]]) 
   prove above.with_event(entry.line, row) == Listing { ..above, entries: above.entries + [entry] }
 }
 
+proof fn lays_out_speed(name: [u8], padding: [u8], speed: [u8], code: [u8]) {
+  require words.is_word(name), words.is_word(speed), timecode.looks_like_timecode(code)
+  require every byte in padding { byte == ' ' }
+
+  spec to_name = "M2".bytes + "   ".bytes + name
+  spec to_speed = to_name + (padding + " ".bytes) + speed
+  claim words.has_words(to_speed + "          ".bytes + code, ["M2", name, speed, code])
+
+  words.one_word("M2")
+  words.one_word(name)
+  words.one_word(speed)
+  words.one_word(code)
+  words.adds_words("M2", ["M2"], "   ", name, [name])
+  words.adds_words(to_name, ["M2", name], padding + " ".bytes, speed, [speed])
+  words.adds_words(to_speed, ["M2", name, speed], "          ", code, [code])
+}
+
+// The entries once the source's M2 line has been read.
+spec fn with_speed_of(entries: [Entry], source: Source) -> [Entry]? {
+  format.with_speed(entries, source.name, source.speed, source.timecode())
+}
+
+proof fn reads_speed(
+  above: Listing,
+  number: Int,
+  source: Source,
+  line: [u8],
+  speed: [u8],
+  code: [u8],
+) {
+  require words.has_words(line, ["M2", source.name, speed, code]), line[0] == 'M'
+  require speeds.speed_named(speed) == source.speed, timecode.code_in(code) == source.timecode()
+  claim if with_speed_of(above.entries, source) is some(entries) {
+    above.with_line(number, line) == Listing { ..above, entries }
+  }
+
+  prove format.kind_of(line) == :speed
+}
+
 // The entries give just these events, and the last entry is the last event's.
 spec fn stand_for(entries: [Entry], events: [Event]) -> Bool {
   (every at in 0..entries.size { format.is_sound(entries, at) })
@@ -247,6 +287,7 @@ spec fn stand_for(entries: [Entry], events: [Event]) -> Bool {
     and if events.last() is some(event) {
       entries.last() is some(entry)
         and is_main_line(entry, event, event.comments)
+        and entry.playing_speed() == event.source.speed
         and format.own_comments(entries, entries.size - 1) == event.comments
     } else {
       entries.is_empty()
@@ -266,13 +307,19 @@ spec fn has_tracks(entry: Entry, event: Event) -> Bool {
   every track: Track { entry.is_on(track) == event.tracks.has(track) }
 }
 
+spec fn has_timecodes(entry: Entry, source: Source) -> Bool {
+  entry.fits(source.name, source.timecode())
+    and entry.source_timebase == source.timebase
+    and entry.source_in == source.frame
+    and entry.source_out == assignment.frame_ahead(source, entry.record_out - entry.record_in)
+}
+
 spec fn is_main_line(entry: Entry, event: Event, comments: [[u8]]) -> Bool {
   entry.number == event.number
     and has_tracks(entry, event)
     and entry.record_in == event.start
     and entry.record_out == event.end
-    and entry.has_source_at(event.source, entry.source_in)
-    and entry.has_one_length()
+    and has_timecodes(entry, event.source)
     and entry.dissolve_frames == event.dissolve?.frames
     and entry.comments == comments
 }
@@ -282,7 +329,7 @@ spec fn is_lead_line(entry: Entry, event: Event) -> Bool {
     and has_tracks(entry, event)
     and entry.record_out == event.start
     and event.dissolve is some(mix)
-    and entry.has_source_at(mix.outgoing, entry.source_out)
+    and has_timecodes(entry, mix.outgoing)
     and entry.comments.is_empty()
 }
 
@@ -301,6 +348,32 @@ spec fn are_added(
     and if needs_lead { is_lead_line(after[before.size], event) }
 }
 
+spec fn have_no_speeds(entries: [Entry], from: Int) -> Bool {
+  every at in 0..entries.size {
+    if at >= from { entries[at].speed is none }
+  }
+}
+
+// The event's one or two entries, which are the last, play at its speeds.
+spec fn have_speeds(entries: [Entry], event: Event, has_lead: Bool) -> Bool {
+  entries.last() is some(entry)
+    and entry.playing_speed() == event.source.speed
+    and if event.dissolve is some(mix) and not has_lead {
+      entries.size > 1 and entries[entries.size - 2].playing_speed() == mix.outgoing.speed
+    }
+}
+
+// A line that has no M2 line is at normal speed, so its source out is the one that a reader
+// expects.
+proof fn needs_no_excuse(entry: Entry, source: Source) {
+  require has_timecodes(entry, source),
+    entry.playing_speed() == source.speed,
+    entry.record_in <= entry.record_out
+  claim entry.speed is not none or entry.has_one_length()
+
+  speeds.normal_keeps_step(source.frame, source.timebase, entry.record_out - entry.record_in)
+}
+
 proof fn stand_for_one_more(
   before: [Entry],
   written: [Event],
@@ -309,6 +382,7 @@ proof fn stand_for_one_more(
   has_lead: Bool,
 ) {
   require stand_for(before, written), are_added(before, after, event, has_lead, event.comments)
+  require have_speeds(after, event, has_lead)
   require not event.tracks.is_empty(), tracks.is_in_order(event.tracks)
   require if has_lead {
     written.last() is some(previous) and carries_on(previous, event)
@@ -318,6 +392,12 @@ proof fn stand_for_one_more(
 
   last = after.size - 1
   above = format.entry_above(after, last)
+  needs_no_excuse(after[last], event.source)
+  if event.dissolve is some(mix) and not has_lead {
+    needs_no_excuse(after[last - 1], mix.outgoing)
+    speeds.starts_in_place(mix.outgoing.frame, mix.outgoing.timebase, mix.outgoing.speed)
+  }
+
   prove after[last].is_on(event.tracks[0])
   prove after[last].can_follow(above)
   prove after[last].gives(above, event)

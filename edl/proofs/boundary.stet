@@ -1,0 +1,65 @@
+// Shows that the marks of each event's first cycle, carried on, bar just the frames that it splits.
+
+part of boundary
+
+spec fn is_split(events: [Event], frame: Int) -> Bool {
+  events.any(event => splits_frame(event, frame))
+}
+
+// An event that's always on a whole frame may be anywhere.
+spec fn is_within(event: Event, span: Span) -> Bool {
+  speeds.is_whole(event.source.timebase, event.source.speed, 1)
+    or (span.start <= event.start and event.end <= span.end)
+}
+
+// The event began fewer than `reach` frames ago, and unless it has ended, it's partway through one.
+spec fn is_partway(event: Event, frame: Int, reach: Int) -> Bool {
+  0 <= frame - event.start < reach
+    and not speeds.is_whole(event.source.timebase, event.source.speed, frame - event.start)
+}
+
+// Of the events that are partway at `frame`, the last ends at `end`. If there are none, that's no
+// later than the frame.
+spec fn is_latest_end(end: Int, events: [Event], frame: Int, reach: Int) -> Bool {
+  (every event in events {
+    if is_partway(event, frame, reach) { event.end <= max(end, frame) }
+  }) and (end <= frame or events.any(event => is_partway(event, frame, reach) and event.end == end))
+}
+
+proof fn carries_marks(
+  events: [Event],
+  frame: Int,
+  timebase: Timebase,
+  own: Int,
+  carried: Int,
+  reach: Int,
+) {
+  spec cycle = 10 * timebase.rate
+
+  require reach >= 0, every event in events { event.source.timebase.rate == timebase.rate }
+  require is_latest_end(own, events, frame, cycle),
+    is_latest_end(carried, events, frame - cycle, reach)
+
+  claim is_latest_end(max(own, carried), events, frame, reach + cycle)
+
+  prove every event in events {
+    is_partway(event, frame, reach + cycle)
+      == (is_partway(event, frame, cycle) or is_partway(event, frame - cycle, reach))
+  } by {
+    speeds.repeats_each_cycle(
+      event.source.timebase,
+      event.source.speed,
+      frame - cycle - event.start,
+    )
+  }
+}
+
+proof fn marks_split_frames(end: Int, events: [Event], frame: Int, reach: Int) {
+  require is_latest_end(end, events, frame, reach)
+  require every event in events {
+    if splits_frame(event, frame) { frame - event.start < reach }
+  }
+
+  claim (frame < end) == is_split(events, frame)
+  claim if frame < end { frame > 0 }
+}
