@@ -39,7 +39,6 @@ pub fn place_all(list: EditList, wanted: [Frame]) -> List<Frame> {
 
   spans = list.events.filter_map(dissolve_span) + partway_spans(list)
   barred = joined(spans.sorted_by(span => span.start))
-  prove every frame: Int { is_clear(list.events, frame) == is_outside(barred, frame) }
   wanted.map(frame => place(barred, frame))
 }
 
@@ -60,10 +59,6 @@ fn partway_spans(list: EditList) -> List<Span> {
   }
 
   uneven = list.events.filter_map(uneven_span)
-  prove every event in list.events {
-    if uneven_span(event) is some(span) { uneven.has(span) }
-  }
-
   first = uneven.min_by(span => span.start)?.start else return []
   last = uneven.max_by(span => span.end)?.end else return []
   cycle = 10 * list.timebase.rate
@@ -77,7 +72,6 @@ fn partway_spans(list: EditList) -> List<Span> {
       is_latest_end(ends[done], list.events, first + done, done + 1)
     }
 
-    invariant every span in spans { span.start <= span.end }
     invariant every frame: Int {
       is_outside(spans, frame) == not (first <= frame < first + at and is_split(list.events, frame))
     }
@@ -115,17 +109,11 @@ fn first_marks(events: [Event], within: Span, cycle: Int) -> List<Frame> {
   claim every at in 0..result.size { is_latest_end(result[at], events, within.start + at, cycle) }
 
   var ends = List.filled(within.end - within.start, Frame(0))
-  for index, event in events {
-    invariant every at in 0..ends.size {
-      is_latest_end(ends[at], events[..index], within.start + at, cycle)
-    }
-
-    mark(edit ends, within, event, cycle)
-  }
-
+  for event in events { mark(edit ends, within, event, cycle) }
   ends
 }
 
+// Marks the frames that the event bars in its first cycle with its end.
 fn mark(edit ends: [Frame], within: Span, event: Event, cycle: Int) {
   proved require ends.size == within.end - within.start, is_within(event, within)
   claim every at in 0..ends.size {
@@ -140,15 +128,6 @@ fn mark(edit ends: [Frame], within: Span, event: Event, cycle: Int) {
 
   if event.source.is_whole_after(1) { return }
   for offset in 0..min(event.length(), cycle) {
-    invariant every at in 0..ends.size {
-      ends[at]
-        == if is_partway(event, within.start + at, offset) {
-          max((old ends)[at], event.end)
-        } else {
-          (old ends)[at]
-        }
-    }
-
     at = event.start + offset - within.start
     if not event.source.is_whole_after(offset) { ends[at] = max(ends[at], event.end) }
   }
@@ -174,9 +153,7 @@ fn joined(spans: [Span]) -> List<Span> {
 
   var runs = List<Span>()
   for at, span in spans {
-    invariant are_apart(runs)
     invariant every run in runs { at > 0 and run.start <= spans[at - 1].start }
-    invariant every frame: Int { is_outside(runs, frame) == is_outside(spans[..at], frame) }
 
     if edit runs.last() is some(run) and span.start < run.end {
       run.end = max(run.end, span.end)

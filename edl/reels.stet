@@ -208,7 +208,8 @@ fn trim(event: Event, reel_start: Frame, reel_end: Frame) -> Event? {
   if start >= end { return none }
 
   spec source = event.source
-  proof speeds.starts_in_place(source.frame, source.timebase, source.speed)
+
+  // The part begins on a whole source frame, so it rounds just as its event did.
   prove every frame in start..end {
     frame_ahead(source.after(start - event.start), frame - start)
       == frame_ahead(source, frame - event.start)

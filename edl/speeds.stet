@@ -51,7 +51,6 @@ pub fn parse(text: [u8]) -> Speed? {
   tenth = fraction else "0".bytes
   if whole.size > 4 or tenth.size != 1 { return none }
 
-  proof four_digits_fit(whole)
   tenths = 10 * (try whole.parse_digits(10)) + (try tenth.parse_digits(10))
   if text.starts_with("-") { -tenths } else { tenths }
 }

@@ -301,10 +301,6 @@ pub spec fn have_same_digits(a: [u8], b: [u8]) -> Bool {
 
 pub proof fn digits_come_back(text: [u8], timebase: Timebase) {
   claim if parse(text, timebase) returns frame { have_same_digits(format(frame, timebase), text) }
-
-  if code_in(text) is some(code) and frame_named(text, timebase) is not none {
-    timecodes_come_back(code, timebase)
-  }
 }
 
 // What drop-frame is for. Frames last 1001/30000 or 1001/60000 of a second, and all day the

@@ -42,6 +42,7 @@ proof fn carries_marks(
 
   claim is_latest_end(max(own, carried), events, frame, reach + cycle)
 
+  // An event that's past its first cycle is partway just if it was a cycle ago.
   prove every event in events {
     is_partway(event, frame, reach + cycle)
       == (is_partway(event, frame, cycle) or is_partway(event, frame - cycle, reach))

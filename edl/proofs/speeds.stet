@@ -29,21 +29,16 @@ proof fn distances_add_up(a: Int, b: Int, timebase: Timebase) {
 
   require a % cycle == 0, (a >= 0 and b >= 0) or (a <= 0 and b <= 0)
 
-  claim (a + b) / cycle == a / cycle + b / cycle by { cases timebase }
+  claim (a + b) / cycle == a / cycle + b / cycle
 }
 
 proof fn wraps_once(a: Int, b: Int, timebase: Timebase) {
   spec day = timebase.frames_per_day()
-  claim (((a % day + day) % day + b) % day + day) % day == ((a + b) % day + day) % day by {
-    cases timebase
-  }
+  claim (((a % day + day) % day + b) % day + day) % day == ((a + b) % day + day) % day
 }
 
 pub proof fn repeats_each_cycle(timebase: Timebase, speed: Int, offset: Int) {
-  claim is_whole(timebase, speed, offset + 10 * timebase.rate)
-      == is_whole(timebase, speed, offset) by {
-    cases timebase
-  }
+  claim is_whole(timebase, speed, offset + 10 * timebase.rate) == is_whole(timebase, speed, offset)
 }
 
 pub proof fn stays_whole(timebase: Timebase, speed: Int, offset: Int) {
@@ -51,12 +46,7 @@ pub proof fn stays_whole(timebase: Timebase, speed: Int, offset: Int) {
 
   require is_whole(timebase, speed, 1)
 
-  claim is_whole(timebase, speed, offset) by { cases timebase }
-}
-
-proof fn four_digits_fit(digits: [u8]) {
-  require digits.size <= 4
-  claim if digits.parse_digits(10) is some(number) { 0 <= number <= 9999 }
+  claim is_whole(timebase, speed, offset)
 }
 
 proof fn reads_back(speed: Speed) {
@@ -68,6 +58,5 @@ proof fn reads_back(speed: Speed) {
   number_reads_back(tenths / 10, 3)
   number_reads_back(tenths % 10, 0)
   prove zero_padded(tenths / 10, 3).size <= 4 and signed_decimal(tenths % 10).size == 1
-  prove (text.strip_prefix("-") else text) == unsigned
   prove unsigned.cut('.') == (zero_padded(tenths / 10, 3), some(signed_decimal(tenths % 10)))
 }

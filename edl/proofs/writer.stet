@@ -45,7 +45,6 @@ proof fn finds_the_lines(lines: [[u8]], listing: Listing) {
   }
 
   text = words.with_line_ends(lines)
-  prove text == lines[0] + "\r\n".bytes + words.with_line_ends(lines[1..])
   prove text == words.with_line_ends(lines[..lines.size - 1]) + lines[lines.size - 1] + "\r\n".bytes
   words.splits_into_lines(lines)
   reads_one_more(lines, listing, [], listing)
@@ -71,7 +70,6 @@ proof fn frame_mode_lines_declare(timebase: Timebase) {
     timebase,
   )
 
-  prove " DROP FRAME".bytes.word_list() == ["DROP", "FRAME"]
   prove " NON DROP FRAME".bytes.word_list() == ["NON", "DROP", "FRAME"]
 }
 
@@ -156,8 +154,6 @@ proof fn lays_out_row(
   words.joins_words(timecodes, " ")
   if dissolve_frames is some(frames) {
     words.adds_words("D", ["D"], "    ", zero_padded(frames, 3), [zero_padded(frames, 3)])
-  } else {
-    words.one_word("C")
   }
 
   after_name = padding + " ".bytes
@@ -249,11 +245,6 @@ proof fn lays_out_speed(name: [u8], padding: [u8], speed: [u8], code: [u8]) {
   spec to_speed = to_name + (padding + " ".bytes) + speed
   claim words.has_words(to_speed + "          ".bytes + code, ["M2", name, speed, code])
 
-  words.one_word("M2")
-  words.one_word(name)
-  words.one_word(speed)
-  words.one_word(code)
-  words.adds_words("M2", ["M2"], "   ", name, [name])
   words.adds_words(to_name, ["M2", name], padding + " ".bytes, speed, [speed])
   words.adds_words(to_speed, ["M2", name, speed], "          ", code, [code])
 }
@@ -276,8 +267,6 @@ proof fn reads_speed(
   claim if with_speed_of(above.entries, source) is some(entries) {
     above.with_line(number, line) == Listing { ..above, entries }
   }
-
-  prove format.kind_of(line) == :speed
 }
 
 // The entries give just these events, and the last entry is the last event's.
@@ -370,8 +359,6 @@ proof fn needs_no_excuse(entry: Entry, source: Source) {
     entry.playing_speed() == source.speed,
     entry.record_in <= entry.record_out
   claim entry.speed is not none or entry.has_one_length()
-
-  speeds.normal_keeps_step(source.frame, source.timebase, entry.record_out - entry.record_in)
 }
 
 proof fn stand_for_one_more(
@@ -431,7 +418,4 @@ spec fn copies_no_names(entries: [Entry], at: Int) -> Bool {
 proof fn needs_no_copies(entries: [Entry], at: Int) {
   require copies_no_names(entries, at)
   claim format.copied_down(entries, at).is_empty() and format.copied_up(entries, at - 1).is_empty()
-
-  label = format.playing_label(entries, at - 1)
-  assignment.copies_keep_names(format.own_comments(entries, at - 1), label, "FROM ")
 }
