@@ -1,10 +1,10 @@
 # Dubbing Edit Lists
 A library for C++ that reads and writes CMX 3600 edit decision lists, reports their gaps and
-overlaps, and cuts them into reels. It handles cuts, dissolves, track letters, comments and
-drop-frame timecode. It opens no files, and never sees any sound or picture.
+overlaps, and cuts them into reels. It handles cuts, dissolves, speed changes, track letters,
+comments and drop-frame timecode. It opens no files, and never sees any sound or picture.
 
-Wipes, keys, speed changes and split edits are refused, with their line number. NOTES.md has the
-decisions that SPEC.md left open.
+Wipes, keys and split edits are refused, with their line number. NOTES.md has the decisions that
+SPEC.md left open.
 
 ## Try it
 Build the library and the small caller, and begin a second reel at ten minutes past the hour:
@@ -53,7 +53,50 @@ int main() try {
 - Titles, names and comments keep their bytes, whether they're UTF-8 or Windows-1252.
 
 An episode of 5,000 events takes about 10 ms. A list with an event for every frame of a day, 2.6
-million of them, takes about 4 s and 1.2 GB.
+million of them, takes about 4 s and 1.4 GB, even if each has a speed change.
+
+## Speed changes
+Slow motion, fast motion, freezes and reverse are read, cut and written, on any track. **Speeds are
+taken as written,** so a long shot may drift from an editing program that rounded its speed.
+
+**Reading.** A speed change is a line of four words, anywhere among the lines under an event line:
+
+    M2   AX       012.0          00:00:10:00
+
+They are M2, a source's name, a speed and a timecode. The speed is in source frames a second:
+perhaps a minus, then one to four digits, then perhaps a point and one digit. Zero is a freeze, and
+a minus plays backwards. A speed equal to the list's rate (30 for 29.97) is normal.
+
+- An M2 line fits an event line that has its name, and whose source in has the same four numbers.
+- It belongs to the event line above it. Under a dissolve, it may belong to the line before that
+  instead, even one with frames. It has to fit. Where it fits both, a lone one is the dissolve's,
+  and of two, the first is the earlier line's.
+- One that's malformed, fits no such line, or is one too many is refused at its own line, and the
+  reason says which.
+- The source out of a line with an M2 line may be any valid timecode, and is ignored. Other lines
+  have to span as many source frames as record frames, which is checked once every line is read.
+
+**Playing.** At k frames into an event, its source has moved k × speed ÷ rate frames, rounded toward
+zero. It may pass midnight in either direction. A dissolve's outgoing source starts on the frame
+that the line above would play next. It moves from there by the same rule, counted from the
+dissolve's start, at that line's speed. The incoming source has its own speed.
+
+- `event.source.speed` and a dissolve's `outgoing.speed` are in tenths of a frame a second, so 012.5
+  is exactly 125.
+- `frame_played(event, record_frame)` gives the source frame that plays there.
+- `frame_faded(event, record_frame)` gives the one that fades out, or nothing outside a dissolve.
+- For either, a frame outside the event is an error.
+
+**Reels.** A list can't say "half a frame in", so a boundary may fall inside an event only where
+k × speed ÷ rate is a whole number. Each boundary goes to the nearest frame that every event on
+every track allows and that's inside no dissolve, or the earlier of two. That may carry it past a
+dissolve's end, or a long way if speeds on different tracks seldom agree. Both parts of an event
+keep its speed. Gaps and overlaps go by record frames, whatever the speeds.
+
+**Writing.** Each speed that isn't normal gets an M2 line, with at least three digits before the
+point and one after. Its event line's source out is the frame that it would play next. A normal
+speed gets one only where the M2 line of the cut before its dissolve would otherwise be read as the
+dissolve's.
 
 ## Clip names
 Editing programs often call every source AX, and name the clip only in a comment. Under a cut,
@@ -103,18 +146,21 @@ rules out, still ends the process.
   Drop-frame stays within 0.15 s of the clock all day.
 - **Reading.** A text is accepted just when it follows the format, as edl/format.stet spells it out.
   The list then has the title, timebase and comments that the text gives, and each event has the
-  number, tracks, record frames, source frames, dissolve and comments that its lines give. Each
-  event line that fills any frames becomes one event, in the same order, and there are no others. A
-  refusal names a line that's at fault, or line 1 if there's no title, FCM line or event.
+  number, tracks, record frames, source frames, speeds, dissolve and comments that its lines give.
+  Each event line that fills any frames becomes one event, in the same order, and there are no
+  others. A refusal names a line that's at fault, or line 1 if there's no title, FCM line or event.
+- **Playing.** `frame_played` and `frame_faded` answer for just an event's own frames, and by the
+  rule above.
 - **Writing.** Every list, and so every reel, reads back exactly the same at its own frame rate,
   whether the caller expects drop-frame or not.
-- **Boundaries.** Each goes to the nearest frame that's inside no dissolve on any track, or the
-  earlier of two. Any rising boundaries inside the episode are accepted, and no others.
+- **Boundaries.** Each goes to the nearest frame that's inside no dissolve on any track, and where
+  no event is partway through a source frame, or the earlier of two. Any rising boundaries inside
+  the episode are accepted, and no others.
 - **Reels.** The first starts where the episode does, each ends where the next starts, and the last
   ends where the episode does. Together they have each of the list's frame assignments exactly as
-  often as the list does, and no others: the same track, record frame, source and source frame, and
-  in a dissolve the same outgoing frame and step. Each reel has just those between its start and its
-  end.
+  often as the list does, and no others: the same track, record frame, source, speed and source
+  frame, and in a dissolve the same outgoing frame, speed and step. Each reel has just those between
+  its start and its end, and so have its parts once it's written, read back and cut again.
 - **Clip names.** By the labels above, each frame of a reel has exactly the clip names that the
   episode's text gave it, and so has the frame that fades out in a dissolve. Those are its own
   event's names for that clip, or if it has none, those of the line that shares the clip. So where a
@@ -134,9 +180,12 @@ These are only tested, by examples, damaged input and generated lists:
 
 - That a damaged event isn't taken for a comment, and that a file's marks hide no keyword. The
   proofs take edl/format.stet's word for what kind each line is.
-- The reason that a refusal gives, its words, and which boundary it names.
+- The reason that a refusal gives, its words, which boundary it names, and which of several
+  faulty events.
 - The layout of the written text: its columns, its blank lines, its choice of track letters, and
   when a dissolve gets a cut of no frames before it.
+- How many digits a speed is written with, that a normal one is written only where it's needed, and
+  the source out of a line with an M2 line.
 - A reel's title, its events' numbers and order, and all that its comments hold besides clip names.
 - Which two events an overlap names, that a gap is reported in one piece, and the order of findings
   that start together.
@@ -147,9 +196,9 @@ These are only tested, by examples, damaged input and generated lists:
 | Where | What |
 |-|-|
 | dubbing.stet | What callers get, and the claims about it |
-| proved.stet | The proof that a written list reads back |
+| proved.stet | The proofs that a written list reads back, and that a reel can be cut again |
 | edl/ | The library's modules, each beside its tests |
 | edl/format.stet, edl/assignment.stet | What a text and a list mean, in the claims |
 | edl/words.stet, edl/writable.stet, edl/proofs/ | Lemmas, which aren't built |
 | hosts/cpp/ | The C++ header, the small caller and the C++ tests |
-| test/hosts.sh | Builds and runs those, on the example and on a whole day's list |
+| test/hosts.sh | Builds and runs those, on the example and on lists of a whole day |
