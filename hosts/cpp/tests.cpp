@@ -112,7 +112,8 @@ void sees_both_speeds_of_a_dissolve() {
       Timebase::fps24);
   const Event &event = list.events()[0];
   expect(event.source.speed == 120 && event.dissolve.value.outgoing.speed == -476);
-  expect(frame_played(event, event.start + 5) == 1442 && frame_faded(event, event.start + 5) == 351);
+  expect(frame_played(event, event.start + 5) == 1442);
+  expect(frame_faded(event, event.start + 5) == 351);
   expect(list.split({event.start + 20}).at(1).start == event.start + 26);
 }
 
