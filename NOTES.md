@@ -1,15 +1,16 @@
 # Notes
 
 ## Open questions
-- The source out of a line with an M2 line is ignored. Is a semicolon in it ignored too? For now it
-  isn't: it still marks that source as drop-frame, even if the source in has none. And the timecode
-  has to be valid for that source, so a skipped number there is refused, as rule 2 says.
+- What should a cut by length do where a dissolve, or a stretch in which speed changes allow no cut,
+  is longer than the length? No reels can then keep both rule 3 and rule 9. For now the length is
+  refused, and the error gives the longest such stretch, whose length is the shortest that will do.
 
 ## Rules that must always hold
 1. A timecode becomes a frame count and comes back unchanged, and so does a frame count.
 2. A frame number that drop-frame skips is never accepted, and never written.
 3. No reel begins or ends inside a dissolve, or where an event's source is partway through a frame.
-   A boundary moves only to get clear of those, and no further than it has to.
+   A boundary moves only to get clear of those, and no further than it has to. In a cut by length,
+   it only moves back.
 4. Together the reels play exactly what the episode did: each frame of each track once, from the
    same frame of the same source, and at the same point of the same dissolve. That holds at any
    speed, for what fades out too, and once a reel is written, read back and cut again.
@@ -19,6 +20,8 @@
 8. Each frame of a reel comes from the clip that the episode named for it, and never from another.
    Where a dissolve follows straight on from a line with frames, and either names the clip that they
    share, every reel that plays or fades out that clip there names it.
+9. In a cut by length, no reel is longer than the length that was asked for, and there are no more
+   reels than there have to be.
 
 ## Other rules
 The owner has decided these, on which SPEC.md is silent.
@@ -28,16 +31,21 @@ The owner has decided these, on which SPEC.md is silent.
   were plain cuts would give wrong source positions.
 - Speed changes are read from M2 lines, on any track, and are played, cut and written as README.md
   says.
+- The source out of a line with an M2 line is ignored, but a semicolon in it still marks that source
+  as drop-frame, and it has to be valid for that source.
 - The episode's timecodes are drop-frame if its first event has a semicolon in them. Otherwise an
   FCM line before that event decides, and otherwise the caller. A source's are if they have a
   semicolon, and aren't if they have none while the record timecodes beside them do. Otherwise the
   latest FCM line decides, and otherwise they follow the episode's.
-- A boundary goes to the nearest frame that's inside no dissolve, and at which every event that it
-  falls inside, on any track, has moved a whole number of source frames. Of two, it goes to the
-  earlier, so one in the exact middle of a dissolve lets the dissolve open the next reel.
+- A given boundary goes to the nearest frame that's inside no dissolve, and at which every event
+  that it falls inside, on any track, has moved a whole number of source frames. Of two, it goes to
+  the earlier, so one in the exact middle of a dissolve lets the dissolve open the next reel.
 - If two boundaries move to the same frame, the reel between them is empty. It's still returned, so
   that the later reels keep the numbers that were asked for.
 - A reel keeps the episode's record timecodes, so that it stays in sync with the episode's picture.
+- A caller may give the longest that a reel may be, in record frames, in place of boundaries. Each
+  reel is then as long as it can be, and the last has at least a frame. Gaps count, and a reel that
+  lies wholly in one is still returned. A length below 1 is refused, as is a list with no events.
 
 These hold too.
 
@@ -85,3 +93,6 @@ These hold too.
 - A reel's title is the episode's with " REEL n" after it, and it has the list's own comments. Both
   parts of an event that's cut in two have its number and its comments, except that a part
   after a dissolve has a cut's comments, as README.md says.
+- After `--longest`, the small caller never says that a start moved, since none was asked for.
+- Its FRAMES may have a sign, so 0 and -1 get the library's error, and not the usage. A number too
+  large for 64 bits gives one reel, like any other that the episode fits in.
