@@ -37,9 +37,40 @@ pub fn place_all(list: EditList, wanted: [Frame]) -> List<Frame> {
   claim result.size == wanted.size
   claim every at in 0..wanted.size { is_nearest_clear(list.events, wanted[at], result[at]) }
 
-  spans = list.events.filter_map(dissolve_span) + partway_spans(list)
-  barred = joined(spans.sorted_by(span => span.start))
+  barred = barred_spans(list)
   wanted.map(frame => place(barred, frame))
+}
+
+// A stretch that has to stay in one reel, from `start` up to but not including `end`.
+pub data Uncut { timebase: Timebase, start: Frame, end: Frame }
+  where start < end < timebase.frames_per_day()
+
+// Returns where each reel ends, if each is as long as it can be without passing `longest` frames.
+// If a stretch that can't be cut is longer than that, it fails with the longest.
+internal fn ends_by_length(list: EditList, episode: Span, longest: Int) -> List<Frame> fails Uncut {
+  proved require longest > 0
+
+  barred = barred_spans(list)
+  if barred.max_by(span => span.end - span.start) is some(run) and run.end - run.start > longest {
+    fail Uncut { timebase: list.timebase, start: run.start, end: run.end }
+  }
+
+  var ends = List<Frame>(), start = episode.start
+  while episode.end - start > longest {
+    start = place_back(barred, start + longest)
+    ends.push(start)
+  }
+
+  ends + [episode.end]
+}
+
+// Returns the spans that can't be cut, in order. Each can be cut at its own start and end.
+fn barred_spans(list: EditList) -> List<Span> {
+  claim are_apart(result)
+  claim every frame: Int { is_outside(result, frame) == is_clear(list.events, frame) }
+
+  spans = list.events.filter_map(dissolve_span) + partway_spans(list)
+  joined(spans.sorted_by(span => span.start))
 }
 
 fn dissolve_span(event: Event) -> Span? {
@@ -178,6 +209,11 @@ fn place(barred: [Span], wanted: Frame) -> Frame {
   run = barred.get(barred.partition_point(span => span.end <= wanted)) else return wanted
   if wanted <= run.start { return wanted }
   if wanted - run.start <= run.end - wanted { run.start } else { run.end }
+}
+
+fn place_back(barred: [Span], wanted: Frame) -> Frame {
+  run = barred.get(barred.partition_point(span => span.end <= wanted)) else return wanted
+  min(wanted, run.start)
 }
 
 pub proof fn stays_between(events: [Event], wanted: Int, chosen: Int, low: Int, high: Int) {

@@ -99,3 +99,58 @@ test "boundaries in long events agree with that search" (shots: LongShots) {
   wanted = List.filled_by(40, at => Frame(53 * at))
   expect place_all(list, wanted) == wanted.map(frame => search(list, frame))
 }
+
+fn ends_of(list: EditList, longest: Int) -> List<Frame> {
+  ends_by_length(list, list.span() else panic("the list has events"), longest)
+}
+
+test "a reel ends before a dissolve that it can't hold, however near the dissolve's end is" {
+  list =
+    reader.parse("000 A V C 00:00:00:00 00:00:00:10 00:00:00:00 00:00:00:10\n{picture}", :fps30)
+  expect ends_of(list, 19) == [10, 29, 40]
+  expect ends_of(list, 20) == [20, 40]
+  expect ends_of(list, 10) == [10, 20, 30, 40]
+  expect ends_of(list, 9) fails Uncut { start: 10, end: 20, .. }
+}
+
+test "a reel ends on the last whole source frame that it can reach" {
+  list = list_of([Shot { start: 101, end: 112, speed: each(60, -60, 300) }])
+  expect ends_of(list, 7) == [105, 112]
+  expect ends_of(list, 6) == [105, 109, 112]
+  expect ends_of(list, 3) fails Uncut { start: 101, end: 105, .. }
+}
+
+test "a length that's too short fails with the longest stretch, and not the first" {
+  list = list_of([Shot { start: 0, end: 8, speed: 60 }, Shot { start: 20, end: 44, speed: 20 }])
+  expect ends_of(list, each(1, 11)) fails Uncut { start: 20, end: 32, .. }
+  expect ends_of(list, 12) == [12, 20, 32, 44]
+}
+
+// Lists every frame that can be cut at, and walks along them.
+fn expect_walk(list: EditList, longest: Int) {
+  span = list.span() else return
+  places = List
+    .filled_by(span.end - span.start + 1, at => Frame(span.start + at))
+    .filter(frame => not list.events.any(event => forbids(event, frame, list.timebase.rate)))
+
+  var ends = List<Frame>(), widest = Span { start: 0, end: 0 }
+  for at in 1..places.size {
+    (before, here) = (places[at - 1], places[at])
+    if here - before > widest.end - widest.start { widest = Span { start: before, end: here } }
+    if here - (ends.last() else span.start) > longest { ends.push(before) }
+  }
+
+  found = ends_by_length(list, span, longest) catch stretch {
+    expect widest.end - widest.start > longest
+    expect stretch == Uncut { timebase: list.timebase, start: widest.start, end: widest.end }
+    return
+  }
+
+  expect widest.end - widest.start <= longest and found == ends + [span.end]
+}
+
+test "the ends for each length agree with a walk, frame by frame" (sketches: List<PacedSketch>) {
+  for list in [samples.build(sketches.map(paced => paced.sketch)), samples.build_paced(sketches)] {
+    for longest in 1..=samples.last_frame - samples.first_frame { expect_walk(list, longest) }
+  }
+}
