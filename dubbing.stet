@@ -6,6 +6,7 @@ pub module
 must not panic
 
 import ./edl/assignment
+import ./edl/boundary
 import ./edl/coverage
 import ./edl/format
 import ./edl/list
@@ -36,6 +37,7 @@ pub type Speed = speeds.Speed
 pub type Timebase = timecode.Timebase
 pub type TimecodeProblem = timecode.TimecodeProblem
 pub type Track = tracks.Track
+pub type Uncut = boundary.Uncut
 
 // Returns how many frames come before a timecode such as 01:00:00;00, counting from midnight.
 export fn timecode_to_frames(text: [u8], timebase: Timebase) -> Int fails TimecodeProblem {
@@ -133,6 +135,13 @@ export fn split(edits: EditList, boundaries: [Int]) -> List<Reel> fails BadSplit
   claim if succeeds { reels.keep_every_frame(result, episode) }
 
   reels.split(edits, boundaries)
+}
+
+// Cuts a list into as few reels as it can, of at most `longest` record frames each. A reel ends at
+// the last frame in its reach that's inside no dissolve, and where no event is partway through a
+// source frame.
+export fn split_by_length(edits: EditList, longest: Int) -> List<Reel> fails BadSplit {
+  reels.split_by_length(edits, longest)
 }
 
 // Returns the frame of `event.source` that plays at one of the event's record frames.

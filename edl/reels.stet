@@ -1,7 +1,7 @@
 // Cuts a list into reels.
 
 import ./assignment { Assignment, assigns, frame_ahead, times_assigned }
-import ./boundary { is_clear, is_nearest_clear, splits_dissolve, splits_frame }
+import ./boundary { Uncut, is_clear, is_nearest_clear, splits_dissolve, splits_frame }
 import ./labels
 import ./list { EditList, Event }
 import ./speeds
@@ -12,8 +12,14 @@ import ./writable
 // The episode's frames from `start` up to but not including `end`, and the events that fill them.
 pub data Reel { start: Frame, end: Frame, edits: EditList }
 
-// Each number is a position in the boundaries that were asked for, counting from 0.
-pub type BadSplit = no_events | outside_episode(Size) | out_of_order(Size)
+// Each number is a position in the boundaries that were asked for, counting from 0. The last two
+// cases refuse a length: one below 1, or one that won't hold the longest stretch that can't be cut.
+pub type BadSplit =
+  | no_events
+  | outside_episode(Size)
+  | out_of_order(Size)
+  | no_length
+  | too_short(Uncut)
 
 pub BadSplit is Shown {
   fn text(self) -> Text {
@@ -21,6 +27,13 @@ pub BadSplit is Shown {
       :no_events => "the list has no events"
       :outside_episode(at) => "boundary {at + 1} isn't inside the episode"
       :out_of_order(at) => "boundary {at + 1} isn't later than the one before it"
+      :no_length => "the length has to be at least 1 frame"
+      :too_short(uncut) => {
+        start = timecode.format(uncut.start, uncut.timebase)
+        end = timecode.format(uncut.end, uncut.timebase)
+        "the length has to be at least {uncut.end - uncut.start} frames, "
+          + "since dissolves or speed changes allow no cut between {start} and {end}"
+      }
     }
   }
 }
@@ -100,6 +113,14 @@ pub fn split(list: EditList, wanted: [Int]) -> List<Reel> fails BadSplit {
   }
 
   ends = placed + [span.end]
+  cut_at(list, span.start, ends)
+}
+
+pub fn split_by_length(list: EditList, longest: Int) -> List<Reel> fails BadSplit {
+  span = list.span() else fail :no_events
+  if longest < 1 { fail :no_length }
+
+  ends = boundary.ends_by_length(list, span, longest) catch uncut { fail :too_short(uncut) }
   cut_at(list, span.start, ends)
 }
 

@@ -127,3 +127,20 @@ test "at any speeds, reels play what the episode did, even once they're read bac
   parts = split_at(list, first).flat_map(reel => split_at(read_back(reel), second))
   expect parts.flat_map(part => play(read_back(part))).sorted() == play(list).sorted()
 }
+
+test "reels that are cut by length fit it, and are just as if their boundaries were given" (
+  sketches: PacedSketches,
+  longest: samples.Length,
+) {
+  list = samples.build_paced(sketches, each(Timebase.all))
+  var length = Int(longest)
+  reels = split_by_length(list, length) catch :too_short(uncut) {
+    length = uncut.end - uncut.start
+    expect length > longest
+    split_by_length(list, length)
+  }
+
+  expect reels.all(reel => 0 < reel.end - reel.start <= length)
+  expect reels == split(list, reels[1..].map(reel => Int(reel.start)))
+  expect reels.flat_map(reel => play(read_back(reel.edits))).sorted() == play(list).sorted()
+}
