@@ -20,6 +20,16 @@ That frame is inside a dissolve, so it prints:
     reel-1.edl: 01:00:00;00 to 01:10:01;00
     reel-2.edl: 01:10:01;00 to 01:22:00;02, start moved from 01:10:00;00
 
+Or give the longest that a reel may be, in frames. Ten minutes of drop-frame are 17,982:
+
+    dist/cut_reels 30 examples/episode.edl dist/tens --longest 17982
+
+The first reel then stops short of the dissolve. After the same overlap and gap, it prints:
+
+    reel-1.edl: 01:00:00;00 to 01:09:58;00
+    reel-2.edl: 01:09:58;00 to 01:19:58;00
+    reel-3.edl: 01:19:58;00 to 01:22:00;02
+
 ## Call it
 Include hosts/cpp/dubbing.hpp, and link dist/libdubbing.a. For C, or C++ without exceptions, use
 dist/dubbing.h, which also describes the fields of an event and a finding.
@@ -55,6 +65,20 @@ int main() try {
 An episode of 5,000 events takes about 10 ms. A list with an event for every frame of a day, 2.6
 million of them, takes about 4 s and 1.4 GB, even if each has a speed change.
 
+## Cutting by length
+`list.split_by_length(17982)` takes the longest that a reel may be, in place of boundaries. It gives
+as few reels as it can, and they're just as if their boundaries had been given to `split`.
+
+- The first reel starts where the episode does. Each is as long as it can be, and the next starts
+  where it ends. The last has what's left, which is at least a frame.
+- The length counts record frames, gaps included. A reel that lies wholly in a gap has no events,
+  and is still returned.
+- A reel never ends inside a dissolve, or where an event is partway through a source frame. It ends
+  at the last frame before that which every track allows, even if a later one is nearer.
+- A length below 1 is an error, and so is a list with no events. So is a length that won't hold some
+  stretch that can't be cut, such as a dissolve. That error gives the shortest length that will do,
+  and the timecodes of the stretch that needs it.
+
 ## Speed changes
 Slow motion, fast motion, freezes and reverse are read, cut and written, on any track. **Speeds are
 taken as written,** so a long shot may drift from an editing program that rounded its speed.
@@ -88,7 +112,7 @@ dissolve's start, at that line's speed. The incoming source has its own speed.
 - For either, a frame outside the event is an error.
 
 **Reels.** A list can't say "half a frame in", so a boundary may fall inside an event only where
-k × speed ÷ rate is a whole number. Each boundary goes to the nearest frame that every event on
+k × speed ÷ rate is a whole number. A given boundary goes to the nearest frame that every event on
 every track allows and that's inside no dissolve, or the earlier of two. That may carry it past a
 dissolve's end, or a long way if speeds on different tracks seldom agree. Both parts of an event
 keep its speed. Gaps and overlaps go by record frames, whatever the speeds.

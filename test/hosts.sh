@@ -33,6 +33,31 @@ grep -q '^002  COCINA   V     C        03:00:03;00 03:12:02;02 01:10:01;00 01:22
   "$work/reels/reel-2.edl"
 grep -q '^\* FROM CLIP NAME: La discusión' "$work/reels/reel-2.edl"
 
+# Its example of a cut by length, where ten minutes would end inside the dissolve.
+"$work/cut_reels" 30 examples/episode.edl "$work/tens" --longest 17982 >"$work/printed"
+diff - "$work/printed" <<'END'
+overlap on A2: 01:05:00;02 to 01:05:01;00, events 5 and 6
+gap on A1: 01:15:00;02 to 01:15:02;02
+reel-1.edl: 01:00:00;00 to 01:09:58;00
+reel-2.edl: 01:09:58;00 to 01:19:58;00
+reel-3.edl: 01:19:58;00 to 01:22:00;02
+END
+
+# Reels that are cut by length are written just as if their boundaries were given.
+echo '001 CALLE V C 02:00:00;00 02:45:00;02 01:00:00;00 01:45:00;02' >"$work/long.edl"
+"$work/cut_reels" 30 "$work/long.edl" "$work/twenties" --longest 35964 >"$work/printed"
+diff - "$work/printed" <<'END'
+reel-1.edl: 01:00:00;00 to 01:20:00;00
+reel-2.edl: 01:20:00;00 to 01:40:00;00
+reel-3.edl: 01:40:00;00 to 01:45:00;02
+END
+"$work/cut_reels" 30 "$work/long.edl" "$work/given" '01:20:00;00' '01:40:00;00' >/dev/null
+diff -r "$work/twenties" "$work/given"
+
+# A length may be too large for 64 bits. This one would wrap around to 288.
+"$work/cut_reels" 30 "$work/long.edl" "$work/whole" --longest 18446744073709551904 >"$work/printed"
+echo 'reel-1.edl: 01:00:00;00 to 01:45:00;02' | diff - "$work/printed"
+
 # Each rate's name, by the last frame number before a minute and the first one after it.
 expect_rate() {
   echo "1 X V C 00:00:00:00 00:00:00:01 $2 $3" | tr ';' ':' >"$work/minute.edl"
@@ -77,10 +102,32 @@ expect_refusal "can't read examples" 24 examples "$work/none"
 expect_refusal '01:11:00;00: drop-frame timecode skips this frame number' \
   30 examples/episode.edl "$work/none" '01:11:00;00'
 
-status=0
-"$work/cut_reels" 29.97 examples/episode.edl "$work/none" 2>"$work/error" || status=$?
-[ "$status" = 2 ]
-grep -q '^usage: ' "$work/error"
+echo 'TITLE: T' >"$work/title.edl"
+expect_refusal 'the list has no events' 24 "$work/title.edl" "$work/none" --longest 288
+for length in 0 -1; do
+  expect_refusal 'the length has to be at least 1 frame' \
+    30 examples/episode.edl "$work/none" --longest "$length"
+done
+why='since dissolves or speed changes allow no cut between 01:09:58;00 and 01:10:01;00'
+expect_refusal "the length has to be at least 90 frames, $why" \
+  30 examples/episode.edl "$work/none" --longest 89
+
+expect_usage() {
+  rate=$1
+  shift
+  status=0
+  "$work/cut_reels" "$rate" examples/episode.edl "$work/none" "$@" 2>"$work/error" || status=$?
+  [ "$status" = 2 ]
+  grep -q '^usage: ' "$work/error"
+}
+
+expect_usage 29.97
+expect_usage 30 --longest
+for length in 20m '' - 288.5 0x120; do expect_usage 30 --longest "$length"; done
+expect_usage 30 --longest 288 01:00:05:00
+expect_usage 30 01:00:05:00 --longest 288
+expect_usage 30 01:00:05:00 --longest
+expect_usage 30 --longest 288 --longest 288
 [ ! -e "$work/none" ]
 
 # A reel that doesn't reach the disk is an error. Here no file may grow.

@@ -1,4 +1,6 @@
 // A small caller: prints a list's gaps and overlaps, and writes a list for each reel.
+#include <algorithm>
+#include <cstdlib>
 #include <filesystem>
 #include <fstream>
 #include <iostream>
@@ -13,13 +15,22 @@ namespace {
 
 const char usage[] =
     "usage: cut_reels RATE LIST FOLDER [TIMECODE...]\n"
-    "  RATE is 24, 25, 30, 30df, 50, 60 or 60df. Each TIMECODE begins a new reel.\n";
+    "       cut_reels RATE LIST FOLDER --longest FRAMES\n"
+    "  RATE is 24, 25, 30, 30df, 50, 60 or 60df. Each TIMECODE begins a new reel.\n"
+    "  FRAMES is a whole number, the longest that a reel may be.\n";
 
 const std::map<std::string, Timebase> rates = {
     {"24", Timebase::fps24},        {"25", Timebase::fps25}, {"30", Timebase::fps30},
     {"30df", Timebase::fps30_drop}, {"50", Timebase::fps50}, {"60", Timebase::fps60},
     {"60df", Timebase::fps60_drop},
 };
+
+// One that's beyond 64 bits becomes the nearest that isn't, which cuts any episode the same way.
+std::optional<int64_t> whole_number(const char *text) {
+  char *end;
+  int64_t number = std::strtoll(text, &end, 10);
+  return end != text && *end == '\0' ? std::optional(number) : std::nullopt;
+}
 
 std::string read_file(const fs::path &path) {
   std::ifstream file(path, std::ios::binary);
@@ -58,9 +69,9 @@ void print_flaws(const EditList &list) {
   }
 }
 
-void write_reels(const EditList &list, const std::vector<int64_t> &wanted, const fs::path &folder) {
-  std::vector<Reel> reels = list.split(wanted);
-
+// `wanted` has the boundaries that were asked for, and so none if the reels were cut by length.
+void write_reels(const std::vector<Reel> &reels, const std::vector<int64_t> &wanted,
+                 const fs::path &folder) {
   // A reel that's left from an earlier cut would repeat some of the frames.
   fs::create_directories(folder);
   if (!fs::is_empty(folder)) throw std::runtime_error(folder.string() + " isn't empty");
@@ -70,9 +81,9 @@ void write_reels(const EditList &list, const std::vector<int64_t> &wanted, const
     std::string name = "reel-" + std::to_string(at + 1) + ".edl";
     write_file(folder / name, reel.edits.write());
 
-    std::cout << name << ": " << range(reel.start, reel.end, list.timebase());
-    if (at > 0 && reel.start != wanted[at - 1]) {
-      std::cout << ", start moved from " << to_timecode(wanted[at - 1], list.timebase());
+    std::cout << name << ": " << range(reel.start, reel.end, reel.edits.timebase());
+    if (at > 0 && !wanted.empty() && reel.start != wanted[at - 1]) {
+      std::cout << ", start moved from " << to_timecode(wanted[at - 1], reel.edits.timebase());
     }
     std::cout << (reel.edits.events().empty() ? ", empty\n" : "\n");
   }
@@ -81,17 +92,22 @@ void write_reels(const EditList &list, const std::vector<int64_t> &wanted, const
 }  // namespace
 
 int main(int argc, char **argv) try {
-  if (argc < 4 || !rates.contains(argv[1])) {
+  constexpr std::string_view flag = "--longest";
+  bool has_flag = std::find(argv, argv + argc, flag) != argv + argc;
+  auto longest = argc == 6 && argv[4] == flag ? whole_number(argv[5]) : std::nullopt;
+  if (argc < 4 || !rates.contains(argv[1]) || (has_flag && !longest)) {
     std::cerr << usage;
     return 2;
   }
 
   auto list = EditList::parse(read_file(argv[2]), rates.at(argv[1]));
   std::vector<int64_t> wanted;
-  for (int at = 4; at < argc; at++) wanted.push_back(to_frames(argv[at], list.timebase()));
+  if (!longest) {
+    for (int at = 4; at < argc; at++) wanted.push_back(to_frames(argv[at], list.timebase()));
+  }
 
   print_flaws(list);
-  write_reels(list, wanted, argv[3]);
+  write_reels(longest ? list.split_by_length(*longest) : list.split(wanted), wanted, argv[3]);
   if (!std::cout.flush()) throw std::runtime_error("can't write the report");
 } catch (const std::exception &error) {
   std::cerr << "cut_reels: " << error.what() << '\n';

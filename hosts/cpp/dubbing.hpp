@@ -124,7 +124,12 @@ class EditList {
   // Each boundary is the record frame at which a reel should begin.
   std::vector<Reel> split(const std::vector<int64_t> &boundaries) const;
 
+  // Gives as few reels as it can, of at most `longest` record frames each.
+  std::vector<Reel> split_by_length(int64_t longest) const;
+
  private:
+  static std::vector<Reel> take_reels(dubbing_ReelListOrBadSplit result);
+
   explicit EditList(std::shared_ptr<const dubbing_EditList> list) : list_(std::move(list)) {}
 
   std::shared_ptr<const dubbing_EditList> list_;
@@ -138,7 +143,14 @@ struct Reel {
 };
 
 inline std::vector<Reel> EditList::split(const std::vector<int64_t> &boundaries) const {
-  auto result = dubbing_split(list_.get(), {boundaries.data(), boundaries.size()});
+  return take_reels(dubbing_split(list_.get(), {boundaries.data(), boundaries.size()}));
+}
+
+inline std::vector<Reel> EditList::split_by_length(int64_t longest) const {
+  return take_reels(dubbing_split_by_length(list_.get(), longest));
+}
+
+inline std::vector<Reel> EditList::take_reels(dubbing_ReelListOrBadSplit result) {
   if (result.kind == dubbing_ReelListOrBadSplit_failed) {
     throw Error(detail::take(dubbing_explain_split(&result.failed)));
   }

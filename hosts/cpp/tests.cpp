@@ -156,6 +156,19 @@ void refuses_bad_boundaries() {
          "the list has no events");
 }
 
+void cuts_by_length() {
+  auto list = EditList::parse(sample, Timebase::fps30);
+  std::vector<Reel> reels = list.split_by_length(320);
+  expect(reels.size() == 2 && reels[0].end == one_hour + 300);
+  expect(reels[1].edits.write() == list.split({one_hour + 300}).at(1).edits.write());
+  expect(list.split_by_length(INT64_MAX).size() == 1);
+  expect(error_of([&] { list.split_by_length(INT64_MIN); }) ==
+         "the length has to be at least 1 frame");
+  expect(error_of([&] { list.split_by_length(29); }) ==
+         "the length has to be at least 30 frames, "
+         "since dissolves or speed changes allow no cut between 01:00:10;00 and 01:00:11;00");
+}
+
 // Copies share one list, and the last thread to finish frees it.
 void shares_a_list_between_threads() {
   std::vector<std::jthread> threads;
@@ -166,6 +179,7 @@ void shares_a_list_between_threads() {
       for (int pass = 0; pass < 500; pass++) {
         expect(list.write() == sample && list.find_flaws().size() == 1);
         expect(list.split({one_hour + 320}).at(1).edits.write() == second_reel);
+        expect(list.split_by_length(330).at(1).edits.write() == second_reel);
       }
     });
   }
@@ -183,5 +197,6 @@ int main() {
   reports_gaps();
   cuts_reels_that_outlive_their_list();
   refuses_bad_boundaries();
+  cuts_by_length();
   shares_a_list_between_threads();
 }
