@@ -156,7 +156,8 @@ fn cut_at(list: EditList, first: Frame, ends: [Frame]) -> List<Reel> {
   }
 
   var reels = List<Reel>(), start = first
-  for at, end in ends {
+  shares = share_out(list.events, first, ends)
+  for at, events in take shares {
     invariant reels.size == at
       and first <= start
       and start == if at == 0 { first } else { ends[at - 1] }
@@ -167,7 +168,7 @@ fn cut_at(list: EditList, first: Frame, ends: [Frame]) -> List<Reel> {
 
     title = concat([list.title, " REEL {at + 1}"])
     proof words.trims_to_a_line(title)
-    events = events_within(list.events, start, end)
+    end = ends[at]
     reels.push(Reel {
       start,
       end,
@@ -180,29 +181,20 @@ fn cut_at(list: EditList, first: Frame, ends: [Frame]) -> List<Reel> {
   reels
 }
 
-fn events_within(events: [Event], start: Frame, end: Frame) -> List<Event> {
-  proved require is_clear(events, start), is_clear(events, end)
-  claim every timebase: Timebase {
-    if every event in events { writable.is_event(event, timebase) } {
-      every piece in result { writable.is_event(piece, timebase) }
-    }
+// Returns the events of each reel. An event visits only the reels that it reaches, since a short
+// length can give as many reels as there are frames.
+fn share_out(events: [Event], first: Frame, ends: [Frame]) -> List<List<Event>> {
+  var shares = List.filled(ends.size, List<Event>())
+  for event in events { share(edit shares, event, first, ends) }
+  shares
+}
+
+fn share(edit shares: [List<Event>], event: Event, first: Frame, ends: [Frame]) {
+  for at in ends.partition_point(end => end <= event.start)..ends.size {
+    start = if at == 0 { first } else { ends[at - 1] }
+    if start >= event.end { return }
+    if trim(event, start, ends[at]) is some(piece) { shares[at].push(piece) }
   }
-
-  claim every piece in result { events.any(event => piece.end <= event.end) }
-  claim every assignment: Assignment {
-    times_assigned(result, assignment) == times_within(events, assignment, start, end)
-  }
-
-  var pieces = List<Event>()
-  for at, event in events {
-    invariant every assignment: Assignment {
-      times_assigned(pieces, assignment) == times_within(events[..at], assignment, start, end)
-    }
-
-    if trim(event, start, end) is some(piece) { pieces.push(piece) }
-  }
-
-  pieces
 }
 
 // Returns the part of an event that lies in a reel. A part that begins later than its event begins

@@ -181,3 +181,9 @@ reel-2.edl: 08:00:00;00 to 16:01:00;02
 reel-3.edl: 16:01:00;02 to 23:59:59;29
 END
 grep -h '^[0-9]' "$work"/day/reel-[123].edl | tr -d '\r' | tr -s ' ' | cmp - "$work/day.edl"
+
+# So do 8,991 reels of at most 288 frames.
+"$work/cut_reels" 30 "$work/day.edl" "$work/short" --longest 288 >"$work/printed"
+[ "$(wc -l <"$work/printed")" -eq 8991 ]
+cut -d: -f1 "$work/printed" | (cd "$work/short" && xargs grep -h '^[0-9]') |
+  tr -d '\r' | tr -s ' ' | cmp - "$work/day.edl"

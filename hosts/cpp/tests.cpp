@@ -169,6 +169,22 @@ void cuts_by_length() {
          "since dissolves or speed changes allow no cut between 01:00:10;00 and 01:00:11;00");
 }
 
+// This would take minutes if each reel looked through every event.
+void cuts_an_hour_into_single_frames() {
+  std::string lines;
+  for (int64_t frame = 0; frame < 216000; frame++) {
+    std::string times =
+        " " + to_timecode(frame, Timebase::fps60) + " " + to_timecode(frame + 1, Timebase::fps60);
+    lines += std::to_string(frame) + " X V C" + times + times + "\n";
+  }
+
+  std::vector<Reel> reels = EditList::parse(lines, Timebase::fps60).split_by_length(1);
+  expect(reels.size() == 216000);
+  for (const Reel &reel : reels) {
+    expect(reel.edits.events().size() == 1 && reel.edits.events()[0].number == reel.start);
+  }
+}
+
 // Copies share one list, and the last thread to finish frees it.
 void shares_a_list_between_threads() {
   std::vector<std::jthread> threads;
@@ -198,5 +214,6 @@ int main() {
   cuts_reels_that_outlive_their_list();
   refuses_bad_boundaries();
   cuts_by_length();
+  cuts_an_hour_into_single_frames();
   shares_a_list_between_threads();
 }
