@@ -71,7 +71,8 @@ pub type EditList {
   // The comments that came before the first event.
   pub readonly comments: List<List<u8>>,
   pub readonly events: List<Event>,
-} where every event in events { event.end < timebase.frames_per_day() }
+}
+  claim every event in @events { event.end < @timebase.frames_per_day() }
   claim writable.is_list(@title, @timebase, @comments, @events)
 
 // A caller gets a list only by reading or cutting one, so that every list can be written.
@@ -81,7 +82,7 @@ internal fn EditList.new(
   take comments: List<List<u8>>,
   take events: List<Event>,
 ) -> EditList {
-  require every event in events { event.end < timebase.frames_per_day() }
+  proved require every event in events { event.end < timebase.frames_per_day() }
   proved require writable.is_list(title, timebase, comments, events)
 
   EditList { title, timebase, comments, events }

@@ -156,7 +156,7 @@ fn cut_at(list: EditList, first: Frame, ends: [Frame]) -> List<Reel> {
   }
 
   var reels = List<Reel>(), start = first
-  shares = share_out(list.events, first, ends)
+  shares = share_out(list, first, ends)
   for at, events in take shares {
     invariant reels.size == at
       and first <= start
@@ -181,20 +181,86 @@ fn cut_at(list: EditList, first: Frame, ends: [Frame]) -> List<Reel> {
   reels
 }
 
+spec fn start_of(at: Int, first: Int, ends: [Frame]) -> Int {
+  if 0 < at <= ends.size { ends[at - 1] } else { first }
+}
+
 // Returns the events of each reel. An event visits only the reels that it reaches, since a short
 // length can give as many reels as there are frames.
-fn share_out(events: [Event], first: Frame, ends: [Frame]) -> List<List<Event>> {
+fn share_out(list: EditList, first: Frame, ends: [Frame]) -> List<List<Event>> {
+  proved require ends.is_sorted(), every end in ends { first <= end }
+  proved require is_clear(list.events, first), every end in ends { is_clear(list.events, end) }
+  claim result.size == ends.size
+  claim every at in 0..ends.size { are_pieces(result[at], list.timebase) }
+  claim every at in 0..ends.size {
+    every assignment: Assignment {
+      times_assigned(result[at], assignment)
+        == times_within(list.events, assignment, start_of(at, first, ends), ends[at])
+    }
+  }
+
   var shares = List.filled(ends.size, List<Event>())
-  for event in events { share(edit shares, event, first, ends) }
+  for done, event in list.events {
+    invariant shares.size == ends.size
+    invariant every at in 0..ends.size { are_pieces(shares[at], list.timebase) }
+    invariant every at in 0..ends.size {
+      every assignment: Assignment {
+        times_assigned(shares[at], assignment)
+          == times_within(list.events[..done], assignment, start_of(at, first, ends), ends[at])
+      }
+    }
+
+    share(edit shares, event, first, ends)
+  }
+
   shares
 }
 
+spec fn are_pieces(pieces: [Event], timebase: Timebase) -> Bool {
+  every piece in pieces {
+    writable.is_event(piece, timebase) and piece.end < timebase.frames_per_day()
+  }
+}
+
+// Adds each part of the event to its reel's share.
 fn share(edit shares: [List<Event>], event: Event, first: Frame, ends: [Frame]) {
+  proved require shares.size == ends.size, ends.is_sorted(), every end in ends { first <= end }
+  proved require is_clear([event], first), every end in ends { is_clear([event], end) }
+  claim every at in 0..ends.size {
+    gains_part(shares[at], (old shares)[at], event, start_of(at, first, ends), ends[at])
+  }
+
   for at in ends.partition_point(end => end <= event.start)..ends.size {
+    invariant every done in 0..at {
+      gains_part(shares[done], (old shares)[done], event, start_of(done, first, ends), ends[done])
+    }
+
+    invariant every later in at..ends.size { shares[later] == (old shares)[later] }
+
     start = if at == 0 { first } else { ends[at - 1] }
-    if start >= event.end { return }
+    if start >= event.end {
+      prove every later in at..ends.size { event.end <= start_of(later, first, ends) }
+      prove every later in at..ends.size {
+        gains_part(shares[later], shares[later], event, start_of(later, first, ends), ends[later])
+      }
+
+      return
+    }
+
     if trim(event, start, ends[at]) is some(piece) { shares[at].push(piece) }
   }
+}
+
+spec fn gains_part(after: [Event], before: [Event], event: Event, start: Int, end: Int) -> Bool {
+  (every timebase: Timebase {
+    if are_pieces(before, timebase) and are_pieces([event], timebase) {
+      are_pieces(after, timebase)
+    }
+  })
+    and every assignment: Assignment {
+      times_assigned(after, assignment)
+        == times_assigned(before, assignment) + times_within([event], assignment, start, end)
+    }
 }
 
 // Returns the part of an event that lies in a reel. A part that begins later than its event begins
