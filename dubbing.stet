@@ -141,6 +141,32 @@ export fn split(edits: EditList, boundaries: [Int]) -> List<Reel> fails BadSplit
 // the last frame in its reach that's inside no dissolve, and where no event is partway through a
 // source frame.
 export fn split_by_length(edits: EditList, longest: Int) -> List<Reel> fails BadSplit {
+  spec episode = events(edits)
+  claim succeeds == reels.can_split_by_length(episode, longest)
+  claim if fails :too_short(uncut) { boundary.is_longest_uncut(edits, uncut) }
+  claim if succeeds {
+    reels.meet_late(result, episode, longest) and reels.span_episode(result, episode)
+  }
+
+  claim if succeeds {
+    every reel in result {
+      timebase(reel.edits) == edits.timebase and reels.is_share(reel, episode)
+    }
+  }
+
+  // **No reel is too long,** and each has at least a frame.
+  claim if succeeds {
+    every reel in result { 0 < reel.end - reel.start <= longest }
+  }
+
+  // **No dissolve is cut in two,** and nor is a source frame.
+  claim if succeeds {
+    every reel in result { reels.cuts_no_dissolve(reel, episode) }
+  }
+
+  // **Nothing is lost, repeated or made up.**
+  claim if succeeds { reels.keep_every_frame(result, episode) }
+
   reels.split_by_length(edits, longest)
 }
 

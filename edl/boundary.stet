@@ -33,6 +33,22 @@ pub spec fn is_nearest_clear(events: [Event], wanted: Int, chosen: Int) -> Bool 
   }
 }
 
+// `chosen` is the last clear place that's no later than `limit`.
+pub spec fn is_last_clear(events: [Event], limit: Int, chosen: Int) -> Bool {
+  chosen <= limit and is_clear(events, chosen) and has_no_cut(events, chosen, limit + 1)
+}
+
+pub spec fn has_no_cut(events: [Event], start: Int, end: Int) -> Bool {
+  every frame: Int {
+    if start < frame < end { not is_clear(events, frame) }
+  }
+}
+
+// No stretch that can't be cut is longer than `length`.
+pub spec fn stretches_fit(events: [Event], length: Int) -> Bool {
+  every start: Frame { not has_no_cut(events, start, start + length + 1) }
+}
+
 pub fn place_all(list: EditList, wanted: [Frame]) -> List<Frame> {
   claim result.size == wanted.size
   claim every at in 0..wanted.size { is_nearest_clear(list.events, wanted[at], result[at]) }
@@ -45,18 +61,55 @@ pub fn place_all(list: EditList, wanted: [Frame]) -> List<Frame> {
 pub data Uncut { timebase: Timebase, start: Frame, end: Frame }
   where start < end < timebase.frames_per_day()
 
+pub spec fn is_longest_uncut(list: EditList, uncut: Uncut) -> Bool {
+  uncut.timebase == list.timebase
+    and has_no_cut(list.events, uncut.start, uncut.end)
+    and stretches_fit(list.events, uncut.end - uncut.start)
+}
+
+// Each reel starts where the one before it ends.
+pub spec fn start_of(at: Int, first: Int, ends: [Frame]) -> Int {
+  if 0 < at <= ends.size { ends[at - 1] } else { first }
+}
+
 // Returns where each reel ends, if each is as long as it can be without passing `longest` frames.
 // If a stretch that can't be cut is longer than that, it fails with the longest.
 internal fn ends_by_length(list: EditList, episode: Span, longest: Int) -> List<Frame> fails Uncut {
-  proved require longest > 0
+  proved require longest > 0, episode.start < episode.end
+  proved require is_clear(list.events, episode.start), is_clear(list.events, episode.end)
+  claim succeeds == stretches_fit(list.events, longest)
+  claim if fails uncut { is_longest_uncut(list, uncut) }
+  claim if succeeds {
+    result.last() == episode.end
+      and episode.end - start_of(result.size - 1, episode.start, result) <= longest
+      and (every at in 0..result.size { start_of(at, episode.start, result) < result[at] })
+      and every at in 0..result.size - 1 {
+        is_last_clear(list.events, start_of(at, episode.start, result) + longest, result[at])
+      }
+  }
 
   barred = barred_spans(list)
   if barred.max_by(span => span.end - span.start) is some(run) and run.end - run.start > longest {
+    prove has_no_cut(list.events, run.start, run.end)
+    prove has_no_cut(list.events, run.start, run.start + longest + 1)
+    prove is_clear(list.events, list.timebase.frames_per_day() - 1)
+    prove not is_clear(list.events, run.end - 1)
+    proof runs_hold_stretches(list.events, barred, run.end - run.start)
     fail Uncut { timebase: list.timebase, start: run.start, end: run.end }
   }
 
+  proof runs_hold_stretches(list.events, barred, longest)
   var ends = List<Frame>(), start = episode.start
   while episode.end - start > longest {
+    invariant start == start_of(ends.size, episode.start, ends) and start < episode.end
+    invariant every at in 0..ends.size {
+      start_of(at, episode.start, ends) < ends[at]
+        and is_last_clear(list.events, start_of(at, episode.start, ends) + longest, ends[at])
+    }
+
+    decreases episode.end - start
+
+    prove not has_no_cut(list.events, start, start + longest + 1)
     start = place_back(barred, start + longest)
     ends.push(start)
   }
@@ -212,6 +265,12 @@ fn place(barred: [Span], wanted: Frame) -> Frame {
 }
 
 fn place_back(barred: [Span], wanted: Frame) -> Frame {
+  proved require are_apart(barred)
+  claim result <= wanted and is_outside(barred, result)
+  claim every other: Int {
+    if result < other <= wanted { not is_outside(barred, other) }
+  }
+
   run = barred.get(barred.partition_point(span => span.end <= wanted)) else return wanted
   min(wanted, run.start)
 }

@@ -1,7 +1,7 @@
 // Cuts a list into reels.
 
 import ./assignment { Assignment, assigns, frame_ahead, times_assigned }
-import ./boundary { Uncut, is_clear, is_nearest_clear, splits_dissolve, splits_frame }
+import ./boundary { Uncut, is_clear, is_nearest_clear, splits_dissolve, splits_frame, start_of }
 import ./labels
 import ./list { EditList, Event }
 import ./speeds
@@ -53,6 +53,18 @@ pub spec fn can_split(events: [Event], wanted: [Int]) -> Bool {
 pub spec fn meet_near(reels: [Reel], events: [Event], wanted: [Int]) -> Bool {
   reels.size == wanted.size + 1 and every at in 0..wanted.size {
     reels[at].end == reels[at + 1].start and is_nearest_clear(events, wanted[at], reels[at].end)
+  }
+}
+
+pub spec fn can_split_by_length(events: [Event], longest: Int) -> Bool {
+  not events.is_empty() and longest >= 1 and boundary.stretches_fit(events, longest)
+}
+
+// Each reel ends where the next one starts, as late as the length and the events allow.
+pub spec fn meet_late(reels: [Reel], events: [Event], longest: Int) -> Bool {
+  every at in 1..reels.size {
+    reels[at - 1].end == reels[at].start
+      and boundary.is_last_clear(events, reels[at - 1].start + longest, reels[at].start)
   }
 }
 
@@ -117,10 +129,31 @@ pub fn split(list: EditList, wanted: [Int]) -> List<Reel> fails BadSplit {
 }
 
 pub fn split_by_length(list: EditList, longest: Int) -> List<Reel> fails BadSplit {
+  claim succeeds == can_split_by_length(list.events, longest)
+  claim if fails :too_short(uncut) { boundary.is_longest_uncut(list, uncut) }
+  claim if succeeds { meet_late(result, list.events, longest) }
+  claim if succeeds { span_episode(result, list.events) }
+  claim if succeeds {
+    every reel in result { 0 < reel.end - reel.start <= longest }
+  }
+
+  claim if succeeds {
+    every reel in result {
+      reel.edits.timebase == list.timebase
+        and is_share(reel, list.events)
+        and cuts_no_dissolve(reel, list.events)
+    }
+  }
+
+  claim if succeeds { keep_every_frame(result, list.events) }
+
   span = list.span() else fail :no_events
   if longest < 1 { fail :no_length }
 
+  prove is_clear(list.events, span.start) and is_clear(list.events, span.end)
   ends = boundary.ends_by_length(list, span, longest) catch uncut { fail :too_short(uncut) }
+  prove every at in 1..ends.size { start_of(at, span.start, ends) == ends[at - 1] }
+  prove start_of(0, span.start, ends) < ends[0]
   cut_at(list, span.start, ends)
 }
 
@@ -179,10 +212,6 @@ fn cut_at(list: EditList, first: Frame, ends: [Frame]) -> List<Reel> {
   }
 
   reels
-}
-
-spec fn start_of(at: Int, first: Int, ends: [Frame]) -> Int {
-  if 0 < at <= ends.size { ends[at - 1] } else { first }
 }
 
 // Returns the events of each reel. An event visits only the reels that it reaches, since a short

@@ -1,4 +1,5 @@
-// Shows that the marks of each event's first cycle, carried on, bar just the frames that it splits.
+// Shows that the marks of each event's first cycle, carried on, bar just the frames that it splits,
+// and that no stretch without a cut is longer than the longest barred span.
 
 part of boundary
 
@@ -63,4 +64,16 @@ proof fn marks_split_frames(end: Int, events: [Event], frame: Int, reach: Int) {
 
   claim (frame < end) == is_split(events, frame)
   claim if frame < end { frame > 0 }
+}
+
+proof fn runs_hold_stretches(events: [Event], barred: [Span], length: Int) {
+  require length > 0, are_apart(barred), every run in barred { run.end - run.start <= length }
+  require every frame: Int { is_outside(barred, frame) == is_clear(events, frame) }
+  claim stretches_fit(events, length)
+
+  // If a stretch's second frame is barred, the end of the span that bars it is a place to cut.
+  prove every run in barred { is_clear(events, run.end) }
+  prove every start: Frame { not has_no_cut(events, start, start + length + 1) } by {
+    cases is_clear(events, start + 1)
+  }
 }
