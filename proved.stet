@@ -3,6 +3,7 @@
 import ./dubbing { EditList, Reel, Timebase }
 import ./edl/assignment { Assignment, times_assigned }
 import ./edl/format
+import ./edl/reels as cutting
 
 // **What's written reads back the same,** whichever mode the caller expects.
 pub fn every_list_comes_back(edits: EditList, given: Timebase) -> Bool {
@@ -33,4 +34,21 @@ pub fn cut_again(episode: EditList, boundaries: [Int], at: Size, more: [Int]) ->
   text = dubbing.write(reel.edits)
   proof format.has_one_meaning(text, episode.timebase, reel.edits)
   dubbing.split(dubbing.parse(text, episode.timebase), more)
+}
+
+// **There are no more reels than there have to be.** If any boundaries give reels that fit in a
+// length, then that length is accepted, and gives as few reels or fewer.
+pub proof fn no_cut_has_fewer(episode: EditList, boundaries: [Int], longest: Int) {
+  claim if dubbing.split(episode, boundaries) returns others
+      and others.all(other => other.end - other.start <= longest) {
+    dubbing.split_by_length(episode, longest) returns cut and cut.size <= others.size
+  }
+
+  if dubbing.split(episode, boundaries) returns others
+      and others.all(other => other.end - other.start <= longest) {
+    cutting.fits_stretches(others, episode.events, longest)
+    if dubbing.split_by_length(episode, longest) returns cut {
+      cutting.stays_ahead(cut, others, episode.events, longest, min(cut.size, others.size) - 1)
+    }
+  }
 }

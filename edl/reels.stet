@@ -1,5 +1,7 @@
 // Cuts a list into reels.
 
+part proofs/reels
+
 import ./assignment { Assignment, assigns, frame_ahead, times_assigned }
 import ./boundary { Uncut, is_clear, is_nearest_clear, splits_dissolve, splits_frame, start_of }
 import ./labels

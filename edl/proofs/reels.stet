@@ -1,0 +1,52 @@
+// Compares a cut by length with any other whose reels fit in that length.
+
+part of reels
+
+pub spec fn is_cut_within(cut: [Reel], events: [Event], longest: Int) -> Bool {
+  span_episode(cut, events)
+    and (every at in 1..cut.size { cut[at - 1].end == cut[at].start })
+    and every reel in cut {
+      cuts_no_dissolve(reel, events) and reel.end - reel.start <= longest
+    }
+}
+
+// A stretch that can't be cut lies in one of the reels, so it's no longer than they are.
+pub proof fn fits_stretches(cut: [Reel], events: [Event], longest: Int) {
+  require is_cut_within(cut, events, longest)
+  claim can_split_by_length(events, longest)
+
+  prove cut[0].start < cut[cut.size - 1].end
+
+  has_a_frame(cut, events, longest, cut.size - 1)
+  prove every start: Frame { not boundary.has_no_cut(events, start, start + longest + 1) } by {
+    prove longest >= 1
+    prove cut[0].start <= start < cut[cut.size - 1].end or is_clear(events, start + 1)
+    finds_a_cut(cut, events, longest, start, cut.size - 1)
+  }
+}
+
+proof fn has_a_frame(cut: [Reel], events: [Event], longest: Int, at: Int) {
+  require is_cut_within(cut, events, longest), 0 <= at < cut.size
+  claim if cut[0].start < cut[at].end { longest >= 1 }
+
+  if at > 0 { has_a_frame(cut, events, longest, at - 1) }
+}
+
+proof fn finds_a_cut(cut: [Reel], events: [Event], longest: Int, start: Frame, at: Int) {
+  require is_cut_within(cut, events, longest), 0 <= at < cut.size
+  claim if cut[0].start <= start < cut[at].end {
+    not boundary.has_no_cut(events, start, start + longest + 1)
+  }
+
+  if at > 0 { finds_a_cut(cut, events, longest, start, at - 1) }
+}
+
+// Reel for reel, the cut whose reels are as long as they can be is never behind the other.
+pub proof fn stays_ahead(cut: [Reel], others: [Reel], events: [Event], longest: Int, at: Int) {
+  require span_episode(cut, events), meet_late(cut, events, longest)
+  require is_cut_within(others, events, longest), 0 <= at < min(cut.size, others.size)
+  claim others[at].start <= cut[at].start
+  claim if at + 1 < cut.size { others[at].end <= cut[at].end }
+
+  if at > 0 { stays_ahead(cut, others, events, longest, at - 1) }
+}
