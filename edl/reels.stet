@@ -152,10 +152,7 @@ pub fn split_by_length(list: EditList, longest: Int) -> List<Reel> fails BadSpli
   span = list.span() else fail :no_events
   if longest < 1 { fail :no_length }
 
-  prove is_clear(list.events, span.start) and is_clear(list.events, span.end)
   ends = boundary.ends_by_length(list, span, longest) catch uncut { fail :too_short(uncut) }
-  prove every at in 1..ends.size { start_of(at, span.start, ends) == ends[at - 1] }
-  prove start_of(0, span.start, ends) < ends[0]
   cut_at(list, span.start, ends)
 }
 
@@ -266,15 +263,9 @@ fn share(edit shares: [List<Event>], event: Event, first: Frame, ends: [Frame]) 
       gains_part(shares[done], (old shares)[done], event, start_of(done, first, ends), ends[done])
     }
 
-    invariant every later in at..ends.size { shares[later] == (old shares)[later] }
-
     start = if at == 0 { first } else { ends[at - 1] }
     if start >= event.end {
       prove every later in at..ends.size { event.end <= start_of(later, first, ends) }
-      prove every later in at..ends.size {
-        gains_part(shares[later], shares[later], event, start_of(later, first, ends), ends[later])
-      }
-
       return
     }
 

@@ -15,21 +15,10 @@ pub proof fn fits_stretches(cut: [Reel], events: [Event], longest: Int) {
   require is_cut_within(cut, events, longest)
   claim can_split_by_length(events, longest)
 
-  prove cut[0].start < cut[cut.size - 1].end
-
-  has_a_frame(cut, events, longest, cut.size - 1)
   prove every start: Frame { not boundary.has_no_cut(events, start, start + longest + 1) } by {
-    prove longest >= 1
     prove cut[0].start <= start < cut[cut.size - 1].end or is_clear(events, start + 1)
     finds_a_cut(cut, events, longest, start, cut.size - 1)
   }
-}
-
-proof fn has_a_frame(cut: [Reel], events: [Event], longest: Int, at: Int) {
-  require is_cut_within(cut, events, longest), 0 <= at < cut.size
-  claim if cut[0].start < cut[at].end { longest >= 1 }
-
-  if at > 0 { has_a_frame(cut, events, longest, at - 1) }
 }
 
 proof fn finds_a_cut(cut: [Reel], events: [Event], longest: Int, start: Frame, at: Int) {
