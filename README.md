@@ -63,7 +63,8 @@ int main() try {
 - Titles, names and comments keep their bytes, whether they're UTF-8 or Windows-1252.
 
 An episode of 5,000 events takes about 10 ms. A list with an event for every frame of a day, 2.6
-million of them, takes about 4 s and 1.4 GB, even if each has a speed change.
+million of them, takes about 4 s and 1.4 GB, even if each has a speed change. Cutting it by
+length adds little to that, or 2 s and 2 GB if every reel is one frame.
 
 ## Cutting by length
 `list.split_by_length(17982)` takes the longest that a reel may be, in place of boundaries. It gives
@@ -74,7 +75,7 @@ as few reels as it can, and they're just as if their boundaries had been given t
 - The length counts record frames, gaps included. A reel that lies wholly in a gap has no events,
   and is still returned.
 - A reel never ends inside a dissolve, or where an event is partway through a source frame. It ends
-  at the last frame before that which every track allows, even if a later one is nearer.
+  early instead, at the last frame that every track allows, even if a later one is nearer.
 - A length below 1 is an error, and so is a list with no events. So is a length that won't hold some
   stretch that can't be cut, such as a dissolve. That error gives the shortest length that will do,
   and the timecodes of the stretch that needs it.
@@ -177,14 +178,19 @@ rules out, still ends the process.
   rule above.
 - **Writing.** Every list, and so every reel, reads back exactly the same at its own frame rate,
   whether the caller expects drop-frame or not.
-- **Boundaries.** Each goes to the nearest frame that's inside no dissolve on any track, and where
-  no event is partway through a source frame, or the earlier of two. Any rising boundaries inside
-  the episode are accepted, and no others.
-- **Reels.** The first starts where the episode does, each ends where the next starts, and the last
-  ends where the episode does. Together they have each of the list's frame assignments exactly as
-  often as the list does, and no others: the same track, record frame, source, speed and source
-  frame, and in a dissolve the same outgoing frame, speed and step. Each reel has just those between
-  its start and its end, and so have its parts once it's written, read back and cut again.
+- **Given boundaries.** Each goes to the nearest frame that's inside no dissolve on any track, and
+  where no event is partway through a source frame, or the earlier of two. Any rising boundaries
+  inside the episode are accepted, and no others.
+- **Lengths.** Each reel has at least a frame and at most the length, and each but the last ends on
+  the latest allowed frame that it can reach. No boundaries give fewer reels that fit, and a length
+  is refused only if none give reels that fit. If it's refused for a stretch that can't be cut, that
+  stretch's length is the shortest that's accepted.
+- **Reels.** However they're cut, the first starts where the episode does, each ends where the next
+  starts, and the last ends where the episode does. Together they have each of the list's frame
+  assignments exactly as often as the list does, and no others: the same track, record frame,
+  source, speed and source frame, and in a dissolve the same outgoing frame, speed and step. Each
+  reel has just those between its start and its end, and so have its parts once it's written, read
+  back and cut again.
 - **Clip names.** By the labels above, each frame of a reel has exactly the clip names that the
   episode's text gave it, and so has the frame that fades out in a dissolve. Those are its own
   event's names for that clip, or if it has none, those of the line that shares the clip. So where a
@@ -193,7 +199,7 @@ rules out, still ends the process.
 - **Gaps and overlaps.** The report covers exactly the frames that a track in use leaves empty
   between the list's first frame and its last, and those that a track fills more than once. It's in
   order of time.
-- **No panics.** No list, timecode or boundary can make the library panic.
+- **No panics.** No list, timecode, boundary or length can make the library panic.
 
 ## What's only tested
 The proofs about reading and writing go by edl/format.stet, which is this project's own account of
@@ -210,7 +216,8 @@ These are only tested, by examples, damaged input and generated lists:
   when a dissolve gets a cut of no frames before it.
 - How many digits a speed is written with, that a normal one is written only where it's needed, and
   the source out of a line with an M2 line.
-- A reel's title, its events' numbers and order, and all that its comments hold besides clip names.
+- A reel's title, its events' numbers and order, and all that its comments hold besides clip names,
+  and so that a cut by length is written just as if its boundaries had been given.
 - Which two events an overlap names, that a gap is reported in one piece, and the order of findings
   that start together.
 - The number of frames in a second at each timebase, and the exports `title` and `comments`.
@@ -220,7 +227,7 @@ These are only tested, by examples, damaged input and generated lists:
 | Where | What |
 |-|-|
 | dubbing.stet | What callers get, and the claims about it |
-| proved.stet | The proofs that a written list reads back, and that a reel can be cut again |
+| proved.stet | The proofs that a list reads back, a reel can be cut again, and reels are fewest |
 | edl/ | The library's modules, each beside its tests |
 | edl/format.stet, edl/assignment.stet | What a text and a list mean, in the claims |
 | edl/words.stet, edl/writable.stet, edl/proofs/ | Lemmas, which aren't built |
