@@ -177,25 +177,24 @@ rules out, still ends the process.
 - **Playing.** `frame_played` and `frame_faded` answer for just an event's own frames, and by the
   rule above.
 - **Writing.** Every list, and so every reel, reads back exactly the same at its own frame rate,
-  whether the caller expects drop-frame or not.
+  whether the caller expects drop-frame or not. A reel's start and end aren't in its text, so a gap
+  at either end doesn't show when it's read back.
 - **Given boundaries.** Each goes to the nearest frame that's inside no dissolve on any track, and
   where no event is partway through a source frame, or the earlier of two. Any rising boundaries
   inside the episode are accepted, and no others.
-- **Lengths.** Each reel has at least a frame and at most the length, and each but the last ends on
-  the latest allowed frame that it can reach. No boundaries give fewer reels that fit, and a length
-  is refused only if none give reels that fit. If it's refused for a stretch that can't be cut, that
+- **Lengths.** Each reel has at least a frame and at most the length. Each but the last ends on the
+  latest allowed frame that it can reach. No other cut within that length has fewer reels, and a
+  length is refused only if there's no such cut. If a stretch that can't be cut is the reason, that
   stretch's length is the shortest that's accepted.
-- **Reels.** However they're cut, the first starts where the episode does, each ends where the next
-  starts, and the last ends where the episode does. Together they have each of the list's frame
-  assignments exactly as often as the list does, and no others: the same track, record frame,
-  source, speed and source frame, and in a dissolve the same outgoing frame, speed and step. Each
-  reel has just those between its start and its end, and so have its parts once it's written, read
-  back and cut again.
-- **Clip names.** By the labels above, each frame of a reel has exactly the clip names that the
-  episode's text gave it, and so has the frame that fades out in a dissolve. Those are its own
-  event's names for that clip, or if it has none, those of the line that shares the clip. So where a
-  dissolve follows straight on from a line with frames, and either names the clip that they share,
-  every reel that plays or fades out that clip there names it.
+- **Reels.** However they're cut, they run from the episode's start to its end, and each ends where
+  the next starts. Each plays just what the episode did in that stretch, so no frame of any track is
+  lost, repeated or made up. A frame keeps its source, speed and source frame. In a dissolve, so
+  does the frame that fades out, and the dissolve is just as far along. A reel still plays the same
+  after it's written, read back and cut again.
+- **Clip names.** Each frame of a reel, playing or fading out, has exactly the clip names that the
+  episode's text gave it. That includes the names that a dissolve shares with the line above it, if
+  that line has frames. Only the FROM and TO labels above count as names, so a comment such as
+  `SOURCE FILE:` may stay in a reel that no longer plays that file.
 - **Gaps and overlaps.** The report covers exactly the frames that a track in use leaves empty
   between the list's first frame and its last, and those that a track fills more than once. It's in
   order of time.
@@ -205,6 +204,9 @@ rules out, still ends the process.
 The proofs about reading and writing go by edl/format.stet, which is this project's own account of
 CMX 3600. They can't show that an editing program agrees with it. The samples were written for this
 project too, and none is an export from an editing program.
+
+The proofs don't catch a damaged keyword. A line that starts with `m2` or `AUD3` counts as a
+comment, so its speed or channel is ignored without warning.
 
 These are only tested, by examples, damaged input and generated lists:
 
@@ -216,8 +218,9 @@ These are only tested, by examples, damaged input and generated lists:
   when a dissolve gets a cut of no frames before it.
 - How many digits a speed is written with, that a normal one is written only where it's needed, and
   the source out of a line with an M2 line.
-- A reel's title, its events' numbers and order, and all that its comments hold besides clip names,
-  and so that a cut by length is written just as if its boundaries had been given.
+- A reel's title, its events' numbers and order, all that its comments hold besides clip names, and
+  that an event is divided only where two reels meet.
+- That a cut by length is written just as if its boundaries had been given.
 - Which two events an overlap names, that a gap is reported in one piece, and the order of findings
   that start together.
 - The number of frames in a second at each timebase, and the exports `title` and `comments`.
