@@ -651,3 +651,22 @@ test "a length that can't hold a dissolve or a source frame is refused, with one
     == "the length has to be at least 60 frames, {why} 01:00:00:00 and 01:00:02:12"
   expect length_refusal([shot_line, fast], 60) == "accepted"
 }
+
+const run_on = "an event seems to have run on to the end of this line, as if a line end were lost"
+
+test "an event that has run on to the end of a comment or a title is refused" {
+  expect refusal("{one}\n{street}{two}", :fps24) == "line 2: {run_on}"
+  expect refusal("TITLE: CAP 12{one}\n{two}", :fps24) == "line 1: {run_on}"
+}
+
+// Returns each event's comments. The list's text has to say the same.
+fn remarks_of(edits: EditList) -> List<List<Text>> {
+  expect parse(write(edits), edits.timebase) == edits
+
+  events(edits).map(event => event.comments.map(comment => comment.utf8_lossy()))
+}
+
+test "an event may be commented out, and a comment may have timecodes before its last word" {
+  line = each("* {two}", "**{two}", "* pausas 01:00:01:00 01:00:02:00 01:00:03:00 01:00:04:00 fin")
+  expect remarks_of(list_of([one, line])) == [[line]]
+}
