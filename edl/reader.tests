@@ -205,6 +205,20 @@ test "an event is read or refused, whatever comes between its fields" (gaps: Lis
   expect list.events.size == 2
 }
 
+// Nor does this. None of these comments begins with a number, so none comments the event out.
+test "an event is read or refused, whatever line it has run on to" (noise: List<u8>) {
+  ending = noise.filter(byte => byte is not '\n' | '\r')
+  above = each("TITLE:", "TITLE: T", "* nota", "**2nd", "nota", "FCM: DROP FRAME", "AUD 3", lead)
+  event = each("", " ", "\u{1a}\u{feff}") + "002 X V C {one_second}"
+  text = concat(["001 X V C {one_second}\n", above, ending, event])
+  list = parse(text, :fps30) catch problem {
+    expect problem.line == 2
+    return
+  }
+
+  expect list.events.size == 2
+}
+
 test "the episode can't turn to drop-frame partway" {
   text = "1 X V C {one_second}\n2 X V C {one_second.replace(":", ";")}"
   expect refusal(text) == BadList { line: 2, reason: :bad_timecode(:not_drop_frame) }
