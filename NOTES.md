@@ -53,7 +53,10 @@ These hold too.
   the spaces around a line aren't kept. Keywords and track letters are in capitals.
 - A line that isn't an event or a keyword is a comment, even without an asterisk, unless its first
   word is a number or it has four timecodes, whatever comes between them: that's taken for a damaged
-  event, and refused.
+  event, and refused. A line with an asterisk is never taken for an event.
+- A title's words are those after `TITLE:`. A comment's asterisks are those that it starts with, with
+  no blank between them, so `* * 002` doesn't comment an event out. In the last four words, a
+  timecode only has to look like one.
 - A comment belongs to the event above it, or to the list if it comes before them all. One under
   the cut of no frames that leads into a dissolve belongs to the dissolve.
 - The blanks before a comment's label are spaces, tabs or form feeds, as elsewhere in a list.

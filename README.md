@@ -66,6 +66,19 @@ An episode of 5,000 events takes about 10 ms. A list with an event for every fra
 million of them, takes about 4 s and 1.4 GB, even if each has a speed change. Cutting it by
 length adds little to that, or 2 s and 2 GB if every reel is one frame.
 
+## Damaged lines
+Almost any line can be a comment, so damage could hide what a line meant. A comment or a title that
+looks damaged is refused at its line. That's a guess, and it can be wrong either way.
+
+**A lost line end.** A title or a comment is refused if its last four words are timecodes, since an
+event seems to have run on to it. The exception is an event that's commented out: a comment whose
+first word after its asterisks is a number.
+
+- An event is still lost without warning if it runs on to a comment such as `*` or `* 2 tomas`, which
+  makes it look commented out, or if more text runs on after it.
+- An M2, AUD or FCM line that runs on to a comment or a title isn't noticed.
+- A real note that ends in four timecodes is refused. Put a word after them.
+
 ## Cutting by length
 `list.split_by_length(17982)` takes the longest that a reel may be, in place of boundaries. It gives
 as few reels as it can, and they're just as if their boundaries had been given to `split`.

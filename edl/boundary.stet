@@ -279,6 +279,10 @@ pub proof fn stays_between(events: [Event], wanted: Int, chosen: Int, low: Int, 
   require is_nearest_clear(events, wanted, chosen)
   require is_clear(events, low), is_clear(events, high), low <= wanted <= high
   claim low <= chosen <= high
+
+  // Each end is clear, so `chosen` is at least as near as it is.
+  prove (chosen - wanted).abs() <= wanted - low
+  prove (chosen - wanted).abs() <= high - wanted
 }
 
 pub proof fn keeps_order(events: [Event], a: Int, chosen_a: Int, b: Int, chosen_b: Int) {

@@ -25,7 +25,7 @@ pub spec fn after_mark(text: [u8]) -> [u8]? {
   text.strip_prefix("\u{feff}") else text.strip_prefix("\u{1a}")
 }
 
-pub type Kind = blank | title | frame_mode | channels | speed | effect | event | comment
+pub type Kind = blank | title | frame_mode | channels | speed | effect | event | comment | damaged
 
 pub spec fn kind_of(line: [u8]) -> Kind {
   first = line.word_list().first() else return :blank
@@ -34,10 +34,25 @@ pub spec fn kind_of(line: [u8]) -> Kind {
   if first == "AUD" { return :channels }
   if first == "M2" { return :speed }
   if line.starts_with("SPLIT:") { return :effect }
-  if first.starts_with("*") { return :comment }
 
   is_numbered = every byte in first { byte is '0'..='9' }
-  if is_numbered or timecodes_in(line) >= 4 { :event } else { :comment }
+  if not first.starts_with("*") and (is_numbered or timecodes_in(line) >= 4) { return :event }
+  if hides_event(line) { :damaged } else { :comment }
+}
+
+pub spec fn hides_event(comment: [u8]) -> Bool {
+  end_in_timecodes(comment.word_list()) and not is_commented_out(comment)
+}
+
+// The last four words are timecodes, as an event's are.
+pub spec fn end_in_timecodes(words: [[u8]]) -> Bool {
+  words.size >= 4 and every word in words[words.size - 4..] { timecode.looks_like_timecode(word) }
+}
+
+// The first word after the asterisks is a number.
+pub spec fn is_commented_out(comment: [u8]) -> Bool {
+  comment.trim_start_chars(ascii_set("*")).word_list().first() is some(first)
+    and every byte in first { byte is '0'..='9' }
 }
 
 // An event's line, with the channels, speed and comments that the lines under it add.
@@ -104,14 +119,15 @@ pub spec fn Listing.with_line(self, number: Int, line: [u8]) -> Listing? {
     :frame_mode => @with_frame_mode(try line.strip_prefix("FCM:"))
     :channels => @with_channels(line.word_list()[1..])
     :speed => @with_speed_line(line.word_list())
-    :effect => none
+    :effect | :damaged => none
     :event => @with_event(number, line.word_list())
     :comment => @with_comment(line)
   }
 }
 
 pub spec fn Listing.with_title(self, title: [u8]) -> Listing? {
-  if @title is none { Listing { ..self, title: title.trim() } } else { none }
+  if @title is not none or end_in_timecodes(title.trim().word_list()) { return none }
+  Listing { ..self, title: title.trim() }
 }
 
 pub spec fn Listing.with_frame_mode(self, mode: [u8]) -> Listing? {

@@ -24,6 +24,7 @@ pub type Reason =
   | bad_speed_change
   | speed_fits_no_line
   | too_many_speeds
+  | hidden_event
 
 pub BadList is Shown {
   fn text(self) -> Text { "line {@line}: {explain(@reason)}" }
@@ -49,5 +50,7 @@ fn explain(reason: Reason) -> Text {
     :bad_speed_change => "an M2 line needs just a source, a speed such as 012.5 and a timecode"
     :speed_fits_no_line => "the M2 line's source and timecode don't fit the event above it"
     :too_many_speeds => "there's one M2 line too many for this source"
+    :hidden_event =>
+      "an event seems to have run on to the end of this line, as if a line end were lost"
   }
 }

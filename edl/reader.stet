@@ -138,6 +138,7 @@ fn Reader.read_line(edit self, line_number: Int, line: [u8]) fails Reason {
   first = words.first() else return
   if line.strip_prefix("TITLE:") is some(title) {
     if @title is not none { fail :second_title }
+    if ends_like_an_event(title.trim().words().list()) { fail :hidden_event }
     @title = copy title.trim()
   } else if line.strip_prefix("FCM:") is some(mode) {
     @read_frame_mode(mode)
@@ -149,6 +150,8 @@ fn Reader.read_line(edit self, line_number: Int, line: [u8]) fails Reason {
     fail :unsupported_effect
   } else if is_event(line, first) {
     @read_row(line_number, words)
+  } else if ends_like_an_event(words) and not is_commented_out(line) {
+    fail :hidden_event
   } else if edit @rows.last() is some(row) {
     row.comments.push(copy line)
   } else {
@@ -161,6 +164,20 @@ fn Reader.read_line(edit self, line_number: Int, line: [u8]) fails Reason {
 fn is_event(line: [u8], first_word: [u8]) -> Bool {
   if first_word.starts_with("*") { return false }
   first_word.all(byte => byte.is_digit()) or timecode.count_in(line) >= 4
+}
+
+// Where a line end is lost, the event after it becomes the end of a title or a comment.
+fn ends_like_an_event(words: [[u8]]) -> Bool {
+  claim result == format.end_in_timecodes(words)
+
+  words.size >= 4 and words[words.size - 4..].all(word => Timecode.from_text(word) is not none)
+}
+
+fn is_commented_out(line: [u8]) -> Bool {
+  claim result == format.is_commented_out(line)
+
+  first = line.trim_start_chars("*").words().first() else return false
+  first.all(byte => byte.is_digit())
 }
 
 fn Reader.read_frame_mode(edit self, mode: [u8]) fails Reason {

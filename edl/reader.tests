@@ -206,17 +206,12 @@ test "an event is read or refused, whatever comes between its fields" (gaps: Lis
 }
 
 // Nor does this. None of these comments begins with a number, so none comments the event out.
-test "an event is read or refused, whatever line it has run on to" (noise: List<u8>) {
+test "an event that has run on to any other line is refused there" (noise: List<u8>) {
   ending = noise.filter(byte => byte is not '\n' | '\r')
   above = each("TITLE:", "TITLE: T", "* nota", "**2nd", "nota", "FCM: DROP FRAME", "AUD 3", lead)
   event = each("", " ", "\u{1a}\u{feff}") + "002 X V C {one_second}"
   text = concat(["001 X V C {one_second}\n", above, ending, event])
-  list = parse(text, :fps30) catch problem {
-    expect problem.line == 2
-    return
-  }
-
-  expect list.events.size == 2
+  expect parse(text, :fps30) fails BadList { line: 2, .. }
 }
 
 test "the episode can't turn to drop-frame partway" {
@@ -374,4 +369,14 @@ test "an M2 line excuses only its own line's source out" {
     [old_cut.replace("00:00:05:00", "00:00:06:00"), twin_mix, old_slow].join("\n"),
     :fps24,
   ) == BadList { line: 1, reason: :lengths_differ }
+}
+
+test "a title's words are counted after its keyword, and a number doesn't comment it out" {
+  expect refusal("TITLE:{each("", " ", " 002 X V C ")}{one_second}")
+    == BadList { line: 1, reason: :hidden_event }
+}
+
+test "only asterisks and blanks may stand before the number of an event that's commented out" {
+  expect refusal("TITLE: T\n{each("* * 002", "* -002", "* no 002", "*002b")} X V C {one_second}")
+    == BadList { line: 2, reason: :hidden_event }
 }

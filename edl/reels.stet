@@ -8,7 +8,6 @@ import ./labels
 import ./list { EditList, Event }
 import ./speeds
 import ./timecode { Frame, Timebase }
-import ./words
 import ./writable
 
 // The episode's frames from `start` up to but not including `end`, and the events that fill them.
@@ -199,7 +198,7 @@ fn cut_at(list: EditList, first: Frame, ends: [Frame]) -> List<Reel> {
     }
 
     title = concat([list.title, " REEL {at + 1}"])
-    proof words.trims_to_a_line(title)
+    proof writable.reels_have_titles(list.title, signed_decimal(at + 1))
     end = ends[at]
     reels.push(Reel {
       start,

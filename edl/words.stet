@@ -17,11 +17,6 @@ pub spec fn is_line(text: [u8]) -> Bool {
     and (text.is_empty() or not (is_blank(text[0]) or is_blank(text[text.size - 1])))
 }
 
-pub proof fn trims_to_a_line(text: [u8]) {
-  require has_no_break(text), not text.trim().has(0)
-  claim is_line(text.trim())
-}
-
 pub proof fn splits_into_words(text: [u8]) {
   require not text.has(0)
   decreases text.size
@@ -34,6 +29,16 @@ pub proof fn splits_into_words(text: [u8]) {
 pub proof fn begins_with_word(word: [u8], rest: [u8]) {
   require is_word(word), rest.is_empty() or is_blank(rest[0])
   claim (word + rest).word_list() == [word] + rest.word_list()
+}
+
+pub proof fn skips_blanks(blanks: [u8], rest: [u8]) {
+  require every byte in blanks { is_blank(byte) }
+  claim (blanks + rest).word_list() == rest.word_list()
+
+  if blanks.size > 0 {
+    skips_blanks(blanks[1..], rest)
+    prove (blanks + rest)[1..] == blanks[1..] + rest
+  }
 }
 
 pub proof fn parts_have_no_break(text: [u8]) {
@@ -84,7 +89,7 @@ pub proof fn joins_words(words: [[u8]], gap: [u8]) {
   }
 }
 
-proof fn words_add_up(text: [u8], rest: [u8]) {
+pub proof fn words_add_up(text: [u8], rest: [u8]) {
   require not text.has(0), rest.size > 0, is_blank(rest[0])
   decreases text.size
   claim (text + rest).word_list() == text.word_list() + rest.word_list()

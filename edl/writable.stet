@@ -18,6 +18,11 @@ pub spec fn are_comments(comments: [[u8]]) -> Bool {
   every comment in comments { is_comment(comment) }
 }
 
+// It mustn't be taken for a title with an event on its end.
+pub spec fn is_title(text: [u8]) -> Bool {
+  is_line(text) and not format.end_in_timecodes(text.word_list())
+}
+
 pub spec fn is_source(source: Source, timebase: Timebase) -> Bool {
   is_word(source.name) and source.timebase.rate == timebase.rate
 }
@@ -32,7 +37,7 @@ pub spec fn is_event(event: Event, timebase: Timebase) -> Bool {
 }
 
 pub spec fn is_list(title: [u8], timebase: Timebase, comments: [[u8]], events: [Event]) -> Bool {
-  is_line(title) and are_comments(comments) and every event in events { is_event(event, timebase) }
+  is_title(title) and are_comments(comments) and every event in events { is_event(event, timebase) }
 }
 
 spec fn is_entry(entry: Entry, rate: Int) -> Bool {
@@ -45,7 +50,7 @@ spec fn is_entry(entry: Entry, rate: Int) -> Bool {
 spec fn is_listing(listing: Listing, rate: Int) -> Bool {
   listing.timebase.rate == rate
     and (if listing.declared is some(declared) { declared.rate == rate })
-    and is_line(listing.title else [])
+    and is_title(listing.title else [])
     and are_comments(listing.comments)
     and every entry in listing.entries { is_entry(entry, rate) }
 }
@@ -165,6 +170,10 @@ proof fn copy_is_a_comment(comment: [u8], direction: [u8], new_direction: [u8]) 
   if copied_comment(comment, direction, new_direction) is some(line)
       and assignment.name_after(direction, comment) is some(name) {
     prove is_line(line)
+    margin = comment[..comment.size - name.size - direction.size]
+    prove comment == margin + direction + name and line == margin + new_direction + name
+    label_ends_as_its_name(margin, direction, name)
+    label_ends_as_its_name(margin, new_direction, name)
     if comment.starts_with("*") {
       prove line[0] == '*'
     } else {
@@ -178,9 +187,51 @@ proof fn copy_is_a_comment(comment: [u8], direction: [u8], new_direction: [u8]) 
 
 proof fn label_hides_no_event(direction: [u8], name: [u8]) {
   require is_direction(direction)
-  claim (kind_of(direction + name) == :comment) == (timecode.timecodes_in(name) < 4)
+  claim (kind_of(direction + name) == :comment)
+    == (timecode.timecodes_in(name) < 4 and not format.hides_event(direction + name))
 
   // The line's first word is FROM or TO, which is no keyword and no number.
   words.begins_with_word(direction[..direction.size - 1], " ".bytes + name)
   timecode.text_without_digits_adds_none(direction, name)
+}
+
+// FROM and TO are neither timecodes nor numbers, so only the words after them can hide an event.
+proof fn label_ends_as_its_name(margin: [u8], direction: [u8], name: [u8]) {
+  require is_direction(direction), not margin.has(0), name.size > 0, name[0] is 'C' | 'F'
+  require every at, byte in margin { words.is_blank(byte) or (at == 0 and byte == '*') }
+  claim format.hides_event(margin + direction + name) == format.end_in_timecodes(name.word_list())
+
+  word = direction[..direction.size - 1]
+  line = margin + direction + name
+  prove line == (margin + word) + (" ".bytes + name)
+  words.words_add_up(margin + word, " ".bytes + name)
+  prove (" ".bytes + name).word_list() == name.word_list()
+  prove name.word_list().size > 0 and name.word_list()[0][0] == name[0]
+  prove not timecode.looks_like_timecode(name.word_list()[0])
+  prove format.end_in_timecodes(line.word_list()) == format.end_in_timecodes(name.word_list())
+
+  blanks = margin.strip_prefix("*") else margin
+  prove line.trim_start_chars(ascii_set("*")) == blanks + direction + name
+  words.skips_blanks(blanks, direction + name)
+  words.begins_with_word(word, " ".bytes + name)
+  prove direction + name == word + (" ".bytes + name)
+  prove not format.is_commented_out(line)
+}
+
+// A reel's title ends in REEL and its number, so it can't be taken for one that hides an event.
+pub proof fn reels_have_titles(title: [u8], number: [u8]) {
+  require is_line(title), is_word(number)
+  claim is_title((title + " REEL ".bytes + number).trim())
+
+  ending = "REEL ".bytes + number
+  words.adds_words("REEL", ["REEL"], " ", number, [number])
+  prove not timecode.looks_like_timecode("REEL")
+  if title.is_empty() {
+    prove (title + " REEL ".bytes + number).trim() == ending
+  } else {
+    words.adds_words(title, title.word_list(), " ", ending, ["REEL", number])
+    prove (title + " REEL ".bytes + number).trim() == title + " ".bytes + ending
+    all = (title + " ".bytes + ending).word_list()
+    prove all[all.size - 2] == "REEL"
+  }
 }

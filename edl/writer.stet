@@ -69,7 +69,7 @@ fn would_copy_names(previous: Event, event: Event) -> Bool {
 }
 
 fn Writer.new(title: [u8], timebase: Timebase) -> Writer {
-  proved require words.is_line(title)
+  proved require writable.is_title(title)
   claim result.is_readable() and result.record_timebase == timebase
   claim has_heading(result.listing(), title, []) and result.listing().entries.is_empty()
 

@@ -74,7 +74,7 @@ proof fn frame_mode_lines_declare(timebase: Timebase) {
 }
 
 proof fn begins_a_list(heading: [u8], title: [u8], mode: [u8], timebase: Timebase) {
-  require words.is_line(title), declares(mode, timebase)
+  require writable.is_title(title), declares(mode, timebase)
   require heading == if title.is_empty() { "TITLE:".bytes } else { "TITLE: ".bytes + title }
 
   spec listing = Listing { timebase, declared: timebase, title }
