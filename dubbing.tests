@@ -670,3 +670,32 @@ test "an event may be commented out, and a comment may have timecodes before its
   line = each("* {two}", "**{two}", "* pausas 01:00:01:00 01:00:02:00 01:00:03:00 01:00:04:00 fin")
   expect remarks_of(list_of([one, line])) == [[line]]
 }
+
+fn damaged(keyword: Str) -> Text {
+  "this seems to be a damaged {keyword} line, but if it's a comment, put an asterisk before it"
+}
+
+test "a damaged keyword is refused, and the reason names it" {
+  (line, keyword) = each(
+    ("m2 CALLE 012.0 00:00:10:00", "M2"),
+    ("M2CALLE 012.0 00:00:10:00", "M2"),
+    ("M2\u{a0}CALLE\u{a0}012.0\u{a0}00:00:10:00", "M2"),
+    ("M20", "M2"),
+    ("AUD3", "AUD"),
+    ("aud 3", "AUD"),
+    ("AUD\u{a0}3", "AUD"),
+    ("split: audio delay=00:00:01:00", "SPLIT:"),
+  )
+  expect refusal("{one}\n{line}", :fps24) == "line 2: {damaged(keyword)}"
+}
+
+test "a damaged FCM line is refused" {
+  line = each("FCM DROP FRAME", "FCM : DROP FRAME", "fcm: drop frame")
+  expect refusal("{line}\n001 AX V C 03:00:30:00 03:10:30:00 01:00:00:00 01:10:00:00")
+    == "line 1: {damaged("FCM")}"
+}
+
+test "a keyword after an asterisk is a comment, and so is a word that only begins like one" {
+  line = each("* m2 CALLE 012.0 00:00:10:00", "AUDIO 3", "audífonos", "SPLIT SCREEN", "title: T")
+  expect remarks_of(list_of([one, line])) == [[line]]
+}
