@@ -214,6 +214,32 @@ test "an event that has run on to any other line is refused there" (noise: List<
   expect parse(text, :fps30) fails BadList { line: 2, .. }
 }
 
+test "a keyword line is obeyed or refused, in any case and whatever follows its keyword" (
+  is_lower: [Bool; 6],
+  noise: List<u8>,
+) {
+  (keyword, proper_gap, rest) = each(
+    ("FCM", ": ", "DROP FRAME"),
+    ("M2", " ", "X 012.0 00:00:00:00"),
+    ("AUD", " ", "3"),
+    ("SPLIT:", " ", "AUDIO DELAY= 00:00:00:05"),
+  )
+  var spelling = copy keyword.bytes
+  for at, byte in keyword.bytes {
+    if is_lower[at] { spelling[at] = byte.lower_ascii() }
+  }
+
+  marks = noise.filter(byte => not (byte.is_letter() or byte.is_digit() or byte is '\n' | '\r'))
+  gap = each(copy proper_gap.bytes, marks)
+  (above, below) = ("001 X V C {one_second}\n", "\n002 X A C {one_second}")
+  list = parse(concat([above, spelling, gap, rest, below]), :fps30) catch problem {
+    expect problem.line == 2
+    return
+  }
+
+  expect list == parse(concat([above, keyword, proper_gap, rest, below]), :fps30)
+}
+
 test "the episode can't turn to drop-frame partway" {
   text = "1 X V C {one_second}\n2 X V C {one_second.replace(":", ";")}"
   expect refusal(text) == BadList { line: 2, reason: :bad_timecode(:not_drop_frame) }
