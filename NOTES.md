@@ -51,9 +51,9 @@ These hold too.
 
 - Titles, names and comments keep their bytes, in any encoding that extends ASCII. Blank lines and
   the spaces around a line aren't kept. Keywords and track letters are in capitals.
-- A line that isn't an event or a keyword is a comment, even without an asterisk, unless its first
-  word is a number or it has four timecodes, whatever comes between them: that's taken for a damaged
-  event, and refused. A line with an asterisk is never taken for an event.
+- A line that isn't an event or a keyword is a comment, even without an asterisk, unless README.md
+  calls it damaged. But with no asterisk, one whose first word is a number or that has four
+  timecodes, whatever comes between them, is taken for a damaged event, and refused as one.
 - A title's words are those after `TITLE:`. A comment's asterisks are those that it starts with, with
   no blank between them, so `* * 002` doesn't comment an event out. In the last four words, a
   timecode only has to look like one.

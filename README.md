@@ -79,6 +79,15 @@ first word after its asterisks is a number.
 - An M2, AUD or FCM line that runs on to a comment or a title isn't noticed.
 - A real note that ends in four timecodes is refused. Put a word after them.
 
+**A damaged keyword.** A comment with no asterisk before it is refused if, in capitals or not, it
+starts with `FCM`, `M2` or `SPLIT:`, or starts with `AUD` and has no further letter from A to Z. The
+reason names the keyword.
+
+- Other damage still makes a comment, and its meaning is lost without warning. That's so for
+  `N2 AX …`, `F CM: …`, `SPLIT AUDIO DELAY…`, `AUD3 y 4` and `title: …`, and for a keyword with a
+  non-breaking space or any other stray character before it.
+- A real note such as `m2 de la escena` is refused. Put an asterisk before it.
+
 ## Cutting by length
 `list.split_by_length(17982)` takes the longest that a reel may be, in place of boundaries. It gives
 as few reels as it can, and they're just as if their boundaries had been given to `split`.
@@ -218,13 +227,11 @@ The proofs about reading and writing go by edl/format.stet, which is this projec
 CMX 3600. They can't show that an editing program agrees with it. The samples were written for this
 project too, and none is an export from an editing program.
 
-The proofs don't catch a damaged keyword. A line that starts with `m2` or `AUD3` counts as a
-comment, so its speed or channel is ignored without warning.
-
 These are only tested, by examples, damaged input and generated lists:
 
-- That a damaged event isn't taken for a comment, and that a file's marks hide no keyword. The
-  proofs take edl/format.stet's word for what kind each line is.
+- That a damaged event or keyword isn't taken for a comment, that no line swallows the event after
+  it, and that a file's marks hide no keyword. The proofs take edl/format.stet's word for what kind
+  each line is, and that has the limits that are given under "Damaged lines".
 - The reason that a refusal gives, its words, which boundary it names, and which of several
   faulty events.
 - The layout of the written text: its columns, its blank lines, its choice of track letters, and

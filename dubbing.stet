@@ -29,6 +29,7 @@ pub type Event = list.Event
 pub type Finding = coverage.Finding
 pub type Flaw = coverage.Flaw
 pub type Frame = timecode.Frame
+pub type Keyword = problem.Keyword
 pub type OutsideEvent = playing.OutsideEvent
 pub type Reason = problem.Reason
 pub type Reel = reels.Reel

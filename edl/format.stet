@@ -37,7 +37,15 @@ pub spec fn kind_of(line: [u8]) -> Kind {
 
   is_numbered = every byte in first { byte is '0'..='9' }
   if not first.starts_with("*") and (is_numbered or timecodes_in(line) >= 4) { return :event }
-  if hides_event(line) { :damaged } else { :comment }
+  if begins_like_a_keyword(line) or hides_event(line) { :damaged } else { :comment }
+}
+
+pub spec fn begins_like_a_keyword(line: [u8]) -> Bool {
+  line.starts_with_no_case_ascii("FCM")
+    or line.starts_with_no_case_ascii("M2")
+    or line.starts_with_no_case_ascii("SPLIT:")
+    or (line.starts_with_no_case_ascii("AUD")
+      and every byte in line[3..] { byte is not 'A'..='Z' | 'a'..='z' })
 }
 
 pub spec fn hides_event(comment: [u8]) -> Bool {

@@ -25,6 +25,14 @@ pub type Reason =
   | speed_fits_no_line
   | too_many_speeds
   | hidden_event
+  | damaged_keyword(Keyword)
+
+pub table Keyword | spelling: Str {
+  frame_mode      | "FCM"
+  speed           | "M2"
+  split           | "SPLIT:"
+  channels        | "AUD"
+}
 
 pub BadList is Shown {
   fn text(self) -> Text { "line {@line}: {explain(@reason)}" }
@@ -52,5 +60,7 @@ fn explain(reason: Reason) -> Text {
     :too_many_speeds => "there's one M2 line too many for this source"
     :hidden_event =>
       "an event seems to have run on to the end of this line, as if a line end were lost"
+    :damaged_keyword(keyword) => "this seems to be a damaged {keyword.spelling} line, "
+      + "but if it's a comment, put an asterisk before it"
   }
 }

@@ -3,7 +3,7 @@
 import ./format { Entry, Listing }
 import ./labels { Label }
 import ./list { Dissolve, EditList, Event, Source }
-import ./problem { BadList, Reason }
+import ./problem { BadList, Keyword, Reason }
 import ./speeds { Speed }
 import ./timecode { Frame, Timebase, Timecode }
 import ./tracks { Track }
@@ -150,6 +150,8 @@ fn Reader.read_line(edit self, line_number: Int, line: [u8]) fails Reason {
     fail :unsupported_effect
   } else if is_event(line, first) {
     @read_row(line_number, words)
+  } else if keyword_like(line) is some(keyword) {
+    fail :damaged_keyword(keyword)
   } else if ends_like_an_event(words) and not is_commented_out(line) {
     fail :hidden_event
   } else if edit @rows.last() is some(row) {
@@ -164,6 +166,21 @@ fn Reader.read_line(edit self, line_number: Int, line: [u8]) fails Reason {
 fn is_event(line: [u8], first_word: [u8]) -> Bool {
   if first_word.starts_with("*") { return false }
   first_word.all(byte => byte.is_digit()) or timecode.count_in(line) >= 4
+}
+
+// Returns the keyword that a line seems to begin with. AUD also begins words such as AUDIO, but an
+// AUD line has no other letters.
+fn keyword_like(line: [u8]) -> Keyword? {
+  claim (result is not none) == format.begins_like_a_keyword(line)
+
+  if line.starts_with_no_case_ascii("FCM") { return :frame_mode }
+  if line.starts_with_no_case_ascii("M2") { return :speed }
+  if line.starts_with_no_case_ascii("SPLIT:") { return :split }
+  if line.starts_with_no_case_ascii("AUD") and not line[3..].any(byte => byte.is_letter()) {
+    return :channels
+  }
+
+  none
 }
 
 // Where a line end is lost, the event after it becomes the end of a title or a comment.

@@ -48,7 +48,7 @@ test "a line that only looks a little like an event or a keyword is a comment" {
     "LOC 01:00:00:00 01:00:01:00 01:00:02:00",
     "ID 00:11:22:33:44:55:66:77",
     "AUDIO 3",
-    "M20",
+    "M 20",
     "SPLIT SCREEN",
     "title: T",
   )
