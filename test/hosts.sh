@@ -146,6 +146,52 @@ status=0
 [ "$status" = 1 ]
 echo "cut_reels: can't write the report" | diff - "$work/error"
 
+# Cuts each of the named lists into one folder, all at the same time. Just one run may succeed, and
+# the folder then has to hold just what that run writes when it's alone.
+race() {
+  folder=$1
+  shift
+  runs=
+  for name in "$@"; do
+    "$work/cut_reels" 24 "$work/$name.edl" "$folder" --longest 28800 >/dev/null \
+      2>"$work/$name.error" &
+    runs="$runs $name:$!"
+  done
+
+  winners=
+  for run in $runs; do
+    status=0
+    wait "${run#*:}" || status=$?
+    if [ "$status" = 0 ]; then
+      winners="$winners ${run%:*}"
+    else
+      [ "$status" = 1 ]
+      [ "$(cat "$work/${run%:*}.error")" = "cut_reels: $folder isn't empty" ]
+    fi
+  done
+
+  set -- $winners
+  [ $# = 1 ] || { echo "$# runs succeeded in one folder:$winners"; exit 1; }
+  diff -r "$work/$1.alone" "$folder"
+  rm -r "$folder"
+}
+
+# Makes a list that plays one source for some minutes, and its reels.
+add_episode() {
+  printf '001 %s V C 00:00:00:00 %02d:%02d:00:00 01:00:00:00 %02d:%02d:00:00\n' \
+    "$1" $(($2 / 60)) $(($2 % 60)) $(($2 / 60 + 1)) $(($2 % 60)) >"$work/$1.edl"
+  "$work/cut_reels" 24 "$work/$1.edl" "$work/$1.alone" --longest 28800 >/dev/null
+}
+
+add_episode CALLE 45
+add_episode COCINA 45
+[ "$(echo $(ls -A "$work/CALLE.alone"))" = 'reel-1.edl reel-2.edl reel-3.edl' ]
+for _ in $(seq 300); do
+  race "$work/new" CALLE COCINA
+  mkdir "$work/empty"
+  race "$work/empty" CALLE COCINA
+done
+
 # A day at 60, with 100,000 slow shots that overlap. Half of them are always partway through a
 # frame, so a boundary has to move all the way to the episode's start or end.
 awk 'BEGIN {
