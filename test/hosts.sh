@@ -192,6 +192,17 @@ for _ in $(seq 300); do
   race "$work/empty" CALLE COCINA
 done
 
+# Six runs with 1 to 32 reels each, so that a loser's reels may outnumber the winner's. They start
+# in a drawn order, and the folders above theirs may be new too.
+for minutes in 5 25 45 100 300 640; do add_episode "E$minutes" "$minutes"; done
+for _ in $(seq 50); do
+  order=$(shuf -e E5 E25 E45 E100 E300 E640)
+  race "$work/season/episode/reels" $order
+  rmdir "$work/season/episode" "$work/season"
+  mkdir "$work/empty"
+  race "$work/empty" $order
+done
+
 # A day at 60, with 100,000 slow shots that overlap. Half of them are always partway through a
 # frame, so a boundary has to move all the way to the episode's start or end.
 awk 'BEGIN {
