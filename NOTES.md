@@ -22,6 +22,7 @@
    share, every reel that plays or fades out that clip there names it.
 9. In a cut by length, no reel is longer than the length that was asked for, and there are no more
    reels than there have to be.
+10. A run of the small caller that succeeds leaves all of its own reels, and no others.
 
 ## Other rules
 The owner has decided these, on which SPEC.md is silent.
@@ -96,6 +97,8 @@ These hold too.
 - A reel's title is the episode's with " REEL n" after it, and it has the list's own comments. Both
   parts of an event that's cut in two have its number and its comments, except that a part
   after a dissolve has a cut's comments, as README.md says.
+- A run of the small caller that fails partway leaves what it had written, so its folder has to be
+  emptied before another try.
 - After `--longest`, the small caller never says that a start moved, since none was asked for.
 - Its FRAMES may have a sign, so 0 and -1 get the library's error, and not the usage. A number too
   large for 64 bits gives one reel, like any other that the episode fits in.

@@ -30,6 +30,9 @@ The first reel then stops short of the dissolve. After the same overlap and gap,
     reel-2.edl: 01:09:58;00 to 01:19:58;00
     reel-3.edl: 01:19:58;00 to 01:22:00;02
 
+The folder has to be new or empty. If several runs start into one folder together, just one succeeds.
+The others say that it isn't empty, exit with 1, and change nothing in it.
+
 ## Call it
 Include hosts/cpp/dubbing.hpp, and link dist/libdubbing.a. For C, or C++ without exceptions, use
 dist/dubbing.h, which also describes the fields of an event and a finding.
@@ -245,7 +248,7 @@ These are only tested, by examples, damaged input and generated lists:
   that start together.
 - The number of frames in a second at each timebase, and the exports `title` and `comments`.
 - All of the C++ code. Its tests use every timebase and share a list between threads, and run with
-  the address and undefined-behavior sanitizers.
+  the address and undefined-behavior sanitizers. Runs of the small caller race for one folder.
 
 | Where | What |
 |-|-|

@@ -1,5 +1,7 @@
 // A small caller: prints a list's gaps and overlaps, and writes a list for each reel.
 #include <algorithm>
+#include <cerrno>
+#include <cstdio>
 #include <cstdlib>
 #include <filesystem>
 #include <fstream>
@@ -43,11 +45,16 @@ std::string read_file(const fs::path &path) {
   return contents;
 }
 
-void write_file(const fs::path &path, std::string_view contents) {
-  std::ofstream file(path, std::ios::binary);
-  file << contents;
-  file.close();
-  if (!file) throw std::runtime_error("can't write " + path.string());
+// Returns false, and changes nothing, if the file is already there.
+bool write_new_file(const fs::path &path, std::string_view contents) {
+  std::FILE *file = std::fopen(path.string().c_str(), "wbx");
+  if (!file && errno == EEXIST) return false;
+
+  if (file) {
+    size_t written = std::fwrite(contents.data(), 1, contents.size(), file);
+    if (std::fclose(file) == 0 && written == contents.size()) return true;
+  }
+  throw std::runtime_error("can't write " + path.string());
 }
 
 std::string range(int64_t start, int64_t end, Timebase timebase) {
@@ -73,13 +80,17 @@ void print_flaws(const EditList &list) {
 void write_reels(const std::vector<Reel> &reels, const std::vector<int64_t> &wanted,
                  const fs::path &folder) {
   // A reel that's left from an earlier cut would repeat some of the frames.
+  std::runtime_error not_empty(folder.string() + " isn't empty");
   fs::create_directories(folder);
-  if (!fs::is_empty(folder)) throw std::runtime_error(folder.string() + " isn't empty");
+  if (!fs::is_empty(folder)) throw not_empty;
 
   for (size_t at = 0; at < reels.size(); at++) {
     const Reel &reel = reels[at];
     std::string name = "reel-" + std::to_string(at + 1) + ".edl";
-    write_file(folder / name, reel.edits.write());
+
+    // Another run may have found the folder empty too. Every run begins with reel-1.edl, so only
+    // the one that creates that file goes on.
+    if (!write_new_file(folder / name, reel.edits.write())) throw not_empty;
 
     std::cout << name << ": " << range(reel.start, reel.end, reel.edits.timebase());
     if (at > 0 && !wanted.empty() && reel.start != wanted[at - 1]) {
