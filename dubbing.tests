@@ -699,3 +699,44 @@ test "a keyword after an asterisk is a comment, and so is a word that only begin
   line = each("* m2 CALLE 012.0 00:00:10:00", "AUDIO 3", "audífonos", "SPLIT SCREEN", "title: T")
   expect remarks_of(list_of([one, line])) == [[line]]
 }
+
+const street_lead = "002 CALLE  V C     00:00:20:00 00:00:20:00 01:00:10:00 01:00:10:00"
+const kitchen_mix = "002 COCINA V D 024 00:01:00:00 00:01:10:00 01:00:10:00 01:00:20:00"
+const street_file = "* SOURCE FILE: calle.mov"
+const kitchen_file = "* SOURCE FILE: cocina.mov"
+
+test "a cut that was a dissolve doesn't name the file that faded out" {
+  remarks: List<Text> = [street, "* toma 1", street_file, to_kitchen, kitchen_file]
+  as_a_cut: List<Text> = ["* toma 1", from_kitchen, kitchen_file]
+  expect cut_at(list_of([one, street_lead, kitchen_mix, remarks.join("\n")]), ["01:00:15:00"])
+      .map(remarks_of)
+    == [[[], remarks], [as_a_cut]]
+  expect remarks_of(list_of([
+    one,
+    street_lead,
+    kitchen_mix.replace("D 024", "D 000"),
+    remarks.join("\n"),
+  ])) == [[], as_a_cut]
+}
+
+test "a source file stays if no name is above it, or if its event was a cut already" {
+  remarks: List<Text> = [
+    "* SOURCE FILE: a.mov",
+    street,
+    "SOURCE FILE: b.mov",
+    "* source file: c.mov",
+  ]
+  expect remarks_of(
+    cut_at(list_of([one, street_lead, kitchen_mix, remarks.join("\n")]), ["01:00:15:00"])[1]
+  ) == [[remarks[0], remarks[3]]]
+  expect cut_at(list_of([one, remarks.join("\n")]), ["01:00:05:00"]).map(remarks_of)
+    == [[remarks], [remarks]]
+}
+
+test "a source file goes by a name that was copied, but is no name itself, and is never copied" {
+  edits = list_of([one, street, street_file, kitchen_mix, "SOURCE FILE: b.mov", to_kitchen])
+  expect cut_at(edits, ["01:00:15:00"]).map(remarks_of)
+    == [[[street, street_file], [street, "SOURCE FILE: b.mov", to_kitchen]], [[from_kitchen]]]
+  expect remarks_of(list_of([one, "SOURCE FILE: a.mov", kitchen_mix, street, street_file]))
+    == [["SOURCE FILE: a.mov", street], [street, street_file]]
+}
