@@ -459,12 +459,21 @@ pub spec fn clip_faded(entries: [Entry], at: Int) -> [[u8]] {
   if own.is_empty() and shares_clip(entries, at) { own_clip(entries, at - 1) } else { own }
 }
 
+// A dissolve of no frames still has an outgoing clip, whose files aren't played.
+pub spec fn files_played(entries: [Entry], at: Int) -> [[u8]] {
+  comments = shared_comments(entries, at)
+  is_cut = entries.get(at)?.dissolve_frames is none
+  if is_cut { assignment.source_files(comments) } else { assignment.incoming_files(comments) }
+}
+
 pub spec fn names_clips(entries: [Entry], at: Int, event: Event) -> Bool {
   playing_clip(event) == clip_played(entries, at)
+    and assignment.playing_files(event) == files_played(entries, at)
     and if event.dissolve is not none { from_clip(event.comments) == clip_faded(entries, at) }
 }
 
-// Each event has just the names that the text gives the clips that it plays and fades out.
+// Each event has just the names and files that the text gives the clips that it plays and fades
+// out.
 pub spec fn names_every_clip(text: [u8], given: Timebase, list: EditList) -> Bool {
   entries = listing_of(lines_of(text), given)?.entries else return false
   positions = event_positions(entries, entries.size)

@@ -34,6 +34,7 @@ pub fn copy_names(comments: [List<u8>], label: Label, new_label: Label) -> List<
 // Returns a dissolve's comments as they should read under a cut to its incoming clip.
 pub fn for_cut(comments: [List<u8>]) -> List<List<u8>> {
   claim from_clip(result) == to_clip(comments)
+  claim assignment.source_files(result) == assignment.incoming_files(comments)
   claim result == cut_comments(comments)
 
   var kept = List<List<u8>>()
