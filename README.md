@@ -161,6 +161,8 @@ reel, and to a dissolve of no frames when it's read.
   comment follows.
 - In those labelled `TO CLIP NAME:`, `TO CLIP:` or `TO FILE:`, that TO becomes FROM. Every other
   byte stays.
+- A comment labelled `SOURCE FILE:` goes by the nearest FROM or TO name above it among the event's
+  comments, copied names included. It's left out if that's a FROM name, and otherwise stays as it is.
 - A label counts only in capitals, as spelled here, at the start of the comment, after its asterisk
   and any blanks if it has those.
 - Other comments, and the order of all, stay. Cutting changes no comment of the part that has the
@@ -183,6 +185,12 @@ as the list is read. If both do, nothing is copied, even if the names differ.
 every source is AX, it would be a guess that it's the clip that played before. So a clip that's
 named on just one side of such a line has no name on the other. The written text has such a line
 wherever it needs one to read back the same.
+
+`SOURCE FILE:` isn't itself a clip name, and is never copied to another event. **Which clip it
+belongs to is a guess from its place.** If a list gives each file before its clip's name, or both
+files after both names, or a file with no name above it, a reel may keep the file of a clip that it
+doesn't play, or lose that of one that it does. A dissolve that's given its FROM name by the line
+above has that name first, so it loses any file that stands before its own TO name.
 
 No other comment is interpreted or copied.
 
@@ -218,8 +226,10 @@ rules out, still ends the process.
   after it's written, read back and cut again.
 - **Clip names.** Each frame of a reel, playing or fading out, has exactly the clip names that the
   episode's text gave it. That includes the names that a dissolve shares with the line above it, if
-  that line has frames. Only the FROM and TO labels above count as names, so a comment such as
-  `SOURCE FILE:` may stay in a reel that no longer plays that file.
+  that line has frames. Only the FROM and TO labels above count as names.
+- **Source files.** Each frame of a reel has exactly the `SOURCE FILE:` comments that go with the
+  source that it plays, by the rule above. So a cut that was a dissolve has none that stood under a
+  FROM name, and has all the others.
 - **Gaps and overlaps.** The report covers exactly the frames that a track in use leaves empty
   between the list's first frame and its last, and those that a track fills more than once. It's in
   order of time.
@@ -241,8 +251,8 @@ These are only tested, by examples, damaged input and generated lists:
   when a dissolve gets a cut of no frames before it.
 - How many digits a speed is written with, that a normal one is written only where it's needed, and
   the source out of a line with an M2 line.
-- A reel's title, its events' numbers and order, all that its comments hold besides clip names, and
-  that an event is divided only where two reels meet.
+- A reel's title, its events' numbers and order, all that its comments hold besides clip names and
+  those files, and that an event is divided only where two reels meet.
 - That a cut by length is written just as if its boundaries had been given.
 - Which two events an overlap names, that a gap is reported in one piece, and the order of findings
   that start together.

@@ -261,6 +261,7 @@ table Opening | bytes: [u8] {
   lower_to    | "to "
   spaced_to   | "TO  "
   joined_from | "FROM"
+  source      | "SOURCE "
 }
 
 table Subject | bytes: [u8]  | is_label: Bool {
@@ -288,13 +289,25 @@ fn Remark.line(self) -> List<u8> {
 
 fn Remark.has_label(self) -> Bool { @margin.allows_label and @subject.is_label }
 
-fn Remark.under_a_cut(self) -> Remark? {
+fn Remark.is_name(self) -> Bool { @has_label() and @opening is :outgoing | :incoming }
+
+fn Remark.under_a_cut(self, above: [Remark]) -> Remark? {
   if not @has_label() { return self }
   match @opening {
     :outgoing => none
     :incoming => Remark { ..self, opening: :outgoing }
+    :source if @subject == :file and above.last_where(Remark.is_name)?.opening == :outgoing => none
     else => self
   }
+}
+
+fn under_a_cut(remarks: [Remark]) -> List<Remark> {
+  var kept = List<Remark>()
+  for at, remark in remarks {
+    if remark.under_a_cut(remarks[..at]) is some(line) { kept.push(line) }
+  }
+
+  kept
 }
 
 // The chapter, with some comments under the first line of event 002 and some under its second.
@@ -318,7 +331,7 @@ test "an event's comments become a cut's just where it loses its dissolve" (
   transition = each("D 030", "D 000", "C")
   remarks = first + second
   as_given = remarks.map(Remark.line)
-  as_a_cut = remarks.filter_map(Remark.under_a_cut).map(Remark.line)
+  as_a_cut = under_a_cut(remarks).map(Remark.line)
 
   edits = remarked_chapter(transition, first, second)
   for part in [edits] + cut_at(edits, ["01:00:20:15", "01:00:20:16", "01:00:30:00"])[1..] {
@@ -408,9 +421,7 @@ fn copies(remarks: [Remark], label: Opening, new_label: Opening) -> List<Remark>
 }
 
 fn Entrance.comments(self, remarks: [Remark]) -> List<List<u8>> {
-  (if self == :no_frames { remarks.filter_map(Remark.under_a_cut) } else { copy remarks }).map(
-    Remark.line
-  )
+  (if self == :no_frames { under_a_cut(remarks) } else { copy remarks }).map(Remark.line)
 }
 
 test "a line that doesn't name the clip that it shares gets just the other's names, byte for byte" (

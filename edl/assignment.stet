@@ -111,13 +111,14 @@ pub spec fn name_after(direction: [u8], comment: [u8]) -> [u8]? {
 
 // A dissolve's comments, as they read under a cut to its incoming clip.
 pub spec fn cut_comments(comments: [[u8]]) -> [[u8]] {
-  claim from_clip(result) == to_clip(comments) by { cuts_keep_names(comments) }
-
-  comments.filter_map(cut_comment)
+  last = comments.last() else return []
+  above = comments[..comments.size - 1]
+  is_outgoing =
+    name_after("FROM ", last) is not none or (is_source_file(last) and last_name_is_from(above))
+  cut_comments(above) + if is_outgoing { [] } else { [cut_comment(last)] }
 }
 
-pub spec fn cut_comment(comment: [u8]) -> [u8]? {
-  if name_after("FROM ", comment) is not none { return none }
+pub spec fn cut_comment(comment: [u8]) -> [u8] {
   copied_comment(comment, "TO ", "FROM ") else comment
 }
 

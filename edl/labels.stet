@@ -1,7 +1,7 @@
 // The labels by which comments name clips.
 //
 // Under a cut, FROM names the clip that plays. Under a dissolve it names the one that fades out,
-// and TO the one that plays on.
+// and TO the one that plays on. SOURCE FILE goes by the nearest of those names above it.
 
 import ./assignment {
   copied_comment, copied_comments, cut_comments, from_clip, name_after, to_clip,
@@ -37,11 +37,20 @@ pub fn for_cut(comments: [List<u8>]) -> List<List<u8>> {
   claim assignment.source_files(result) == assignment.incoming_files(comments)
   claim result == cut_comments(comments)
 
-  var kept = List<List<u8>>()
+  proof assignment.cuts_keep_names(comments)
+  var kept = List<List<u8>>(), is_under_from = false
   for at, comment in comments {
     invariant kept == cut_comments(comments[..at])
+    invariant is_under_from == assignment.last_name_is_from(comments[..at])
 
-    if name_in(comment, :from) is none { kept.push(relabel(comment, :to, :from) else copy comment) }
+    if name_in(comment, :from) is not none {
+      is_under_from = true
+    } else if relabel(comment, :to, :from) is some(name) {
+      is_under_from = false
+      kept.push(name)
+    } else if not (is_under_from and after_label("SOURCE FILE:", comment) is not none) {
+      kept.push(copy comment)
+    }
   }
 
   kept
@@ -59,8 +68,14 @@ fn relabel(comment: [u8], label: Label, new_label: Label) -> List<u8>? {
 fn name_in(comment: [u8], label: Label) -> [u8]? {
   claim result == name_after(label.prefix, comment)
 
-  name = try (comment.strip_prefix("*") else comment).trim_start().strip_prefix(label.prefix)
+  name = try after_label(label.prefix, comment)
   if is_clip_name(name) { name } else { none }
+}
+
+fn after_label(label: [u8], comment: [u8]) -> [u8]? {
+  claim result == assignment.after_label(label, comment)
+
+  (comment.strip_prefix("*") else comment).trim_start().strip_prefix(label)
 }
 
 fn is_clip_name(text: [u8]) -> Bool {

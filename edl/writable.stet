@@ -1,6 +1,6 @@
 // Says what a list may hold, so that it can be written and read again. None of it is built.
 
-import ./assignment { copied_comment, copied_comments, cut_comment, cut_comments, is_direction }
+import ./assignment { copied_comment, copied_comments, cut_comments, is_direction }
 import ./format { Entry, Listing, after_mark, content_of, kind_of }
 import ./list { Event, Source }
 import ./timecode { Timebase }
@@ -145,10 +145,9 @@ proof fn entries_give_comments(entries: [Entry], at: Int) {
 pub proof fn cuts_keep_comments(comments: [[u8]]) {
   claim if are_comments(comments) { are_comments(cut_comments(comments)) }
 
-  prove every comment in comments {
-    if is_comment(comment) and cut_comment(comment) is some(line) { is_comment(line) }
-  } by {
-    copy_is_a_comment(comment, "TO ", "FROM ")
+  if are_comments(comments) and comments.last() is some(last) {
+    cuts_keep_comments(comments[..comments.size - 1])
+    copy_is_a_comment(last, "TO ", "FROM ")
   }
 }
 

@@ -12,6 +12,13 @@ proof fn copy_keeps_name(comment: [u8], direction: [u8], new_direction: [u8]) {
   }
 }
 
+pub proof fn has_one_label(comment: [u8]) {
+  claim name_after("FROM ", comment) is none or name_after("TO ", comment) is none
+  claim if is_source_file(comment) {
+    name_after("FROM ", comment) is none and name_after("TO ", comment) is none
+  }
+}
+
 pub proof fn copies_keep_names(comments: [[u8]], direction: [u8], new_direction: [u8]) {
   require is_direction(direction), is_direction(new_direction)
 
@@ -27,12 +34,15 @@ pub proof fn copies_keep_names(comments: [[u8]], direction: [u8], new_direction:
   }
 }
 
-proof fn cuts_keep_names(comments: [[u8]]) {
-  claim from_clip(comments.filter_map(cut_comment)) == to_clip(comments)
+pub proof fn cuts_keep_names(comments: [[u8]]) {
+  claim from_clip(cut_comments(comments)) == to_clip(comments)
+  claim source_files(cut_comments(comments)) == incoming_files(comments)
 
   if comments.last() is some(last) {
     cuts_keep_names(comments[..comments.size - 1])
     copy_keeps_name(last, "TO ", "FROM ")
+    has_one_label(last)
+    has_one_label(cut_comment(last))
   }
 }
 

@@ -102,6 +102,7 @@ proof fn comments_name_clips(entries: [Entry], at: Int, event: Event) {
   claim names_clips(entries, at, event)
 
   shares_names(entries, at)
+  assignment.cuts_keep_names(shared_comments(entries, at))
 }
 
 proof fn shares_names(entries: [Entry], at: Int) {
