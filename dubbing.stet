@@ -135,6 +135,9 @@ export fn split(edits: EditList, boundaries: [Int]) -> List<Reel> fails BadSplit
   // **Nothing is lost, repeated or made up.**
   claim if succeeds { reels.keep_every_frame(result, episode) }
 
+  // **No marker is lost or repeated.**
+  claim if succeeds { reels.keep_every_marker(result, edits) }
+
   reels.split(edits, boundaries)
 }
 
@@ -167,6 +170,9 @@ export fn split_by_length(edits: EditList, longest: Int) -> List<Reel> fails Bad
 
   // **Nothing is lost, repeated or made up.**
   claim if succeeds { reels.keep_every_frame(result, episode) }
+
+  // **No marker is lost or repeated.**
+  claim if succeeds { reels.keep_every_marker(result, edits) }
 
   reels.split_by_length(edits, longest)
 }

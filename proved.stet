@@ -3,6 +3,7 @@
 import ./dubbing { EditList, Reel, Timebase }
 import ./edl/assignment { Assignment, times_assigned }
 import ./edl/format
+import ./edl/marker { Marker, times_marked }
 import ./edl/reels as cutting
 
 // **What's written reads back the same,** whichever mode the caller expects.
@@ -23,6 +24,18 @@ pub fn cut_again(episode: EditList, boundaries: [Int], at: Size, more: [Int]) ->
       parts.sum(part => times_assigned(part.edits.events, assignment))
         == if reels[at].start <= assignment.frame < reels[at].end {
           times_assigned(episode.events, assignment)
+        } else {
+          0
+        }
+    }
+  }
+
+  // The parts have each of that reel's markers once, too.
+  claim if succeeds and result is some(parts) and dubbing.split(episode, boundaries) returns reels {
+    every marker: Marker {
+      parts.sum(part => times_marked(part.edits.events, episode.timebase, marker))
+        == if reels[at].start <= marker.frame < reels[at].end {
+          times_marked(episode.events, episode.timebase, marker)
         } else {
           0
         }

@@ -6,6 +6,7 @@ import ./assignment { Assignment, assigns, frame_ahead, times_assigned }
 import ./boundary { Uncut, is_clear, is_nearest_clear, splits_dissolve, splits_frame, start_of }
 import ./labels
 import ./list { EditList, Event }
+import ./marker { Marker, times_marked }
 import ./speeds
 import ./timecode { Frame, Timebase }
 import ./writable
@@ -90,6 +91,31 @@ pub spec fn keep_every_frame(reels: [Reel], events: [Event]) -> Bool {
   }
 }
 
+// The reels have each marker as often as the episode does, and only in the reel that has its frame.
+pub spec fn keep_every_marker(reels: [Reel], list: EditList) -> Bool {
+  (every reel in reels { has_its_markers(reel, list) }) and every marker: Marker {
+    reels.sum(reel => times_marked(reel.edits.events, list.timebase, marker))
+      == times_marked(list.events, list.timebase, marker)
+  }
+}
+
+pub spec fn has_its_markers(reel: Reel, list: EditList) -> Bool {
+  every marker: Marker {
+    times_marked(reel.edits.events, list.timebase, marker)
+      == marked_within(list.events, list.timebase, marker, reel.start, reel.end)
+  }
+}
+
+spec fn marked_within(
+  events: [Event],
+  timebase: Timebase,
+  marker: Marker,
+  start: Int,
+  end: Int,
+) -> Int {
+  if start <= marker.frame < end { times_marked(events, timebase, marker) } else { 0 }
+}
+
 pub fn split(list: EditList, wanted: [Int]) -> List<Reel> fails BadSplit {
   claim succeeds == can_split(list.events, wanted)
   claim if succeeds { meet_near(result, list.events, wanted) }
@@ -105,6 +131,7 @@ pub fn split(list: EditList, wanted: [Int]) -> List<Reel> fails BadSplit {
   }
 
   claim if succeeds { keep_every_frame(result, list.events) }
+  claim if succeeds { keep_every_marker(result, list) }
 
   span = list.span() else fail :no_events
   for at, frame in wanted {
@@ -147,6 +174,7 @@ pub fn split_by_length(list: EditList, longest: Int) -> List<Reel> fails BadSpli
   }
 
   claim if succeeds { keep_every_frame(result, list.events) }
+  claim if succeeds { keep_every_marker(result, list) }
 
   span = list.span() else fail :no_events
   if longest < 1 { fail :no_length }
