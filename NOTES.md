@@ -23,6 +23,7 @@
 9. In a cut by length, no reel is longer than the length that was asked for, and there are no more
    reels than there have to be.
 10. A run of the small caller that succeeds leaves all of its own reels, and no others.
+11. Together the reels have each marker exactly once, also when they're cut again.
 
 ## Other rules
 The owner has decided these, on which SPEC.md is silent.
@@ -95,8 +96,10 @@ These hold too.
 - A boundary may move as far as the episode's start or end. The first or last reel is then empty,
   and is still returned.
 - A reel's title is the episode's with " REEL n" after it, and it has the list's own comments. Both
-  parts of an event that's cut in two have its number and its comments, except that a part
-  after a dissolve has a cut's comments, as README.md says.
+  parts of an event that's cut in two have its number and its comments, except that each marker goes
+  with just one part, and a part after a dissolve has a cut's comments, as README.md says.
+- A marker's timecode is read as a record timecode would be, so colons will do in a drop-frame
+  episode, and one with a semicolon in a non-drop episode isn't a marker.
 - A run of the small caller that fails partway leaves what it had written, so its folder has to be
   emptied before another try.
 - After `--longest`, the small caller never says that a start moved, since none was asked for.

@@ -165,8 +165,8 @@ reel, and to a dissolve of no frames when it's read.
   comments, copied names included. It's left out if that's a FROM name, and otherwise stays as it is.
 - A label counts only in capitals, as spelled here, at the start of the comment, after its asterisk
   and any blanks if it has those.
-- Other comments, and the order of all, stay. Cutting changes no comment of the part that has the
-  dissolve, or of an event that was a cut already.
+- Other comments, and the order of all, stay. Apart from sharing out markers, cutting changes no
+  comment of the part that has the dissolve, or of an event that was a cut already.
 
 When the event line above a dissolve has frames, the clip that it plays is the one that fades out,
 whatever their numbers. If just one of the two names that clip, the other gets those comments too,
@@ -191,6 +191,16 @@ belongs to is a guess from its place.** If a list gives each file before its cli
 files after both names, or a file with no name above it, a reel may keep the file of a clip that it
 doesn't play, or lose that of one that it does. A dissolve that's given its FROM name by the line
 above has that name first, so it loses any file that stands before its own TO name.
+
+## Markers
+A marker is an event's comment labelled `LOC:`, whose first word after that is a valid record
+timecode for the episode. That label counts just as FROM and TO do.
+
+    * LOC: 01:00:02:00 RED entra Maria
+
+When its event is cut, a marker goes only with the part that has that frame. If it's before the
+event, it goes with the first part, and if it's at or after the event's end, with the last. It never
+moves to another event. Any other `LOC:` comment stays in every part.
 
 No other comment is interpreted or copied.
 
@@ -230,6 +240,9 @@ rules out, still ends the process.
 - **Source files.** Each frame of a reel has exactly the `SOURCE FILE:` comments that go with the
   source that it plays, by the rule above. So a cut that was a dissolve has none that stood under a
   FROM name, and has all the others.
+- **Markers.** Together the reels have each of the events' markers exactly once, byte for byte. It's
+  in the reel that has its frame, or the nearest frame of its event. That still holds after a reel
+  is written, read back and cut again.
 - **Gaps and overlaps.** The report covers exactly the frames that a track in use leaves empty
   between the list's first frame and its last, and those that a track fills more than once. It's in
   order of time.
@@ -251,8 +264,9 @@ These are only tested, by examples, damaged input and generated lists:
   when a dissolve gets a cut of no frames before it.
 - How many digits a speed is written with, that a normal one is written only where it's needed, and
   the source out of a line with an M2 line.
-- A reel's title, its events' numbers and order, all that its comments hold besides clip names and
-  those files, and that an event is divided only where two reels meet.
+- A reel's title, its events' numbers and order, and that an event is divided only where two reels
+  meet. Also the order of its comments, which event has each marker, and the comments that aren't
+  clip names, source files or markers.
 - That a cut by length is written just as if its boundaries had been given.
 - Which two events an overlap names, that a gap is reported in one piece, and the order of findings
   that start together.
@@ -265,7 +279,7 @@ These are only tested, by examples, damaged input and generated lists:
 | dubbing.stet | What callers get, and the claims about it |
 | proved.stet | The proofs that a list reads back, a reel can be cut again, and reels are fewest |
 | edl/ | The library's modules, each beside its tests |
-| edl/format.stet, edl/assignment.stet | What a text and a list mean, in the claims |
+| edl/format.stet, edl/assignment.stet, edl/marker.stet | What a text and a list mean, in the claims |
 | edl/words.stet, edl/writable.stet, edl/proofs/ | Lemmas, which aren't built |
 | hosts/cpp/ | The C++ header, the small caller and the C++ tests |
 | test/hosts.sh | Builds and runs those, on the example and on lists of a whole day |

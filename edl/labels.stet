@@ -1,4 +1,4 @@
-// The labels by which comments name clips.
+// The labels by which comments name clips and mark frames.
 //
 // Under a cut, FROM names the clip that plays. Under a dissolve it names the one that fades out,
 // and TO the one that plays on. SOURCE FILE goes by the nearest of those names above it.
@@ -6,6 +6,8 @@
 import ./assignment {
   copied_comment, copied_comments, cut_comments, from_clip, name_after, to_clip,
 }
+import ./marker
+import ./timecode { Frame, Timebase }
 
 pub table Label | prefix: Str {
   from          | "FROM "
@@ -54,6 +56,14 @@ pub fn for_cut(comments: [List<u8>]) -> List<List<u8>> {
   }
 
   kept
+}
+
+// Returns the record frame that a marker names, or none for any other comment.
+pub fn marked_frame(comment: [u8], timebase: Timebase) -> Frame? {
+  claim result == marker.frame_named(comment, timebase)
+
+  rest = try after_label("LOC:", comment)
+  timecode.parse(try rest.words().first(), timebase) catch _ { return none }
 }
 
 // Returns none for a comment that doesn't have `label`.

@@ -1,6 +1,6 @@
 // Says where a list's markers stand, for the claims about reels. None of it is built.
 
-import ./assignment { after_label }
+import ./assignment { after_label, cut_comment, cut_comments, is_source_file, name_after }
 import ./list { Event }
 import ./timecode { Timebase }
 
@@ -12,8 +12,14 @@ pub spec fn times_marked(events: [Event], timebase: Timebase, marker: Marker) ->
 }
 
 pub spec fn times_in(event: Event, timebase: Timebase, marker: Marker) -> Int {
+  claim result == 0 or event.start <= marker.frame < event.end
+
   if frame_in(event, timebase, marker.comment) != marker.frame { return 0 }
-  event.comments.count(comment => comment == marker.comment)
+  copies_of(marker, event.comments)
+}
+
+pub spec fn copies_of(marker: Marker, comments: [[u8]]) -> Int {
+  comments.count(comment => comment == marker.comment)
 }
 
 // One that's before its event goes with the first frame, and one that's after it with the last.
@@ -24,6 +30,31 @@ pub spec fn frame_in(event: Event, timebase: Timebase, comment: [u8]) -> Int? {
 
 // Returns none for a comment that isn't a marker.
 pub spec fn frame_named(comment: [u8], timebase: Timebase) -> Int? {
+  opaque
+
   rest = try after_label("LOC:", comment)
   timecode.frame_named(try rest.word_list().first(), timebase)
+}
+
+pub proof fn markers_name_nothing(comment: [u8], timebase: Timebase) {
+  claim if frame_named(comment, timebase) is not none {
+    name_after("FROM ", comment) is none
+      and name_after("TO ", comment) is none
+      and not is_source_file(comment)
+  }
+}
+
+pub proof fn cuts_keep_markers(comments: [[u8]], timebase: Timebase) {
+  claim every marker: Marker {
+    if frame_named(marker.comment, timebase) is not none {
+      copies_of(marker, cut_comments(comments)) == copies_of(marker, comments)
+    }
+  }
+
+  if comments.last() is some(last) {
+    cuts_keep_markers(comments[..comments.size - 1], timebase)
+    assignment.copy_keeps_name(last, "TO ", "FROM ")
+    markers_name_nothing(last, timebase)
+    markers_name_nothing(cut_comment(last), timebase)
+  }
 }

@@ -6,7 +6,7 @@ import ./assignment { Assignment, assigns, frame_ahead, times_assigned }
 import ./boundary { Uncut, is_clear, is_nearest_clear, splits_dissolve, splits_frame, start_of }
 import ./labels
 import ./list { EditList, Event }
-import ./marker { Marker, times_marked }
+import ./marker { Marker, copies_of, frame_in, times_in, times_marked }
 import ./speeds
 import ./timecode { Frame, Timebase }
 import ./writable
@@ -214,6 +214,12 @@ fn cut_at(list: EditList, first: Frame, ends: [Frame]) -> List<Reel> {
       == times_within(list.events, assignment, first, ends[ends.size - 1])
   }
 
+  claim every reel in result { has_its_markers(reel, list) }
+  claim every marker: Marker {
+    result.sum(reel => times_marked(reel.edits.events, list.timebase, marker))
+      == marked_within(list.events, list.timebase, marker, first, ends[ends.size - 1])
+  }
+
   var reels = List<Reel>(), start = first
   shares = share_out(list, first, ends)
   for at, events in take shares {
@@ -223,6 +229,11 @@ fn cut_at(list: EditList, first: Frame, ends: [Frame]) -> List<Reel> {
     invariant every assignment: Assignment {
       reels.sum(reel => times_assigned(reel.edits.events, assignment))
         == times_within(list.events, assignment, first, start)
+    }
+
+    invariant every marker: Marker {
+      reels.sum(reel => times_marked(reel.edits.events, list.timebase, marker))
+        == marked_within(list.events, list.timebase, marker, first, start)
     }
 
     title = concat([list.title, " REEL {at + 1}"])
@@ -254,6 +265,13 @@ fn share_out(list: EditList, first: Frame, ends: [Frame]) -> List<List<Event>> {
     }
   }
 
+  claim every at in 0..ends.size {
+    every marker: Marker {
+      times_marked(result[at], list.timebase, marker)
+        == marked_within(list.events, list.timebase, marker, start_of(at, first, ends), ends[at])
+    }
+  }
+
   var shares = List.filled(ends.size, List<Event>())
   for done, event in list.events {
     invariant shares.size == ends.size
@@ -265,7 +283,19 @@ fn share_out(list: EditList, first: Frame, ends: [Frame]) -> List<List<Event>> {
       }
     }
 
-    share(edit shares, event, first, ends)
+    invariant every at in 0..ends.size {
+      every marker: Marker {
+        times_marked(shares[at], list.timebase, marker) == marked_within(
+          list.events[..done],
+          list.timebase,
+          marker,
+          start_of(at, first, ends),
+          ends[at],
+        )
+      }
+    }
+
+    share(edit shares, event, list.timebase, first, ends)
   }
 
   shares
@@ -278,16 +308,29 @@ spec fn are_pieces(pieces: [Event], timebase: Timebase) -> Bool {
 }
 
 // Adds each part of the event to its reel's share.
-fn share(edit shares: [List<Event>], event: Event, first: Frame, ends: [Frame]) {
+fn share(
+  edit shares: [List<Event>],
+  event: Event,
+  timebase: Timebase,
+  first: Frame,
+  ends: [Frame],
+) {
   proved require shares.size == ends.size, ends.is_sorted(), every end in ends { first <= end }
   proved require is_clear([event], first), every end in ends { is_clear([event], end) }
   claim every at in 0..ends.size {
-    gains_part(shares[at], (old shares)[at], event, start_of(at, first, ends), ends[at])
+    gains_part(shares[at], (old shares)[at], event, timebase, start_of(at, first, ends), ends[at])
   }
 
   for at in ends.partition_point(end => end <= event.start)..ends.size {
     invariant every done in 0..at {
-      gains_part(shares[done], (old shares)[done], event, start_of(done, first, ends), ends[done])
+      gains_part(
+        shares[done],
+        (old shares)[done],
+        event,
+        timebase,
+        start_of(done, first, ends),
+        ends[done],
+      )
     }
 
     start = if at == 0 { first } else { ends[at - 1] }
@@ -296,16 +339,26 @@ fn share(edit shares: [List<Event>], event: Event, first: Frame, ends: [Frame]) 
       return
     }
 
-    if trim(event, start, ends[at]) is some(piece) { shares[at].push(piece) }
+    if trim(event, timebase, start, ends[at]) is some(piece) { shares[at].push(piece) }
   }
 }
 
-spec fn gains_part(after: [Event], before: [Event], event: Event, start: Int, end: Int) -> Bool {
-  (every timebase: Timebase {
-    if are_pieces(before, timebase) and are_pieces([event], timebase) {
-      are_pieces(after, timebase)
-    }
+spec fn gains_part(
+  after: [Event],
+  before: [Event],
+  event: Event,
+  timebase: Timebase,
+  start: Int,
+  end: Int,
+) -> Bool {
+  (if are_pieces(before, timebase) and are_pieces([event], timebase) {
+    are_pieces(after, timebase)
   })
+    and (every marker: Marker {
+      times_marked(after, timebase, marker)
+        == times_marked(before, timebase, marker)
+          + marked_within([event], timebase, marker, start, end)
+    })
     and every assignment: Assignment {
       times_assigned(after, assignment)
         == times_assigned(before, assignment) + times_within([event], assignment, start, end)
@@ -314,16 +367,17 @@ spec fn gains_part(after: [Event], before: [Event], event: Event, start: Int, en
 
 // Returns the part of an event that lies in a reel. A part that begins later than its event begins
 // with a cut, since the dissolve is over by then.
-fn trim(event: Event, reel_start: Frame, reel_end: Frame) -> Event? {
+fn trim(event: Event, timebase: Timebase, reel_start: Frame, reel_end: Frame) -> Event? {
   proved require not splits_dissolve(event, reel_start), not splits_dissolve(event, reel_end)
   proved require not splits_frame(event, reel_start)
   claim if result is some(piece) { piece.end <= event.end }
-  claim every timebase: Timebase {
-    if result is some(piece) and writable.is_event(event, timebase) {
-      writable.is_event(piece, timebase)
-    }
-  } by {
-    writable.cuts_keep_comments(event.comments)
+  claim if result is some(piece) and writable.is_event(event, timebase) {
+    writable.is_event(piece, timebase)
+  }
+
+  claim every marker: Marker {
+    (if result is some(piece) { times_in(piece, timebase, marker) } else { 0 })
+      == if reel_start <= marker.frame < reel_end { times_in(event, timebase, marker) } else { 0 }
   }
 
   claim every assignment: Assignment {
@@ -351,6 +405,9 @@ fn trim(event: Event, reel_start: Frame, reel_end: Frame) -> Event? {
     )
   }
 
+  comments = comments_within(event, timebase, start, end)
+  proof writable.cuts_keep_comments(comments)
+  proof marker.cuts_keep_markers(comments, timebase)
   loses_dissolve = event.dissolve is not none and start > event.start
   Event {
     ..event,
@@ -358,6 +415,39 @@ fn trim(event: Event, reel_start: Frame, reel_end: Frame) -> Event? {
     end,
     source: event.source.after(start - event.start),
     dissolve: if loses_dissolve { none } else { event.dissolve },
-    comments: if loses_dissolve { labels.for_cut(event.comments) } else { event.comments },
+    comments: if loses_dissolve { labels.for_cut(comments) } else { comments },
   }
+}
+
+// Returns an event's comments without the markers that go with its other parts.
+fn comments_within(event: Event, timebase: Timebase, start: Frame, end: Frame) -> List<List<u8>> {
+  claim assignment.name_the_same(result, event.comments)
+  claim if writable.are_comments(event.comments) { writable.are_comments(result) }
+  claim every marker: Marker {
+    if frame_in(event, timebase, marker.comment) is some(frame) {
+      copies_of(marker, result)
+        == if start <= frame < end { copies_of(marker, event.comments) } else { 0 }
+    }
+  }
+
+  var kept = List<List<u8>>()
+  for at, comment in event.comments {
+    invariant assignment.name_the_same(kept, event.comments[..at])
+    invariant if writable.are_comments(event.comments) { writable.are_comments(kept) }
+    invariant every marker: Marker {
+      if frame_in(event, timebase, marker.comment) is some(frame) {
+        copies_of(marker, kept)
+          == if start <= frame < end { copies_of(marker, event.comments[..at]) } else { 0 }
+      }
+    }
+
+    proof marker.markers_name_nothing(comment, timebase)
+
+    // One that's outside its event goes with the nearer end.
+    is_elsewhere = labels.marked_frame(comment, timebase) is some(frame)
+      and not start <= frame.clamp(event.start, event.end - 1) < end
+    if not is_elsewhere { kept.push(copy comment) }
+  }
+
+  kept
 }
