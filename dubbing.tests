@@ -797,3 +797,30 @@ test "a dissolve's markers are shared out too, and don't come between a name and
   expect cut_at(edits, ["01:00:15:00"]).map(remarks_of)
     == [[[street, early, street_file, to_kitchen]], [[later, from_kitchen]]]
 }
+
+const full_name = ">>> SOURCE CALLE CALLE_LARGO 060a2b"
+
+fn notes_of(edits: EditList) -> List<Text> { comments(edits).map(comment => comment.utf8_lossy()) }
+
+test "a line of the source table is one of the list's own comments, so every reel has it" {
+  edits = list_of(["* nota", one, two, full_name, "* toma 2"])
+  expect notes_of(edits) == ["* nota", full_name] and remarks_of(edits) == [[], ["* toma 2"]]
+
+  parts = cut_at(edits, ["01:00:10:00"])
+  expect parts.map(notes_of) == [["* nota", full_name], ["* nota", full_name]]
+  expect parts.map(remarks_of) == [[[]], [["* toma 2"]]]
+}
+
+test "the source table keeps its order, and its lines may stand among an event's" {
+  other = ">>> SOURCE COCINA COCINA_LARGA 060a2c"
+  edits =
+    list_of([other, "* nota", street_lead, full_name, kitchen_mix, street, other, street_file])
+  expect notes_of(edits) == [other, "* nota", full_name, other]
+  expect remarks_of(edits) == [[street, street_file]]
+}
+
+test "a comment that doesn't start just as the source table's lines do stays with its event" {
+  line = each("* {full_name}", ">>> source CALLE", ">>>SOURCE CALLE", ">>>  SOURCE CALLE")
+  edits = list_of([one, line])
+  expect notes_of(edits).is_empty() and remarks_of(edits) == [[line]]
+}
