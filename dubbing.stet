@@ -89,6 +89,9 @@ export fn parse(text: [u8], timebase: Timebase) -> EditList fails BadList {
     format.no_name_is_lost(text, timebase, result)
   }
 
+  // **The source table belongs to the whole list.** `split` gives each reel the list's comments.
+  claim if succeeds { format.has_source_table(text, result) }
+
   reader.parse(text, timebase)
 }
 
@@ -123,7 +126,9 @@ export fn split(edits: EditList, boundaries: [Int]) -> List<Reel> fails BadSplit
 
   claim if succeeds {
     every reel in result {
-      timebase(reel.edits) == edits.timebase and reels.is_share(reel, episode)
+      timebase(reel.edits) == edits.timebase
+        and comments(reel.edits) == edits.comments
+        and reels.is_share(reel, episode)
     }
   }
 
@@ -154,7 +159,9 @@ export fn split_by_length(edits: EditList, longest: Int) -> List<Reel> fails Bad
 
   claim if succeeds {
     every reel in result {
-      timebase(reel.edits) == edits.timebase and reels.is_share(reel, episode)
+      timebase(reel.edits) == edits.timebase
+        and comments(reel.edits) == edits.comments
+        and reels.is_share(reel, episode)
     }
   }
 

@@ -40,6 +40,9 @@ pub spec fn kind_of(line: [u8]) -> Kind {
   if begins_like_a_keyword(line) or hides_event(line) { :damaged } else { :comment }
 }
 
+// The source table gives the full name of each source.
+pub spec fn is_table_line(line: [u8]) -> Bool { line.starts_with(">>> SOURCE") }
+
 pub spec fn begins_like_a_keyword(line: [u8]) -> Bool {
   line.starts_with_no_case_ascii("FCM")
     or line.starts_with_no_case_ascii("M2")
@@ -442,6 +445,12 @@ pub spec fn frames_filled(line: [u8], timebase: Timebase) -> (Int, Int)? {
 pub spec fn has_every_line(text: [u8], list: EditList) -> Bool {
   list.events.map(event => (Int(event.start), Int(event.end)))
     == lines_of(text).filter_map(line => frames_filled(line, list.timebase))
+}
+
+// The list's own comments have the text's whole source table, in its order, and no event has any.
+pub spec fn has_source_table(text: [u8], list: EditList) -> Bool {
+  list.comments.filter(is_table_line) == lines_of(text).map(content_of).filter(is_table_line)
+    and every event in list.events { not event.comments.any(is_table_line) }
 }
 
 // A line's own names for a clip stand. Without any, it has those of the line that shares the clip.

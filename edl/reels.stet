@@ -122,7 +122,9 @@ pub fn split(list: EditList, wanted: [Int]) -> List<Reel> fails BadSplit {
   claim if succeeds { span_episode(result, list.events) }
   claim if succeeds {
     every reel in result {
-      reel.edits.timebase == list.timebase and is_share(reel, list.events)
+      reel.edits.timebase == list.timebase
+        and reel.edits.comments == list.comments
+        and is_share(reel, list.events)
     }
   }
 
@@ -168,6 +170,7 @@ pub fn split_by_length(list: EditList, longest: Int) -> List<Reel> fails BadSpli
   claim if succeeds {
     every reel in result {
       reel.edits.timebase == list.timebase
+        and reel.edits.comments == list.comments
         and is_share(reel, list.events)
         and cuts_no_dissolve(reel, list.events)
     }
@@ -206,7 +209,9 @@ fn cut_at(list: EditList, first: Frame, ends: [Frame]) -> List<Reel> {
   }
 
   claim every reel in result {
-    reel.edits.timebase == list.timebase and is_share(reel, list.events)
+    reel.edits.timebase == list.timebase
+      and reel.edits.comments == list.comments
+      and is_share(reel, list.events)
   }
 
   claim every assignment: Assignment {
