@@ -1,9 +1,9 @@
 # Notes
 
 ## Open questions
-- What should a cut by length do where a dissolve, or a stretch in which speed changes allow no cut,
-  is longer than the length? No reels can then keep both rule 3 and rule 9. For now the length is
-  refused, and the error gives the longest such stretch, whose length is the shortest that will do.
+- Is `* >>> SOURCE …`, with an asterisk, a line of the source table? For now it isn't, and stays with
+  its event. The ticket's "both new labels" is taken to mean `SOURCE FILE:` and `LOC:`, which it
+  calls labels, and a table line has to start with `>>> SOURCE` itself.
 
 ## Rules that must always hold
 1. A timecode becomes a frame count and comes back unchanged, and so does a frame count.
@@ -48,6 +48,8 @@ The owner has decided these, on which SPEC.md is silent.
 - A caller may give the longest that a reel may be, in record frames, in place of boundaries. Each
   reel is then as long as it can be, and the last has at least a frame. Gaps count, and a reel that
   lies wholly in one is still returned. A length below 1 is refused, as is a list with no events.
+- A length that won't hold a stretch that can't be cut is refused, since no reels could keep both
+  rule 3 and rule 9. The error gives the longest such stretch.
 
 These hold too.
 
@@ -59,8 +61,9 @@ These hold too.
 - A title's words are those after `TITLE:`. A comment's asterisks are those that it starts with, with
   no blank between them, so `* * 002` doesn't comment an event out. In the last four words, a
   timecode only has to look like one.
-- A comment belongs to the event above it, or to the list if it comes before them all. One under
-  the cut of no frames that leads into a dissolve belongs to the dissolve.
+- A comment belongs to the event above it, or to the list if it comes before them all or is a line
+  of the source table. One under the cut of no frames that leads into a dissolve belongs to the
+  dissolve.
 - The blanks before a comment's label are spaces, tabs or form feeds, as elsewhere in a list.
 - Lines may end in LF, CR LF or CR. Byte order marks and DOS end-of-file marks are ignored at the
   start of any line, as is an end-of-file mark at the text's end. A line with a zero byte is

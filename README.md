@@ -192,7 +192,7 @@ files after both names, or a file with no name above it, a reel may keep the fil
 doesn't play, or lose that of one that it does. A dissolve that's given its FROM name by the line
 above has that name first, so it loses any file that stands before its own TO name.
 
-## Markers
+## Markers and source tables
 A marker is an event's comment labelled `LOC:`, whose first word after that is a valid record
 timecode for the episode. That label counts just as FROM and TO do.
 
@@ -201,6 +201,10 @@ timecode for the episode. That label counts just as FROM and TO do.
 When its event is cut, a marker goes only with the part that has that frame. If it's before the
 event, it goes with the first part, and if it's at or after the event's end, with the last. It never
 moves to another event. Any other `LOC:` comment stays in every part.
+
+A comment that starts with `>>> SOURCE`, with no asterisk before it, is a line of the table of full
+source names. It's one of the list's own comments, wherever it stands, so every reel has it. The
+list's own comments keep their order, and are written before the first event.
 
 No other comment is interpreted or copied.
 
@@ -243,6 +247,8 @@ rules out, still ends the process.
 - **Markers.** Together the reels have each of the events' markers exactly once, byte for byte. It's
   in the reel that has its frame, or the nearest frame of its event. That still holds after a reel
   is written, read back and cut again.
+- **Source tables.** The list's own comments have every `>>> SOURCE` line of its text, in order, and
+  no event has one. Each reel has exactly the list's own comments.
 - **Gaps and overlaps.** The report covers exactly the frames that a track in use leaves empty
   between the list's first frame and its last, and those that a track fills more than once. It's in
   order of time.
@@ -265,8 +271,8 @@ These are only tested, by examples, damaged input and generated lists:
 - How many digits a speed is written with, that a normal one is written only where it's needed, and
   the source out of a line with an M2 line.
 - A reel's title, its events' numbers and order, and that an event is divided only where two reels
-  meet. Also the order of its comments, which event has each marker, and the comments that aren't
-  clip names, source files or markers.
+  meet. Also the order of an event's comments, which event has each marker, and an event's comments
+  that aren't clip names, source files or markers.
 - That a cut by length is written just as if its boundaries had been given.
 - Which two events an overlap names, that a gap is reported in one piece, and the order of findings
   that start together.

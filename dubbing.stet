@@ -90,7 +90,9 @@ export fn parse(text: [u8], timebase: Timebase) -> EditList fails BadList {
   }
 
   // **The source table belongs to the whole list.** `split` gives each reel the list's comments.
-  claim if succeeds { format.has_source_table(text, result) }
+  claim if succeeds { format.has_source_table(text, result) } by {
+    format.no_table_line_is_lost(text, timebase, result)
+  }
 
   reader.parse(text, timebase)
 }

@@ -208,7 +208,9 @@ pub spec fn set_speed(entries: [Entry], at: Int, speed: Int?) -> [Entry] {
 }
 
 pub spec fn Listing.with_comment(self, comment: [u8]) -> Listing {
-  if @entries.is_empty() { return Listing { ..self, comments: @comments + [comment] } }
+  if @entries.is_empty() or is_table_line(comment) {
+    return Listing { ..self, comments: @comments + [comment] }
+  }
 
   var entries = @entries
   entries[entries.size - 1].comments += [comment]

@@ -68,7 +68,7 @@ pub fn Event.source_end(self) -> Source { @source.after(@length()) }
 pub type EditList {
   pub readonly title: List<u8>,
   pub readonly timebase: Timebase,
-  // The comments that came before the first event.
+  // The comments that came before the first event, and the source table's lines wherever they were.
   pub readonly comments: List<List<u8>>,
   pub readonly events: List<Event>,
 }

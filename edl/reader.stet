@@ -154,10 +154,10 @@ fn Reader.read_line(edit self, line_number: Int, line: [u8]) fails Reason {
     fail :damaged_keyword(keyword)
   } else if ends_like_an_event(words) and not is_commented_out(line) {
     fail :hidden_event
-  } else if edit @rows.last() is some(row) {
-    row.comments.push(copy line)
-  } else {
+  } else if @rows.is_empty() or is_table_line(line) {
     @comments.push(copy line)
+  } else {
+    @rows[@rows.size - 1].comments.push(copy line)
   }
 }
 
@@ -196,6 +196,9 @@ fn is_commented_out(line: [u8]) -> Bool {
   first = line.trim_start_chars("*").words().first() else return false
   first.all(byte => byte.is_digit())
 }
+
+// The table of full source names usually closes a list, but it's about every event.
+fn is_table_line(line: [u8]) -> Bool { line.starts_with(">>> SOURCE") }
 
 fn Reader.read_frame_mode(edit self, mode: [u8]) fails Reason {
   claim every listing: Listing {

@@ -18,6 +18,15 @@ pub spec fn are_comments(comments: [[u8]]) -> Bool {
   every comment in comments { is_comment(comment) }
 }
 
+// A line of the source table would be read back as the list's own.
+pub spec fn are_event_comments(comments: [[u8]]) -> Bool {
+  every comment in comments { is_event_comment(comment) }
+}
+
+pub spec fn is_event_comment(text: [u8]) -> Bool {
+  is_comment(text) and not format.is_table_line(text)
+}
+
 // It mustn't be taken for a title with an event on its end.
 pub spec fn is_title(text: [u8]) -> Bool {
   is_line(text) and not format.end_in_timecodes(text.word_list())
@@ -33,7 +42,7 @@ pub spec fn is_event(event: Event, timebase: Timebase) -> Bool {
     and tracks.is_in_order(event.tracks)
     and is_source(event.source, timebase)
     and (if event.dissolve is some(mix) { is_source(mix.outgoing, timebase) })
-    and are_comments(event.comments)
+    and are_event_comments(event.comments)
 }
 
 pub spec fn is_list(title: [u8], timebase: Timebase, comments: [[u8]], events: [Event]) -> Bool {
@@ -44,7 +53,7 @@ spec fn is_entry(entry: Entry, rate: Int) -> Bool {
   entry.number >= 0
     and is_word(entry.source_name)
     and entry.source_timebase.rate == rate
-    and are_comments(entry.comments)
+    and are_event_comments(entry.comments)
 }
 
 spec fn is_listing(listing: Listing, rate: Int) -> Bool {
@@ -124,39 +133,39 @@ proof fn line_keeps_a_listing(above: Listing, number: Int, line: [u8], next: Lis
 proof fn entry_gives_an_event(entry: Entry, above: Entry?, event: Event, timebase: Timebase) {
   require is_entry(entry, timebase.rate),
     if above is some(before) { is_entry(before, timebase.rate) }
-  require entry.can_follow(above), entry.gives(above, event), are_comments(event.comments)
+  require entry.can_follow(above), entry.gives(above, event), are_event_comments(event.comments)
   claim is_event(event, timebase)
 }
 
 proof fn entries_give_comments(entries: [Entry], at: Int) {
-  require every entry in entries { are_comments(entry.comments) }
-  claim are_comments(format.event_comments(entries, at))
+  require every entry in entries { are_event_comments(entry.comments) }
+  claim are_event_comments(format.event_comments(entries, at))
 
   label = format.playing_label(entries, at)
-  copies_are_comments(
+  copies_are_event_comments(
     format.own_comments(entries, at - 1),
     format.playing_label(entries, at - 1),
     "FROM ",
   )
-  copies_are_comments(format.own_comments(entries, at + 1), "FROM ", label)
+  copies_are_event_comments(format.own_comments(entries, at + 1), "FROM ", label)
   cuts_keep_comments(format.shared_comments(entries, at))
 }
 
 pub proof fn cuts_keep_comments(comments: [[u8]]) {
-  claim if are_comments(comments) { are_comments(cut_comments(comments)) }
+  claim if are_event_comments(comments) { are_event_comments(cut_comments(comments)) }
 
-  if are_comments(comments) and comments.last() is some(last) {
+  if are_event_comments(comments) and comments.last() is some(last) {
     cuts_keep_comments(comments[..comments.size - 1])
     copy_is_a_comment(last, "TO ", "FROM ")
   }
 }
 
-proof fn copies_are_comments(comments: [[u8]], direction: [u8], new_direction: [u8]) {
-  require are_comments(comments), is_direction(direction), is_direction(new_direction)
-  claim are_comments(copied_comments(comments, direction, new_direction))
+proof fn copies_are_event_comments(comments: [[u8]], direction: [u8], new_direction: [u8]) {
+  require are_event_comments(comments), is_direction(direction), is_direction(new_direction)
+  claim are_event_comments(copied_comments(comments, direction, new_direction))
 
   prove every comment in comments {
-    if copied_comment(comment, direction, new_direction) is some(line) { is_comment(line) }
+    if copied_comment(comment, direction, new_direction) is some(line) { is_event_comment(line) }
   } by {
     copy_is_a_comment(comment, direction, new_direction)
   }
@@ -164,7 +173,9 @@ proof fn copies_are_comments(comments: [[u8]], direction: [u8], new_direction: [
 
 proof fn copy_is_a_comment(comment: [u8], direction: [u8], new_direction: [u8]) {
   require is_comment(comment), is_direction(direction), is_direction(new_direction)
-  claim if copied_comment(comment, direction, new_direction) is some(line) { is_comment(line) }
+  claim if copied_comment(comment, direction, new_direction) is some(line) {
+    is_event_comment(line)
+  }
 
   if copied_comment(comment, direction, new_direction) is some(line)
       and assignment.name_after(direction, comment) is some(name) {

@@ -128,6 +128,37 @@ proof fn shares_names(entries: [Entry], at: Int) {
   )
 }
 
+pub proof fn no_table_line_is_lost(text: [u8], given: Timebase, list: EditList) {
+  require describes(text, given, list)
+  claim has_source_table(text, list)
+
+  comments_have_the_table(lines_of(text), given)
+}
+
+proof fn comments_have_the_table(lines: [[u8]], given: Timebase) {
+  claim if listing_of(lines, given) is some(listing) {
+    listing.comments.filter(is_table_line) == lines.map(content_of).filter(is_table_line)
+  }
+
+  if lines.last() is some(last) {
+    comments_have_the_table(lines[..lines.size - 1], given)
+    if listing_of(lines[..lines.size - 1], given) is some(above) {
+      line_adds_to_the_table(above, lines.size, content_of(last))
+    }
+  }
+}
+
+proof fn line_adds_to_the_table(above: Listing, number: Int, line: [u8]) {
+  claim if above.with_line(number, line) is some(next) {
+    next.comments.filter(is_table_line)
+      == above.comments.filter(is_table_line) + if is_table_line(line) { [line] } else { [] }
+  }
+
+  if is_table_line(line) {
+    prove line.word_list().size > 0 and line.word_list()[0][0] == '>'
+  }
+}
+
 // A text describes only one list.
 pub proof fn has_one_meaning(text: [u8], given: Timebase, list: EditList) {
   require describes(text, given, list)
