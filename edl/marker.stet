@@ -54,7 +54,5 @@ pub proof fn cuts_keep_markers(comments: [[u8]], timebase: Timebase) {
   if comments.last() is some(last) {
     cuts_keep_markers(comments[..comments.size - 1], timebase)
     assignment.copy_keeps_name(last, "TO ", "FROM ")
-    markers_name_nothing(last, timebase)
-    markers_name_nothing(cut_comment(last), timebase)
   }
 }

@@ -35,10 +35,7 @@ pub proof fn skips_blanks(blanks: [u8], rest: [u8]) {
   require every byte in blanks { is_blank(byte) }
   claim (blanks + rest).word_list() == rest.word_list()
 
-  if blanks.size > 0 {
-    skips_blanks(blanks[1..], rest)
-    prove (blanks + rest)[1..] == blanks[1..] + rest
-  }
+  if blanks.size > 0 { skips_blanks(blanks[1..], rest) }
 }
 
 pub proof fn parts_have_no_break(text: [u8]) {

@@ -235,13 +235,7 @@ pub proof fn reels_have_titles(title: [u8], number: [u8]) {
 
   ending = "REEL ".bytes + number
   words.adds_words("REEL", ["REEL"], " ", number, [number])
-  prove not timecode.looks_like_timecode("REEL")
-  if title.is_empty() {
-    prove (title + " REEL ".bytes + number).trim() == ending
-  } else {
+  if not title.is_empty() {
     words.adds_words(title, title.word_list(), " ", ending, ["REEL", number])
-    prove (title + " REEL ".bytes + number).trim() == title + " ".bytes + ending
-    all = (title + " ".bytes + ending).word_list()
-    prove all[all.size - 2] == "REEL"
   }
 }
