@@ -67,7 +67,9 @@ int main() try {
 
 An episode of 5,000 events takes about 10 ms. A list with an event for every frame of a day, 2.6
 million of them, takes about 4 s and 1.4 GB, even if each has a speed change. Cutting it by
-length adds little to that, or 2 s and 2 GB if every reel is one frame.
+length adds little to that, or 2 s and 2 GB if every reel is one frame. Each part of an event goes
+through all of its comments, so one event with a marker on every frame of a day takes about 3 s to
+cut into twenty-minute reels, and longer for more reels.
 
 ## Damaged lines
 Almost any line can be a comment, so damage could hide what a line meant. A comment or a title that

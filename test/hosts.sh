@@ -244,3 +244,17 @@ grep -h '^[0-9]' "$work"/day/reel-[123].edl | tr -d '\r' | tr -s ' ' | cmp - "$w
 [ "$(wc -l <"$work/printed")" -eq 8991 ]
 cut -d: -f1 "$work/printed" | (cd "$work/short" && xargs grep -h '^[0-9]') |
   tr -d '\r' | tr -s ' ' | cmp - "$work/day.edl"
+
+# One event for that whole day, with a marker on each frame and a source table at its end. Each
+# marker has to be in the reel that has its frame, and each reel has to have the table.
+awk '{ print "* LOC: " $5 " RED" }' "$work/day.edl" >"$work/markers"
+{
+  echo '001 T V C 00:00:00;00 23:59:59;29 00:00:00;00 23:59:59;29'
+  cat "$work/markers"
+  echo '>>> SOURCE T TODO_EL_DIA 060a2b'
+} >"$work/marked.edl"
+"$work/cut_reels" 30 "$work/marked.edl" "$work/marked" '08:00:00;00' '16:01:00;02' >/dev/null
+grep -h '^\* LOC:' "$work"/marked/reel-[123].edl | tr -d '\r' | cmp - "$work/markers"
+grep -m1 '^\* LOC:' "$work/marked/reel-2.edl" | grep -q ' 08:00:00;00 '
+grep -m1 '^\* LOC:' "$work/marked/reel-3.edl" | grep -q ' 16:01:00;02 '
+[ "$(grep -l '^>>> SOURCE T ' "$work"/marked/reel-[123].edl | wc -l)" -eq 3 ]

@@ -124,6 +124,9 @@ void refuses_bad_lists() {
          "line 1: there's no title, FCM line or event");
   expect(error_of([] { EditList::parse({"TITLE: T\n\0", 10}, Timebase::fps24); }) ==
          "line 2: there's a zero byte, so this isn't plain text (is it UTF-16?)");
+  expect(error_of([] { EditList::parse("TITLE: T\naud 3", Timebase::fps24); }) ==
+         "line 2: this seems to be a damaged AUD line, "
+         "but if it's a comment, put an asterisk before it");
 }
 
 void reports_gaps() {
