@@ -81,6 +81,10 @@ pub fn parse_letters(field: [u8]) -> List<Track>? {
     every track: Track { named.has(track) == letters_name(field, track) }
   }
 
+  claim if result is some(named) {
+    every track: Track { named.count(other => other == track) <= 1 }
+  }
+
   if field == "NONE" { return some([]) }
 
   var tracks = List<Track>()
