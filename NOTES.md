@@ -1,9 +1,9 @@
 # Notes
 
 ## Open questions
-- Is `* >>> SOURCE …`, with an asterisk, a line of the source table? For now it isn't, and stays with
-  its event. The ticket's "both new labels" is taken to mean `SOURCE FILE:` and `LOC:`, which it
-  calls labels, and a table line has to start with `>>> SOURCE` itself.
+- Is `* >>> SOURCE …`, with an asterisk, a line of the source table? For now it isn't, and stays
+  with its event. The ticket's "both new labels" is taken to mean `SOURCE FILE:` and `LOC:`, which
+  it calls labels, and a table line has to start with `>>> SOURCE` itself.
 
 ## Rules that must always hold
 1. A timecode becomes a frame count and comes back unchanged, and so does a frame count.
@@ -58,8 +58,8 @@ These hold too.
 - A line that isn't an event or a keyword is a comment, even without an asterisk, unless README.md
   calls it damaged. But with no asterisk, one whose first word is a number or that has four
   timecodes, whatever comes between them, is taken for a damaged event, and refused as one.
-- A title's words are those after `TITLE:`. A comment's asterisks are those that it starts with, with
-  no blank between them, so `* * 002` doesn't comment an event out. In the last four words, a
+- A title's words are those after `TITLE:`. A comment's asterisks are those that it starts with,
+  with no blank between them, so `* * 002` doesn't comment an event out. In the last four words, a
   timecode only has to look like one.
 - A comment belongs to the event above it, or to the list if it comes before them all or is a line
   of the source table. One under the cut of no frames that leads into a dissolve belongs to the

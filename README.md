@@ -30,8 +30,8 @@ The first reel then stops short of the dissolve. After the same overlap and gap,
     reel-2.edl: 01:09:58;00 to 01:19:58;00
     reel-3.edl: 01:19:58;00 to 01:22:00;02
 
-The folder has to be new or empty. If several runs start into one folder together, just one succeeds.
-The others say that it isn't empty, exit with 1, and change nothing in it.
+The folder has to be new or empty. If several runs start into one folder together, just one
+succeeds. The others say that it isn't empty, exit with 1, and change nothing in it.
 
 ## Call it
 Include hosts/cpp/dubbing.hpp, and link dist/libdubbing.a. For C, or C++ without exceptions, use
@@ -79,10 +79,10 @@ looks damaged is refused at its line. That's a guess, and it can be wrong either
 event seems to have run on to it. The exception is an event that's commented out: a comment whose
 first word after its asterisks is a number.
 
-- An event is still lost without warning if it runs on to a comment such as `*` or `* 2 tomas`, which
-  makes it look commented out, or if more text runs on after it.
+- An event is still lost without warning if it runs on to a comment such as `*` or `* 2 tomas`,
+  which makes it look commented out, or if more text runs on after it.
 - An M2, AUD or FCM line that runs on to a comment or a title isn't noticed.
-- A real note that ends in four timecodes is refused. Put a word after them.
+- A real note that ends in four timecodes is refused. Give it an asterisk, and a word after them.
 
 **A damaged keyword.** A comment with no asterisk before it is refused if, in capitals or not, it
 starts with `FCM`, `M2` or `SPLIT:`, or starts with `AUD` and has no further letter from A to Z. The
@@ -164,7 +164,7 @@ reel, and to a dissolve of no frames when it's read.
 - In those labelled `TO CLIP NAME:`, `TO CLIP:` or `TO FILE:`, that TO becomes FROM. Every other
   byte stays.
 - A comment labelled `SOURCE FILE:` goes by the nearest FROM or TO name above it among the event's
-  comments, copied names included. It's left out if that's a FROM name, and otherwise stays as it is.
+  comments, copied names included. It's left out if that's a FROM name, and otherwise stays.
 - A label counts only in capitals, as spelled here, at the start of the comment, after its asterisk
   and any blanks if it has those.
 - Other comments, and the order of all, stay. Apart from sharing out markers, cutting changes no

@@ -56,7 +56,8 @@ pub data Event {
   dissolve: Dissolve?,
   // The lines that followed the event, each with its asterisk if it had one, and any clip names
   // that were copied from the line above or below. FROM CLIP NAME names `source` under a cut. Under
-  // a dissolve it names the outgoing one, and TO CLIP NAME `source`.
+  // a dissolve it names the outgoing one, and TO CLIP NAME `source`. The source table's lines
+  // aren't here, and nor are the markers that went with the event's other parts.
   comments: List<List<u8>>,
 } where start < end, if dissolve is some(mix) { start + mix.frames <= end }
 
