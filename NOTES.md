@@ -1,9 +1,7 @@
 # Notes
 
 ## Open questions
-- Is `* >>> SOURCE …`, with an asterisk, a line of the source table? For now it isn't, and stays
-  with its event. The ticket's "both new labels" is taken to mean `SOURCE FILE:` and `LOC:`, which
-  it calls labels, and a table line has to start with `>>> SOURCE` itself.
+There are none.
 
 ## Rules that must always hold
 1. A timecode becomes a frame count and comes back unchanged, and so does a frame count.
@@ -50,6 +48,7 @@ The owner has decided these, on which SPEC.md is silent.
   lies wholly in one is still returned. A length below 1 is refused, as is a list with no events.
 - A length that won't hold a stretch that can't be cut is refused, since no reels could keep both
   rule 3 and rule 9. The error gives the longest such stretch.
+- `* >>> SOURCE …`, with an asterisk, isn't a line of the source table, and stays with its event.
 
 These hold too.
 
