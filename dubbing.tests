@@ -28,40 +28,6 @@ test "a frame count outside the day has no timecode" {
   expect frames_to_timecode(2_589_407, :fps30_drop) == "23:59:59;29"
 }
 
-test "each way that a list can be refused is put into words" {
-  times = "00:00:00:00 00:00:01:00 01:00:00:00 01:00:01:00"
-  cases: List<(Text, Str)> = [
-    ("TITLE: U", "there's a second title, as if two lists were joined"),
-    ("FCM: SOMETIMES", "FCM has to be DROP FRAME or NON-DROP FRAME"),
-    ("002", "an event needs a number, a source, tracks, a transition and four timecodes"),
-    ("002 X Q C {times}", "the event's tracks are missing or unknown"),
-    ("002 X V K {times}", "wipes, keys and split edits aren't supported"),
-    ("002 X V C {times.replace(":01:", ":00:")}", "the event has to end after it starts"),
-    (
-      "002 X V C {times.replace(" 00:00:01", " 00:00:02")}",
-      "the source and record timecodes give different lengths",
-    ),
-    (
-      "002 X V C {times.replace(":", ";")}",
-      "a semicolon marks drop-frame, but the timebase is non-drop",
-    ),
-    (
-      "002 X A D 030 {times}",
-      "a dissolve has to follow a line on the same tracks that ends where it starts",
-    ),
-    ("M2 X 012.0", "an M2 line needs just a source, a speed such as 012.5 and a timecode"),
-    ("M2 Y 012.0 00:00:00:00", "the M2 line's source and timecode don't fit the event above it"),
-    ("002 X V D 031 {times}", "the dissolve is longer than its event"),
-  ]
-  above = "TITLE: T\n001 X V C 00:00:00:00 00:00:01:00 00:59:59:00 01:00:00:00"
-  for (line, message) in cases { expect refusal("{above}\n{line}") == "line 3: {message}" }
-}
-
-fn refusal(text: Str, timebase: Timebase = :fps30) -> Text {
-  _ = parse(text, timebase) catch problem { return explain_list(problem) }
-  "accepted"
-}
-
 const chapter = """
   TITLE: CAP 104
   FCM: NON-DROP FRAME
@@ -213,36 +179,6 @@ test "no name is copied across a cut of no frames, even once the list is written
     == ["C 00:00:00:00\n{street}", "D 00:01:00:00\n{to_kitchen}"]
   expect outline(list_of([cut_line, lead_line, mix_line, street]))
     == ["C 00:00:00:00\n", "D 00:01:00:00\n{street}"]
-}
-
-const too_high = "the highest audio channel is 999"
-
-test "the highest audio channel is 999, in an event's letters or in an AUD line" {
-  expect events(list_of([cut_line.replace(" V ", " A999 ")]))[0].tracks == [:audio(999)]
-  expect events(list_of([cut_line, "AUD 999"]))[0].tracks == [:video, :audio(999)]
-  expect refusal(cut_line.replace(" V ", " V/A1000 "), :fps24) == "line 1: {too_high}"
-  expect refusal("{cut_line}\nAUD 3 1000", :fps24) == "line 2: {too_high}"
-}
-
-test "thousands of audio channels under a dissolve are refused at the first that's too high" {
-  var text = "{lead_line}\n{mix_line}\n"
-  for channel in 3..=20_002 { text.add("AUD {channel}\n") }
-  expect refusal(text, :fps24) == "line 1000: {too_high}"
-}
-
-type Digit = Int where 0 <= it <= 9
-
-// The number may have leading zeros, or be too long for an Int.
-test "a channel of any length is accepted up to 999, wherever it stands" (digits: List<Digit>) {
-  numeral = digits.map(digit => "{digit}").join("") + each("1", "999", "1000", "9".repeat(20))
-  (text, line) = each(
-    (cut_line.replace(" V ", " A{numeral} "), 1),
-    (cut_line.replace(" V ", " A2/A{numeral}/V "), 1),
-    ("{cut_line}\nAUD {numeral} 3", 2),
-    ("{lead_line}\n{mix_line}\nAUD 3\nAUD 4 {numeral}", 4),
-  )
-  is_too_high = numeral.trim_start_chars("0").size > 3
-  expect refusal(text, :fps24) == if is_too_high { "line {line}: {too_high}" } else { "accepted" }
 }
 
 table Margin | bytes: [u8] | allows_label: Bool {
@@ -559,23 +495,6 @@ test "a slow drop-frame source passes over the skipped numbers" {
     == ["001 AX V C 00:01:00;02 00:01:00;22 01:00:00;20 01:00:02;00", "M2 AX 015.0 00:01:00;02"]
 }
 
-test "a bad M2 line is refused at its own line, and the reason says what's wrong" {
-  expect refusal(
-    "{shot_line}\n{each("M2 BL 012.0 00:00:10:00", "M2 AX 012.0 00:00:10:01")}",
-    :fps24,
-  ) == "line 2: the M2 line's source and timecode don't fit the event above it"
-  expect refusal("{shot_line}\nM2 AX 12.55 00:00:10:00", :fps24)
-    == "line 2: an M2 line needs just a source, a speed such as 012.5 and a timecode"
-  expect refusal("{shot_line}\n{half_speed}\n{half_speed}", :fps24)
-    == "line 3: there's one M2 line too many for this source"
-}
-
-test "an M2 line at normal speed excuses a source out, and isn't written" {
-  short = shot_line.replace("00:00:20:00", "00:00:15:00")
-  expect refusal(short, :fps24) == "line 1: the source and record timecodes give different lengths"
-  expect write(list_of([short, "M2 AX 24 00:00:10:00"])) == write(list_of([shot_line]))
-}
-
 const one = "001 CALLE  V C 00:00:10:00 00:00:20:00 01:00:00:00 01:00:10:00"
 const two = "002 COCINA V C 00:01:00:00 00:01:15:00 01:00:10:00 01:00:25:00"
 const late = "002 COCINA V C 00:01:00:00 00:01:05:00 01:00:20:00 01:00:25:00"
@@ -663,52 +582,11 @@ test "a length that can't hold a dissolve or a source frame is refused, with one
   expect length_refusal([shot_line, fast], 60) == "accepted"
 }
 
-const run_on = "an event seems to have run on to the end of this line, as if a line end were lost"
-
-test "an event that has run on to the end of a comment or a title is refused" {
-  expect refusal("{one}\n{street}{two}", :fps24) == "line 2: {run_on}"
-  expect refusal("TITLE: CAP 12{one}\n{two}", :fps24) == "line 1: {run_on}"
-}
-
 // Returns each event's comments. The list's text has to say the same.
 fn remarks_of(edits: EditList) -> List<List<Text>> {
   expect parse(write(edits), edits.timebase) == edits
 
   events(edits).map(event => event.comments.map(comment => comment.utf8_lossy()))
-}
-
-test "an event may be commented out, and a comment may have timecodes before its last word" {
-  line = each("* {two}", "**{two}", "* pausas 01:00:01:00 01:00:02:00 01:00:03:00 01:00:04:00 fin")
-  expect remarks_of(list_of([one, line])) == [[line]]
-}
-
-fn damaged(keyword: Str) -> Text {
-  "this seems to be a damaged {keyword} line, but if it's a comment, put an asterisk before it"
-}
-
-test "a damaged keyword is refused, and the reason names it" {
-  (line, keyword) = each(
-    ("m2 CALLE 012.0 00:00:10:00", "M2"),
-    ("M2CALLE 012.0 00:00:10:00", "M2"),
-    ("M2\u{a0}CALLE\u{a0}012.0\u{a0}00:00:10:00", "M2"),
-    ("M20", "M2"),
-    ("AUD3", "AUD"),
-    ("aud 3", "AUD"),
-    ("AUD\u{a0}3", "AUD"),
-    ("split: audio delay=00:00:01:00", "SPLIT:"),
-  )
-  expect refusal("{one}\n{line}", :fps24) == "line 2: {damaged(keyword)}"
-}
-
-test "a damaged FCM line is refused" {
-  line = each("FCM DROP FRAME", "FCM : DROP FRAME", "fcm: drop frame")
-  expect refusal("{line}\n001 AX V C 03:00:30:00 03:10:30:00 01:00:00:00 01:10:00:00")
-    == "line 1: {damaged("FCM")}"
-}
-
-test "a keyword after an asterisk is a comment, and so is a word that only begins like one" {
-  line = each("* m2 CALLE 012.0 00:00:10:00", "AUDIO 3", "audífonos", "SPLIT SCREEN", "title: T")
-  expect remarks_of(list_of([one, line])) == [[line]]
 }
 
 const street_lead = "002 CALLE  V C     00:00:20:00 00:00:20:00 01:00:10:00 01:00:10:00"

@@ -2,7 +2,7 @@ import ./list { Source }
 import ./reader
 import ./samples { PacedSketch, Sketch }
 import ./timecode { Timebase }
-import ./writer
+import ./written { lines_of, read_back }
 
 const episode = """
   TITLE: Piloto
@@ -19,13 +19,8 @@ fn split_episode(timecodes: [Str]) -> List<Reel> {
   split(reader.parse(episode, :fps30), timecodes.map(text => timecode.parse(text, :fps30_drop)))
 }
 
-fn lines_of(reel: Reel) -> List<Text> {
-  text = writer.write(reel.edits).utf8_lossy()
-  text.lines().filter(line => not line.is_empty()).map(line => line.words().list().join(" "))
-}
-
 test "a boundary early in a dissolve gives the whole dissolve to the next reel" {
-  expect lines_of(split_episode(["01:00:10;14"])[1]) == [
+  expect lines_of(split_episode(["01:00:10;14"])[1].edits) == [
     "TITLE: Piloto REEL 2",
     "FCM: DROP FRAME",
     "* nota",
@@ -38,8 +33,9 @@ test "a boundary early in a dissolve gives the whole dissolve to the next reel" 
 
 test "a boundary late in a dissolve leaves it whole, and the next reel begins with a cut" {
   reels = split_episode(["01:00:10;16"])
-  expect lines_of(reels[0])[5] == "002 DOS V D 030 00:00:59;00 00:01:00;02 01:00:10;00 01:00:11;00"
-  expect lines_of(reels[1])[3..5]
+  expect lines_of(reels[0].edits)[5]
+    == "002 DOS V D 030 00:00:59;00 00:01:00;02 01:00:10;00 01:00:11;00"
+  expect lines_of(reels[1].edits)[3..5]
     == ["002 DOS V C 00:01:00;02 00:01:09;02 01:00:11;00 01:00:20;00", "* toma 2"]
 }
 
@@ -105,10 +101,6 @@ test "the written reels play what the episode did" (
 }
 
 type PacedSketches = List<PacedSketch> where 1 <= it.size <= 8
-
-fn read_back(list: EditList) -> EditList {
-  reader.parse(writer.write(list), list.timebase.non_drop())
-}
 
 // Cuts at the given distances from the list's start, where those are inside it.
 fn split_at(list: EditList, offsets: [samples.Offset]) -> List<EditList> {
