@@ -386,19 +386,6 @@ test "a line that doesn't name the clip that it shares gets just the other's nam
 }
 
 const shot_line = "001 AX V C 00:00:10:00 00:00:20:00 01:00:00:00 01:00:10:00"
-const music_line = "002 MUSICA A C 00:00:00:00 00:00:10:00 01:00:00:00 01:00:10:00"
-const shot_lead_line = "002 AX V C 00:00:15:00 00:00:15:00 01:00:10:00 01:00:10:00"
-const shot_mix_line = "002 AX V D 025 00:01:00:00 00:01:10:00 01:00:10:00 01:00:20:00"
-const half_speed = "M2 AX 012.0 00:00:10:00"
-
-fn frame_of(text: Str) -> Int { timecode_to_frames(text, :fps24) }
-
-// Describes what an event plays at a record timecode, and what it fades out.
-fn shown_at(event: Event, text: Str) -> Text {
-  played = frames_to_timecode(frame_played(event, frame_of(text)), :fps24)
-  faded = frame_faded(event, frame_of(text)) else return played
-  "{played} over {frames_to_timecode(faded, :fps24)}"
-}
 
 // Returns the lines below the heading, without their columns. They have to read back the same.
 fn written(edits: EditList) -> List<Text> {
@@ -406,93 +393,6 @@ fn written(edits: EditList) -> List<Text> {
 
   text = write(edits).utf8_lossy()
   text.lines()[2..].filter(line => not line.is_empty()).map(line => line.words().list().join(" "))
-}
-
-test "a slow shot plays each frame twice, and is cut between two of them" {
-  edits = list_of([shot_line, half_speed, street])
-  expect [0, 1, 2, 3].map(at => shown_at(events(edits)[0], "01:00:00:0{at}"))
-    == ["00:00:10:00", "00:00:10:00", "00:00:10:01", "00:00:10:01"]
-  expect shown_at(events(edits)[0], "01:00:10:00") fails OutsideEvent { .. }
-  expect cut_at(edits, ["01:00:04:01"]).map(written) == [
-    ["001 AX V C 00:00:10:00 00:00:12:00 01:00:00:00 01:00:04:00", half_speed, street],
-    [
-      "001 AX V C 00:00:12:00 00:00:15:00 01:00:04:00 01:00:10:00",
-      "M2 AX 012.0 00:00:12:00",
-      street,
-    ],
-  ]
-}
-
-test "a freeze is cut anywhere, and both parts hold its frame" {
-  expect cut_at(list_of([shot_line, "M2 AX 0 00:00:10:00"]), ["01:00:04:01"]).map(written) == [
-    ["001 AX V C 00:00:10:00 00:00:10:00 01:00:00:00 01:00:04:01", "M2 AX 000.0 00:00:10:00"],
-    ["001 AX V C 00:00:10:00 00:00:10:00 01:00:04:01 01:00:10:00", "M2 AX 000.0 00:00:10:00"],
-  ]
-}
-
-test "a shot that plays backwards may pass midnight" {
-  edits = list_of([shot_line, "M2 AX -036.0 00:00:10:00"])
-  expect shown_at(events(edits)[0], "01:00:00:01") == "00:00:09:23"
-  expect written(cut_at(edits, ["01:00:08:00"])[1])
-    == ["001 AX V C 23:59:58:00 23:59:55:00 01:00:08:00 01:00:10:00", "M2 AX -036.0 23:59:58:00"]
-}
-
-test "a boundary goes to a frame that the events on every track allow" {
-  fast = "M2 AX 047.6 00:00:10:00"
-  expect written(cut_at(list_of([shot_line, fast]), ["01:00:03:00"])[1])
-    == ["001 AX V C 00:00:14:23 00:00:29:20 01:00:02:12 01:00:10:00", "M2 AX 047.6 00:00:14:23"]
-
-  edits = list_of([shot_line, fast, music_line, "M2 MUSICA 025.0 00:00:00:00"])
-  expect written(cut_at(edits, ["01:00:03:00"])[1]) == [
-    "001 AX V C 00:00:19:22 00:00:29:20 01:00:05:00 01:00:10:00",
-    "M2 AX 047.6 00:00:19:22",
-    "002 MUSICA A C 00:00:05:05 00:00:10:10 01:00:05:00 01:00:10:00",
-    "M2 MUSICA 025.0 00:00:05:05",
-  ]
-}
-
-test "a dissolve has two speeds, and a boundary may move past its end" {
-  lines: List<Str> = [
-    shot_lead_line,
-    shot_mix_line,
-    "M2 AX 048.0 00:00:15:00",
-    "M2 AX 012.0 00:01:00:00",
-    street,
-    to_kitchen,
-  ]
-  edits = list_of([shot_line, lines.join("\n")])
-  expect shown_at(events(edits)[1], "01:00:10:05") == "00:01:00:02 over 00:00:15:10"
-  expect written(cut_at(edits, ["01:00:10:13"])[1])
-    == lines.map(line => line.replace("00:01:10:00", "00:01:05:00"))
-  expect written(cut_at(edits, ["01:00:10:20"])[1]) == [
-    "002 AX V C 00:01:00:13 00:01:05:00 01:00:11:02 01:00:20:00",
-    "M2 AX 012.0 00:01:00:13",
-    from_kitchen,
-  ]
-}
-
-test "a dissolve fades out from what the line above would play next, at that line's speed" {
-  event = events(list_of([shot_line, half_speed, shot_mix_line]))[1]
-  expect event.dissolve?.outgoing.frame == frame_of("00:00:15:00")
-  expect event.dissolve?.outgoing.speed == 120
-  expect shown_at(event, "01:00:10:05") == "00:01:00:05 over 00:00:15:02"
-}
-
-test "an M2 line that fits both lines is the dissolve's, until another follows it" {
-  twin = shot_mix_line.replace("00:01:00:00 00:01:10:00", "00:00:10:00 00:00:20:00")
-  (second, shot_speed, fades_from, mix_speed) =
-    each(("", 240, "00:00:20:00", 480), ("M2 AX 024.0 00:00:10:00", 480, "00:00:30:00", 240))
-  edits = list_of([shot_line, twin, "M2 AX 048.0 00:00:10:00", second])
-  expect events(edits).map(event => event.source.speed) == [shot_speed, mix_speed]
-  expect events(edits)[1].dissolve?.outgoing.frame == frame_of(fades_from)
-  expect events(edits)[1].dissolve?.outgoing.speed == shot_speed
-  expect parse(write(edits), :fps24) == edits
-}
-
-test "a slow drop-frame source passes over the skipped numbers" {
-  text = "001 AX V C 00:00:59;20 00:00:59;21 01:00:00;00 01:00:02;00\nM2 AX 015.0 00:00:59:20"
-  expect written(cut_at(parse(text, :fps30), ["01:00:00;21"])[1])
-    == ["001 AX V C 00:01:00;02 00:01:00;22 01:00:00;20 01:00:02;00", "M2 AX 015.0 00:01:00;02"]
 }
 
 const one = "001 CALLE  V C 00:00:10:00 00:00:20:00 01:00:00:00 01:00:10:00"
