@@ -108,16 +108,6 @@ test "a dissolve gets no name from above the cut of no frames that leads into it
     == [["C 00:00:00:00\n{street}"], ["D 00:10:00:00\n{to_kitchen}"]]
 }
 
-test "a boundary that moves to the episode's start or end leaves an empty reel there" {
-  text = """
-    001  BL  V  C      00:00:00:00 00:00:00:00 01:00:00:00 01:00:00:00
-    001  AX  V  D 030  00:10:00:00 00:10:20:00 01:00:00:00 01:00:20:00
-    002  BL  V  D 030  00:00:00:00 00:00:01:00 01:00:20:00 01:00:21:00
-    """
-  expect cut_at(parse(text, :fps30), ["01:00:00:05", "01:00:20:25"]).map(reel => events(reel).size)
-    == [0, 2, 0]
-}
-
 test "only a label in capitals at the start of a comment counts, and other bytes stay" {
   year = each(copy "Año 2".bytes, concat(["A", [0xf1], "o 2"]))
   others = "\n* to clip name: x\n* NOTE FROM FILE: y\nEFFECTS NAME IS CROSS DISSOLVE"
@@ -385,102 +375,8 @@ test "a line that doesn't name the clip that it shares gets just the other's nam
   expect parse(write(edits), :fps24) == edits
 }
 
-const shot_line = "001 AX V C 00:00:10:00 00:00:20:00 01:00:00:00 01:00:10:00"
-
-// Returns the lines below the heading, without their columns. They have to read back the same.
-fn written(edits: EditList) -> List<Text> {
-  expect parse(write(edits), edits.timebase) == edits
-
-  text = write(edits).utf8_lossy()
-  text.lines()[2..].filter(line => not line.is_empty()).map(line => line.words().list().join(" "))
-}
-
 const one = "001 CALLE  V C 00:00:10:00 00:00:20:00 01:00:00:00 01:00:10:00"
 const two = "002 COCINA V C 00:01:00:00 00:01:15:00 01:00:10:00 01:00:25:00"
-const late = "002 COCINA V C 00:01:00:00 00:01:05:00 01:00:20:00 01:00:25:00"
-const music = "002 MUSICA A C 00:00:00:00 00:00:10:00 00:59:58:00 01:00:08:00"
-
-// Returns the first reel's start, and then each one's end.
-fn edges(cut: [Reel]) -> List<Text> {
-  frames = [cut[0].start] + cut.map(reel => reel.end)
-  frames.map(frame => frames_to_timecode(frame, cut[0].edits.timebase))
-}
-
-test "a cut by length gives the reels that its boundaries would, and the last has what's left" {
-  edits = list_of(["TITLE: CAP 1", "* nota", one, two, kitchen])
-  cut = split_by_length(edits, 288)
-  expect edges(cut) == ["01:00:00:00", "01:00:12:00", "01:00:24:00", "01:00:25:00"]
-  expect written(cut[1].edits)[1]
-    == "002 COCINA V C 00:01:02:00 00:01:14:00 01:00:12:00 01:00:24:00"
-  expect cut.map(reel => write(reel.edits))
-    == cut_at(edits, ["01:00:12:00", "01:00:24:00"]).map(write)
-}
-
-test "an episode that fits in the length gives one reel" {
-  edits = list_of([one, two])
-  expect split_by_length(edits, each(600, Int.max_value())).map(reel => reel.edits.events)
-    == [edits.events]
-}
-
-test "the last reel has at least a frame, and may have just one" {
-  cut = split_by_length(list_of([one, two]), 599)
-  expect edges(cut) == ["01:00:00:00", "01:00:24:23", "01:00:25:00"]
-  expect written(cut[1].edits) == ["002 COCINA V C 00:01:14:23 00:01:15:00 01:00:24:23 01:00:25:00"]
-  expect edges(split_by_length(list_of([one, two]), 300))
-    == ["01:00:00:00", "01:00:12:12", "01:00:25:00"]
-}
-
-test "the length counts gaps, and a reel that lies in one is still returned" {
-  edits = list_of([one, late])
-  cut = split_by_length(edits, 120)
-  expect cut.map(reel => (reel.end - reel.start, reel.edits.events.size))
-    == [(120, 1), (120, 1), (120, 0), (120, 0), (120, 1)]
-  expect cut[4].edits.events == [edits.events[1]]
-}
-
-test "the length counts from the earliest event, on any track" {
-  cut = split_by_length(list_of([one, music]), 144)
-  expect edges(cut) == ["00:59:58:00", "01:00:04:00", "01:00:10:00"]
-  expect written(cut[1].edits) == [
-    "001 CALLE V C 00:00:14:00 00:00:20:00 01:00:04:00 01:00:10:00",
-    "002 MUSICA A C 00:00:06:00 00:00:10:00 01:00:04:00 01:00:08:00",
-  ]
-}
-
-test "twenty minutes of drop-frame are 35,964 frames" {
-  edits = parse("001 CALLE V C 02:00:00;00 02:45:00;02 01:00:00;00 01:45:00;02", :fps30)
-  expect edges(split_by_length(edits, 35_964))
-    == ["01:00:00;00", "01:20:00;00", "01:40:00;00", "01:45:00;02"]
-}
-
-fn length_refusal(lines: [Str], longest: Int) -> Text {
-  edits = list_of(lines)
-  _ = split_by_length(edits, longest) catch problem { return explain_split(problem) }
-  "accepted"
-}
-
-test "a length below 1 is refused, and so is a list with no events" {
-  expect length_refusal([one], each(0, -1, Int.min_value()))
-    == "the length has to be at least 1 frame"
-  expect length_refusal(["TITLE: CAP 1"], 288) == "the list has no events"
-}
-
-test "a reel stops short of a dissolve, and the next one's length counts from there" {
-  expect edges(split_by_length(list_of([cut_line, mix_line, fade_line]), 263))
-    == ["01:00:00:00", "01:00:10:00", "01:00:20:00", "01:00:21:00"]
-}
-
-test "a length that can't hold a dissolve or a source frame is refused, with one that can" {
-  why = "since dissolves or speed changes allow no cut between"
-  expect length_refusal([cut_line, mix_line], 23)
-    == "the length has to be at least 24 frames, {why} 01:00:10:00 and 01:00:11:00"
-  expect length_refusal([cut_line, mix_line], 24) == "accepted"
-
-  fast = "M2 AX 047.6 00:00:10:00"
-  expect length_refusal([shot_line, fast], 59)
-    == "the length has to be at least 60 frames, {why} 01:00:00:00 and 01:00:02:12"
-  expect length_refusal([shot_line, fast], 60) == "accepted"
-}
 
 // Returns each event's comments. The list's text has to say the same.
 fn remarks_of(edits: EditList) -> List<List<Text>> {

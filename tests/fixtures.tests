@@ -7,8 +7,12 @@ import ../edl/written { lines_of, read_back }
 // or by a dissolve, which may have a lead: a cut of no frames that names what fades out.
 pub const street_cut = "001 CALLE V C 00:00:10:00 00:00:20:00 01:00:00:00 01:00:10:00"
 pub const kitchen_cut = "002 COCINA V C 00:01:00:00 00:01:15:00 01:00:10:00 01:00:25:00"
+pub const kitchen_after_gap = "002 COCINA V C 00:01:00:00 00:01:05:00 01:00:20:00 01:00:25:00"
 pub const street_lead = "002 CALLE V C 00:00:20:00 00:00:20:00 01:00:10:00 01:00:10:00"
 pub const kitchen_dissolve = "002 COCINA V D 024 00:01:00:00 00:01:10:00 01:00:10:00 01:00:20:00"
+
+// This follows the kitchen's dissolve.
+pub const fade_to_black = "003 BL V D 024 00:00:00:00 00:00:01:00 01:00:20:00 01:00:21:00"
 
 // This is on a sound track, and plays beside the street.
 pub const music = "002 MUSICA A C 00:00:00:00 00:00:10:00 01:00:00:00 01:00:10:00"

@@ -1,10 +1,10 @@
-// Which lists are refused and in what words, and the near misses that are accepted.
+// Which lists and lengths are refused and in what words, and the near misses that are accepted.
 
-import dubbing { Timebase, events, explain_list, parse, write }
+import dubbing { Timebase, events, explain_list, explain_split, parse, split_by_length, write }
 import ../edl/written { read_back }
 import ./fixtures {
   comments_by_event, from_street, kitchen_cut, kitchen_dissolve, list_of, street_at_half_speed,
-  street_cut, street_lead,
+  street_at_uneven_speed, street_cut, street_lead,
 }
 
 fn refusal(text: Str, timebase: Timebase = :fps24) -> Text {
@@ -131,4 +131,27 @@ test "a damaged FCM line is refused" {
 test "a keyword after an asterisk is a comment, and so is a word that only begins like one" {
   line = each("* m2 CALLE 012.0 00:00:10:00", "AUDIO 3", "audífonos", "SPLIT SCREEN", "title: T")
   expect comments_by_event(read_back(list_of([street_cut, line]))) == [[line]]
+}
+
+fn length_refusal(lines: [Str], longest: Int) -> Text {
+  edits = list_of(lines)
+  _ = split_by_length(edits, longest) catch problem { return explain_split(problem) }
+  "accepted"
+}
+
+test "a length below 1 is refused, and so is a list with no events" {
+  expect length_refusal([street_cut], each(0, -1, Int.min_value()))
+    == "the length has to be at least 1 frame"
+  expect length_refusal(["TITLE: CAP 1"], 288) == "the list has no events"
+}
+
+test "a length that can't hold a dissolve or a source frame is refused, with one that can" {
+  why = "since dissolves or speed changes allow no cut between"
+  expect length_refusal([street_cut, kitchen_dissolve], 23)
+    == "the length has to be at least 24 frames, {why} 01:00:10:00 and 01:00:11:00"
+  expect length_refusal([street_cut, kitchen_dissolve], 24) == "accepted"
+
+  expect length_refusal([street_cut, street_at_uneven_speed], 59)
+    == "the length has to be at least 60 frames, {why} 01:00:00:00 and 01:00:02:12"
+  expect length_refusal([street_cut, street_at_uneven_speed], 60) == "accepted"
 }
