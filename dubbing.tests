@@ -374,127 +374,3 @@ test "a line that doesn't name the clip that it shares gets just the other's nam
   ]
   expect parse(write(edits), :fps24) == edits
 }
-
-const one = "001 CALLE  V C 00:00:10:00 00:00:20:00 01:00:00:00 01:00:10:00"
-const two = "002 COCINA V C 00:01:00:00 00:01:15:00 01:00:10:00 01:00:25:00"
-
-// Returns each event's comments. The list's text has to say the same.
-fn remarks_of(edits: EditList) -> List<List<Text>> {
-  expect parse(write(edits), edits.timebase) == edits
-
-  events(edits).map(event => event.comments.map(comment => comment.utf8_lossy()))
-}
-
-const street_lead = "002 CALLE  V C     00:00:20:00 00:00:20:00 01:00:10:00 01:00:10:00"
-const kitchen_mix = "002 COCINA V D 024 00:01:00:00 00:01:10:00 01:00:10:00 01:00:20:00"
-const street_file = "* SOURCE FILE: calle.mov"
-const kitchen_file = "* SOURCE FILE: cocina.mov"
-
-test "a cut that was a dissolve doesn't name the file that faded out" {
-  remarks: List<Text> = [street, "* toma 1", street_file, to_kitchen, kitchen_file]
-  as_a_cut: List<Text> = ["* toma 1", from_kitchen, kitchen_file]
-  expect cut_at(list_of([one, street_lead, kitchen_mix, remarks.join("\n")]), ["01:00:15:00"])
-      .map(remarks_of)
-    == [[[], remarks], [as_a_cut]]
-  expect remarks_of(list_of([
-    one,
-    street_lead,
-    kitchen_mix.replace("D 024", "D 000"),
-    remarks.join("\n"),
-  ])) == [[], as_a_cut]
-}
-
-test "a source file stays if no name is above it, or if its event was a cut already" {
-  remarks: List<Text> = [
-    "* SOURCE FILE: a.mov",
-    street,
-    "SOURCE FILE: b.mov",
-    "* source file: c.mov",
-  ]
-  expect remarks_of(
-    cut_at(list_of([one, street_lead, kitchen_mix, remarks.join("\n")]), ["01:00:15:00"])[1]
-  ) == [[remarks[0], remarks[3]]]
-  expect cut_at(list_of([one, remarks.join("\n")]), ["01:00:05:00"]).map(remarks_of)
-    == [[remarks], [remarks]]
-}
-
-test "a source file goes by a name that was copied, but is no name itself, and is never copied" {
-  edits = list_of([one, street, street_file, kitchen_mix, "SOURCE FILE: b.mov", to_kitchen])
-  expect cut_at(edits, ["01:00:15:00"]).map(remarks_of)
-    == [[[street, street_file], [street, "SOURCE FILE: b.mov", to_kitchen]], [[from_kitchen]]]
-  expect remarks_of(list_of([one, "SOURCE FILE: a.mov", kitchen_mix, street, street_file]))
-    == [["SOURCE FILE: a.mov", street], [street, street_file]]
-}
-
-test "a marker goes only with the part of its event that has its frame, however often it's cut" {
-  (enters, cry, last, before, bad) = (
-    "* LOC: 01:00:02:00 RED entra Maria",
-    "*LOC: 01:00:05:00 RED grito",
-    "* LOC: 01:00:10:00 RED fin",
-    "LOC: 00:59:00:00 RED antes",
-    "* LOC: 01:00:02:24 RED mal",
-  )
-  edits = list_of([one, enters, cry, last, before, bad])
-  parts = each(cut_at(edits, ["01:00:05:00"]), split_by_length(edits, 120).map(reel => reel.edits))
-  expect parts.map(remarks_of) == [[[enters, before, bad]], [[cry, last, bad]]]
-  expect cut_at(parse(write(parts[1]), :fps24), ["01:00:07:00"]).map(remarks_of)
-    == [[[cry, bad]], [[last, bad]]]
-}
-
-test "a marker's timecode is the episode's, whatever its source's is" {
-  text = "001 AX V C 00:00:00:00 00:02:00:00 01:00:00;00 01:02:00;04"
-  (marker, skipped) = ("* LOC:{each("01:01:00:02", "\t01:01:00;02")}", "* LOC: 01:01:00:00")
-  edits = parse("{text}\n{marker}\n{skipped}", :fps30)
-  expect cut_at(edits, ["01:01:00;02", "01:01:00;03"]).map(remarks_of)
-    == [[[skipped]], [[marker, skipped]], [[skipped]]]
-}
-
-test "any other LOC comment stays in every part, as does one of the list's own" {
-  other = each(
-    "* loc: 01:00:02:00",
-    "** LOC: 01:00:02:00",
-    "* LOC 01:00:02:00",
-    "* LOC: RED 01:00:02:00",
-    "* LOC: 01:00:02:00RED",
-    "* LOC: 01:00:02;00",
-    "* LOC:",
-  )
-  own = "* LOC: 01:00:02:00"
-  parts = cut_at(list_of([own, one, other]), ["01:00:05:00"])
-  expect parts.map(remarks_of) == [[[other]], [[other]]]
-  expect parts.all(part => comments(part).join("\n") == own.bytes)
-}
-
-test "a dissolve's markers are shared out too, and don't come between a name and its file" {
-  (early, later) = ("* LOC: 01:00:10:05 RED", "* LOC: 01:00:15:00 RED")
-  edits = list_of([street_lead, later, kitchen_mix, street, early, street_file, to_kitchen])
-  expect cut_at(edits, ["01:00:15:00"]).map(remarks_of)
-    == [[[street, early, street_file, to_kitchen]], [[later, from_kitchen]]]
-}
-
-const full_name = ">>> SOURCE CALLE CALLE_LARGO 060a2b"
-
-fn notes_of(edits: EditList) -> List<Text> { comments(edits).map(comment => comment.utf8_lossy()) }
-
-test "a line of the source table is one of the list's own comments, so every reel has it" {
-  edits = list_of(["* nota", one, two, full_name, "* toma 2"])
-  expect notes_of(edits) == ["* nota", full_name] and remarks_of(edits) == [[], ["* toma 2"]]
-
-  parts = cut_at(edits, ["01:00:10:00"])
-  expect parts.map(notes_of) == [["* nota", full_name], ["* nota", full_name]]
-  expect parts.map(remarks_of) == [[[]], [["* toma 2"]]]
-}
-
-test "the source table keeps its order, and its lines may stand among an event's" {
-  other = ">>> SOURCE COCINA COCINA_LARGA 060a2c"
-  edits =
-    list_of([other, "* nota", street_lead, full_name, kitchen_mix, street, other, street_file])
-  expect notes_of(edits) == [other, "* nota", full_name, other]
-  expect remarks_of(edits) == [[street, street_file]]
-}
-
-test "a comment that doesn't start just as the source table's lines do stays with its event" {
-  line = each("* {full_name}", ">>> source CALLE", ">>>SOURCE CALLE", ">>>  SOURCE CALLE")
-  edits = list_of([one, line])
-  expect notes_of(edits).is_empty() and remarks_of(edits) == [[line]]
-}

@@ -24,6 +24,9 @@ pub const street_at_uneven_speed = "M2 CALLE 047.6 00:00:10:00"
 pub const from_street = "* FROM CLIP NAME: calle.mov"
 pub const to_kitchen = "* TO CLIP NAME: cocina.mov"
 pub const from_kitchen = "* FROM CLIP NAME: cocina.mov"
+pub const street_file = "* SOURCE FILE: calle.mov"
+pub const kitchen_file = "* SOURCE FILE: cocina.mov"
+pub const street_table_line = ">>> SOURCE CALLE CALLE_LARGO 060a2b"
 
 // Editing programs often call every source AX, and then the names don't tell the lines apart.
 pub fn as_ax(line: Str) -> Text { line.replace("CALLE", "AX").replace("COCINA", "AX") }
