@@ -91,7 +91,7 @@ expect_refusal() {
   message=$1
   shift
   status=0
-  "$work/cut_reels" "$@" >/dev/null 2>"$work/error" || status=$?
+  "$work/cut_reels" "$@" >"$work/printed" 2>"$work/error" || status=$?
   [ "$status" = 1 ]
   echo "cut_reels: $message" | diff - "$work/error"
 }
@@ -101,6 +101,20 @@ expect_refusal "can't read missing.edl" 30 missing.edl "$work/none"
 expect_refusal "can't read examples" 24 examples "$work/none"
 expect_refusal '01:11:00;00: drop-frame timecode skips this frame number' \
   30 examples/episode.edl "$work/none" '01:11:00;00'
+
+# A hidden file counts too. The gaps are still reported, and the folder is left as it was.
+cat >"$work/gap.edl" <<'END'
+001 CALLE  V C 00:00:10:00 00:00:20:00 01:00:00:00 01:00:10:00
+002 COCINA V C 00:01:00:00 00:01:05:00 01:00:20:00 01:00:25:00
+END
+mkdir -p "$work/hidden/reels"
+touch "$work/hidden/reels/.oculto"
+(
+  cd "$work/hidden"
+  expect_refusal "reels isn't empty" 24 "$work/gap.edl" reels
+)
+echo 'gap on V: 01:00:10:00 to 01:00:20:00' | diff - "$work/printed"
+[ "$(ls -A "$work/hidden/reels")" = .oculto ]
 
 echo 'TITLE: T' >"$work/title.edl"
 expect_refusal 'the list has no events' 24 "$work/title.edl" "$work/none" --longest 288

@@ -1,10 +1,10 @@
 // Which part of an event each LOC comment goes with.
 
-import dubbing { comments, parse, split_by_length }
+import dubbing { comments, frames_to_timecode, parse, split_by_length }
 import ../edl/written { read_back }
 import ./fixtures {
-  comments_by_event, cut_and_read_back, from_kitchen, from_street, kitchen_dissolve, list_of,
-  street_cut, street_file, street_lead, to_kitchen,
+  comments_by_event, cut_and_read_back, from_kitchen, from_street, kitchen_cut, kitchen_dissolve,
+  list_of, street_at_half_speed, street_cut, street_file, street_lead, to_kitchen,
 }
 
 test "a marker goes only with the part of its event that has its frame, however often it's cut" {
@@ -23,6 +23,20 @@ test "a marker goes only with the part of its event that has its frame, however 
   expect parts.map(comments_by_event) == [[[enters, before, bad]], [[cry, last, bad]]]
   expect cut_and_read_back(parts[1], ["01:00:07:00"]).map(comments_by_event)
     == [[[cry, bad]], [[last, bad]]]
+}
+
+test "a marker goes by where its boundary has moved to" {
+  (a, b) = ("* LOC: 01:00:03:23 RED a", "* LOC: 01:00:04:00 RED b")
+  reels = cut_and_read_back(list_of([street_cut, street_at_half_speed, a, b]), ["01:00:04:01"])
+  expect frames_to_timecode(reels[1].events[0].start, :fps24) == "01:00:04:00"
+  expect reels.map(comments_by_event) == [[[a]], [[b]]]
+}
+
+test "markers that are past their event's end stay with its last part, even if they're the same" {
+  late = "* LOC: 01:00:20:00 RED tarde"
+  edits = list_of([street_cut, late, late, kitchen_cut])
+  expect cut_and_read_back(edits, ["01:00:05:00", "01:00:15:00"]).map(comments_by_event)
+    == [[[]], [[late, late], []], [[]]]
 }
 
 test "a marker's timecode is the episode's, whatever its source's is" {

@@ -1,6 +1,8 @@
 // Where reels start and end, whether they're cut at boundaries or by length.
 
-import dubbing { Reel, events, frames_to_timecode, parse, split_by_length, write }
+import dubbing {
+  Reel, events, find_flaws, frames_to_timecode, parse, split, split_by_length, write,
+}
 import ../edl/written { read_back }
 import ./fixtures {
   cut_and_read_back, fade_to_black, from_kitchen, kitchen_after_gap, kitchen_cut, kitchen_dissolve,
@@ -75,4 +77,16 @@ test "twenty minutes of drop-frame are 35,964 frames" {
 test "a reel stops short of a dissolve, and the next one's length counts from there" {
   expect edges(split_by_length(list_of([street_cut, kitchen_dissolve, fade_to_black]), 263))
     == ["01:00:00:00", "01:00:10:00", "01:00:20:00", "01:00:21:00"]
+}
+
+test "a written reel doesn't state its start, so it loses a gap that it opened on" {
+  cut = split_by_length(list_of(["TITLE: CAP 1", street_cut, kitchen_after_gap]), 360)
+  expect edges(cut) == ["01:00:00:00", "01:00:15:00", "01:00:25:00"]
+
+  second = read_back(cut[1].edits)
+  expect find_flaws(second).is_empty()
+
+  again = split(second, [])
+  expect edges(again) == ["01:00:20:00", "01:00:25:00"]
+  expect again[0].edits.title.utf8() == "CAP 1 REEL 2 REEL 1"
 }

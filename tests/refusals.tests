@@ -95,6 +95,17 @@ test "an event that has run on to the end of a comment or a title is refused" {
   expect refusal("TITLE: CAP 12{street_cut}\n{kitchen_cut}") == "line 1: {run_on}"
 }
 
+test "an event that has run on to a comment with no asterisk is refused as a damaged event" {
+  expect refusal("{street_cut}\nnota {kitchen_cut}")
+    == "line 2: an event needs a number, a source, tracks, a transition and four timecodes"
+}
+
+// README.md gives this limit.
+test "an event that has run on to an asterisk and a number looks commented out, and is lost" {
+  line = "* 2 tomas {kitchen_cut}"
+  expect comments_by_event(list_of([street_cut, line])) == [[line]]
+}
+
 test "an event may be commented out, and a comment may have timecodes before its last word" {
   line = each(
     "* {kitchen_cut}",

@@ -1,10 +1,10 @@
 // The lines of the table of full source names, which belong to the whole list.
 
-import dubbing { EditList, comments }
+import dubbing { EditList, comments, split_by_length, write }
 import ../edl/written { read_back }
 import ./fixtures {
-  comments_by_event, cut_and_read_back, from_street, kitchen_cut, kitchen_dissolve, list_of,
-  street_cut, street_file, street_lead, street_table_line,
+  comments_by_event, cut_and_read_back, from_street, kitchen_after_gap, kitchen_cut,
+  kitchen_dissolve, list_of, street_cut, street_file, street_lead, street_table_line,
 }
 
 fn list_comments(edits: EditList) -> List<Text> {
@@ -19,6 +19,14 @@ test "a line of the source table is one of the list's own comments, so every ree
   parts = cut_and_read_back(edits, ["01:00:10:00"])
   expect parts.map(list_comments) == [["* nota", street_table_line], ["* nota", street_table_line]]
   expect parts.map(comments_by_event) == [[[]], [["* toma 2"]]]
+}
+
+test "a reel that has no events still has the source table" {
+  edits = list_of(["TITLE: CAP 1", street_cut, kitchen_after_gap, street_table_line])
+  cut = split_by_length(edits, 120)
+  expect cut.size == 5 and cut[2].edits.events.is_empty()
+  expect write(cut[2].edits).utf8()
+    == "TITLE: CAP 1 REEL 3\r\nFCM: NON-DROP FRAME\r\n{street_table_line}\r\n"
 }
 
 test "the source table keeps its order, and its lines may stand among an event's" {

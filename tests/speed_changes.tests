@@ -1,7 +1,7 @@
-// How events with M2 lines are played and cut.
+// How events with M2 lines are read, played and cut.
 
 import dubbing {
-  Event, OutsideEvent, events, frame_faded, frame_played, frames_to_timecode, parse,
+  Event, OutsideEvent, Timebase, events, frame_faded, frame_played, frames_to_timecode, parse,
   timecode_to_frames,
 }
 import ../edl/written { read_back }
@@ -86,6 +86,15 @@ test "a slow drop-frame source passes over the skipped numbers" {
     "001 CALLE V C 00:01:00;02 00:01:00;22 01:00:00;20 01:00:02;00",
     "M2 CALLE 015.0 00:01:00;02",
   ]
+}
+
+test "a source out that's otherwise ignored still says whether its source is drop-frame" {
+  (source_out, timebase, first) =
+    each(("00:01:05;00", Timebase.fps30_drop, 1800), ("00:01:05:00", :fps30, 1802))
+  line = "001 AX V C 00:01:00:02 {source_out} 01:00:00:00 01:00:02:00"
+  edits = parse("{line}\nM2 AX 015.0 00:01:00:02", :fps30)
+  expect events(edits)[0].source.timebase == timebase and events(edits)[0].source.frame == first
+  expect edits.timebase == :fps30
 }
 
 test "a dissolve has two speeds, and a boundary may move past its end" {

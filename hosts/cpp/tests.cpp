@@ -103,6 +103,15 @@ void says_which_frames_play() {
   expect(error_of([&] { frame_faded(event, -1); }) == "record frame -1 isn't inside the event");
 }
 
+void says_that_a_cut_fades_nothing_out() {
+  auto list = EditList::parse("001 CALLE V C 00:00:10:00 00:00:20:00 01:00:00:00 01:00:10:00",
+                              Timebase::fps24);
+  const Event &event = list.events()[0];
+  expect(!frame_faded(event, 86639));
+  expect(error_of([&] { frame_faded(event, 86640); }) ==
+         "record frame 86640 isn't inside the event");
+}
+
 void sees_both_speeds_of_a_dissolve() {
   auto list = EditList::parse(
       "002 AX V C     00:00:15:00 00:00:15:00 01:00:10:00 01:00:10:00\n"
@@ -211,6 +220,7 @@ int main() {
   tells_timebases_apart();
   reads_and_writes();
   says_which_frames_play();
+  says_that_a_cut_fades_nothing_out();
   sees_both_speeds_of_a_dissolve();
   refuses_bad_lists();
   reports_gaps();
