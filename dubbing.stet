@@ -7,6 +7,7 @@ must not panic
 
 import ./edl/assignment
 import ./edl/boundary
+import ./edl/contents { Content, times_held }
 import ./edl/coverage
 import ./edl/format
 import ./edl/list
@@ -116,34 +117,32 @@ export fn find_flaws(edits: EditList) -> List<Finding> {
   coverage.find_flaws(edits)
 }
 
+// What reels promise, whichever way they were cut. A Content is a marker, or one frame of one track
+// with all that it plays and fades out.
+spec fn are_reels_of(cut: [Reel], edits: EditList) -> Bool {
+  // They run from the episode's start to its end, and each has its timebase and its own comments.
+  reels.span_episode(cut, events(edits))
+    and (every reel in cut {
+      timebase(reel.edits) == edits.timebase and comments(reel.edits) == edits.comments
+    })
+    // **No dissolve is cut in two,** and nor is a source frame.
+    and (every reel in cut { reels.cuts_no_dissolve(reel, events(edits)) })
+    // **Each reel has just the frames and markers of its own stretch of the episode.**
+    and (every reel in cut { reels.is_share(reel, edits) })
+    // **No frame or marker is lost, repeated or made up.**
+    and every content: Content {
+      reels.times_in_reels(cut, edits.timebase, content)
+        == times_held(events(edits), edits.timebase, content)
+    }
+}
+
 // Cuts a list into one more reel than there are boundaries. Each boundary is the record frame at
 // which a reel should begin, and moves to the nearest frame that's inside no dissolve, and where no
 // event is partway through a source frame.
 export fn split(edits: EditList, boundaries: [Int]) -> List<Reel> fails BadSplit {
-  spec episode = events(edits)
-  claim succeeds == reels.can_split(episode, boundaries)
-  claim if succeeds {
-    reels.meet_near(result, episode, boundaries) and reels.span_episode(result, episode)
-  }
-
-  claim if succeeds {
-    every reel in result {
-      timebase(reel.edits) == edits.timebase
-        and comments(reel.edits) == edits.comments
-        and reels.is_share(reel, episode)
-    }
-  }
-
-  // **No dissolve is cut in two,** and nor is a source frame.
-  claim if succeeds {
-    every reel in result { reels.cuts_no_dissolve(reel, episode) }
-  }
-
-  // **Nothing is lost, repeated or made up.**
-  claim if succeeds { reels.keep_every_frame(result, episode) }
-
-  // **No marker is lost or repeated.**
-  claim if succeeds { reels.keep_every_marker(result, edits) }
+  claim succeeds == reels.can_split(events(edits), boundaries)
+  claim if succeeds { are_reels_of(result, edits) }
+  claim if succeeds { reels.meet_near(result, events(edits), boundaries) }
 
   reels.split(edits, boundaries)
 }
@@ -152,36 +151,15 @@ export fn split(edits: EditList, boundaries: [Int]) -> List<Reel> fails BadSplit
 // the last frame in its reach that's inside no dissolve, and where no event is partway through a
 // source frame.
 export fn split_by_length(edits: EditList, longest: Int) -> List<Reel> fails BadSplit {
-  spec episode = events(edits)
-  claim succeeds == reels.can_split_by_length(episode, longest)
+  claim succeeds == reels.can_split_by_length(events(edits), longest)
   claim if fails :too_short(uncut) { boundary.is_longest_uncut(edits, uncut) }
-  claim if succeeds {
-    reels.meet_late(result, episode, longest) and reels.span_episode(result, episode)
-  }
-
-  claim if succeeds {
-    every reel in result {
-      timebase(reel.edits) == edits.timebase
-        and comments(reel.edits) == edits.comments
-        and reels.is_share(reel, episode)
-    }
-  }
+  claim if succeeds { are_reels_of(result, edits) }
+  claim if succeeds { reels.meet_late(result, events(edits), longest) }
 
   // **No reel is too long,** and each has at least a frame.
   claim if succeeds {
     every reel in result { 0 < reel.end - reel.start <= longest }
   }
-
-  // **No dissolve is cut in two,** and nor is a source frame.
-  claim if succeeds {
-    every reel in result { reels.cuts_no_dissolve(reel, episode) }
-  }
-
-  // **Nothing is lost, repeated or made up.**
-  claim if succeeds { reels.keep_every_frame(result, episode) }
-
-  // **No marker is lost or repeated.**
-  claim if succeeds { reels.keep_every_marker(result, edits) }
 
   reels.split_by_length(edits, longest)
 }

@@ -1,9 +1,8 @@
 // Rules about several calls of the library, proved by making those calls.
 
 import ./dubbing { EditList, Reel, Timebase }
-import ./edl/assignment { Assignment, times_assigned }
+import ./edl/contents { Content, times_within }
 import ./edl/format
-import ./edl/marker { Marker, times_marked }
 import ./edl/reels as cutting
 
 // **What's written reads back the same,** whichever mode the caller expects.
@@ -17,28 +16,12 @@ pub fn every_list_comes_back(edits: EditList, given: Timebase) -> Bool {
 }
 
 // **A reel that's written, read back and cut again still plays what the episode did there,** at any
-// speed, and fades out the same frames.
+// speed. It fades out the same frames, and has each of the same markers once.
 pub fn cut_again(episode: EditList, boundaries: [Int], at: Size, more: [Int]) -> List<Reel>? {
   claim if succeeds and result is some(parts) and dubbing.split(episode, boundaries) returns reels {
-    every assignment: Assignment {
-      parts.sum(part => times_assigned(part.edits.events, assignment))
-        == if reels[at].start <= assignment.frame < reels[at].end {
-          times_assigned(episode.events, assignment)
-        } else {
-          0
-        }
-    }
-  }
-
-  // The parts have each of that reel's markers once, too.
-  claim if succeeds and result is some(parts) and dubbing.split(episode, boundaries) returns reels {
-    every marker: Marker {
-      parts.sum(part => times_marked(part.edits.events, episode.timebase, marker))
-        == if reels[at].start <= marker.frame < reels[at].end {
-          times_marked(episode.events, episode.timebase, marker)
-        } else {
-          0
-        }
+    every content: Content {
+      cutting.times_in_reels(parts, episode.timebase, content)
+        == times_within(episode.events, episode.timebase, content, reels[at].start, reels[at].end)
     }
   }
 

@@ -23,10 +23,6 @@ pub data Blend { outgoing: Source, clip: Clip, step: Int, steps: Int }
 // What the comments call a source, such as `CLIP NAME: calle.mov` and `FILE: /calle.mov`.
 pub type Clip = List<List<u8>>
 
-pub spec fn times_assigned(events: [Event], assignment: Assignment) -> Int {
-  events.count(event => assigns(event, assignment))
-}
-
 pub spec fn assigns(event: Event, assignment: Assignment) -> Bool {
   offset = assignment.frame - event.start
   event.tracks.has(assignment.track)

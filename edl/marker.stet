@@ -7,11 +7,7 @@ import ./timecode { Timebase }
 // A LOC comment, and the frame of its event that it goes with.
 pub data Marker { comment: List<u8>, frame: Int }
 
-pub spec fn times_marked(events: [Event], timebase: Timebase, marker: Marker) -> Int {
-  events.sum(event => times_in(event, timebase, marker))
-}
-
-pub spec fn times_in(event: Event, timebase: Timebase, marker: Marker) -> Int {
+pub spec fn times_marked(event: Event, timebase: Timebase, marker: Marker) -> Int {
   claim result == 0 or event.start <= marker.frame < event.end
 
   if frame_in(event, timebase, marker.comment) != marker.frame { return 0 }

@@ -2,11 +2,12 @@
 
 part proofs/reels
 
-import ./assignment { Assignment, assigns, frame_ahead, times_assigned }
+import ./assignment { frame_ahead }
 import ./boundary { Uncut, is_clear, is_nearest_clear, splits_dissolve, splits_frame, start_of }
+import ./contents { Content, times_held, times_in, times_within }
 import ./labels
 import ./list { EditList, Event }
-import ./marker { Marker, copies_of, frame_in, times_in, times_marked }
+import ./marker { Marker, copies_of, frame_in }
 import ./speeds
 import ./timecode { Frame, Timebase }
 import ./writable
@@ -83,57 +84,23 @@ pub spec fn cuts_no_dissolve(reel: Reel, events: [Event]) -> Bool {
   reel.start <= reel.end and is_clear(events, reel.start) and is_clear(events, reel.end)
 }
 
-// Nothing is lost, repeated or made up.
-pub spec fn keep_every_frame(reels: [Reel], events: [Event]) -> Bool {
-  every assignment: Assignment {
-    reels.sum(reel => times_assigned(reel.edits.events, assignment))
-      == times_assigned(events, assignment)
+// The reel has what the episode holds at the reel's own frames, and nothing else.
+pub spec fn is_share(reel: Reel, list: EditList) -> Bool {
+  every content: Content {
+    times_held(reel.edits.events, list.timebase, content)
+      == times_within(list.events, list.timebase, content, reel.start, reel.end)
   }
 }
 
-// The reels have each marker as often as the episode does, and only in the reel that has its frame.
-pub spec fn keep_every_marker(reels: [Reel], list: EditList) -> Bool {
-  (every reel in reels { has_its_markers(reel, list) }) and every marker: Marker {
-    reels.sum(reel => times_marked(reel.edits.events, list.timebase, marker))
-      == times_marked(list.events, list.timebase, marker)
-  }
+pub spec fn times_in_reels(reels: [Reel], timebase: Timebase, content: Content) -> Int {
+  reels.sum(reel => times_held(reel.edits.events, timebase, content))
 }
 
-pub spec fn has_its_markers(reel: Reel, list: EditList) -> Bool {
-  every marker: Marker {
-    times_marked(reel.edits.events, list.timebase, marker)
-      == marked_within(list.events, list.timebase, marker, reel.start, reel.end)
-  }
-}
-
-spec fn marked_within(
-  events: [Event],
-  timebase: Timebase,
-  marker: Marker,
-  start: Int,
-  end: Int,
-) -> Int {
-  if start <= marker.frame < end { times_marked(events, timebase, marker) } else { 0 }
-}
-
+// This and `split_by_length` choose where reels meet. What else they promise, which dubbing.stet
+// spells out, follows from `cut_at`.
 pub fn split(list: EditList, wanted: [Int]) -> List<Reel> fails BadSplit {
   claim succeeds == can_split(list.events, wanted)
   claim if succeeds { meet_near(result, list.events, wanted) }
-  claim if succeeds { span_episode(result, list.events) }
-  claim if succeeds {
-    every reel in result {
-      reel.edits.timebase == list.timebase
-        and reel.edits.comments == list.comments
-        and is_share(reel, list.events)
-    }
-  }
-
-  claim if succeeds {
-    every reel in result { cuts_no_dissolve(reel, list.events) }
-  }
-
-  claim if succeeds { keep_every_frame(result, list.events) }
-  claim if succeeds { keep_every_marker(result, list) }
 
   span = list.span() else fail :no_events
   for at, frame in wanted {
@@ -162,40 +129,12 @@ pub fn split_by_length(list: EditList, longest: Int) -> List<Reel> fails BadSpli
   claim succeeds == can_split_by_length(list.events, longest)
   claim if fails :too_short(uncut) { boundary.is_longest_uncut(list, uncut) }
   claim if succeeds { meet_late(result, list.events, longest) }
-  claim if succeeds { span_episode(result, list.events) }
-  claim if succeeds {
-    every reel in result { 0 < reel.end - reel.start <= longest }
-  }
-
-  claim if succeeds {
-    every reel in result {
-      reel.edits.timebase == list.timebase
-        and reel.edits.comments == list.comments
-        and is_share(reel, list.events)
-        and cuts_no_dissolve(reel, list.events)
-    }
-  }
-
-  claim if succeeds { keep_every_frame(result, list.events) }
-  claim if succeeds { keep_every_marker(result, list) }
 
   span = list.span() else fail :no_events
   if longest < 1 { fail :no_length }
 
   ends = boundary.ends_by_length(list, span, longest) catch uncut { fail :too_short(uncut) }
   cut_at(list, span.start, ends)
-}
-
-// The reel has the episode's assignments for its own frames, and no others.
-pub spec fn is_share(reel: Reel, events: [Event]) -> Bool {
-  every assignment: Assignment {
-    times_assigned(reel.edits.events, assignment)
-      == times_within(events, assignment, reel.start, reel.end)
-  }
-}
-
-spec fn times_within(events: [Event], assignment: Assignment, start: Int, end: Int) -> Int {
-  if start <= assignment.frame < end { times_assigned(events, assignment) } else { 0 }
 }
 
 fn cut_at(list: EditList, first: Frame, ends: [Frame]) -> List<Reel> {
@@ -211,18 +150,12 @@ fn cut_at(list: EditList, first: Frame, ends: [Frame]) -> List<Reel> {
   claim every reel in result {
     reel.edits.timebase == list.timebase
       and reel.edits.comments == list.comments
-      and is_share(reel, list.events)
+      and is_share(reel, list)
   }
 
-  claim every assignment: Assignment {
-    result.sum(reel => times_assigned(reel.edits.events, assignment))
-      == times_within(list.events, assignment, first, ends[ends.size - 1])
-  }
-
-  claim every reel in result { has_its_markers(reel, list) }
-  claim every marker: Marker {
-    result.sum(reel => times_marked(reel.edits.events, list.timebase, marker))
-      == marked_within(list.events, list.timebase, marker, first, ends[ends.size - 1])
+  claim every content: Content {
+    times_in_reels(result, list.timebase, content)
+      == times_within(list.events, list.timebase, content, first, ends[ends.size - 1])
   }
 
   var reels = List<Reel>(), start = first
@@ -231,14 +164,9 @@ fn cut_at(list: EditList, first: Frame, ends: [Frame]) -> List<Reel> {
     invariant reels.size == at
       and first <= start
       and start == if at == 0 { first } else { ends[at - 1] }
-    invariant every assignment: Assignment {
-      reels.sum(reel => times_assigned(reel.edits.events, assignment))
-        == times_within(list.events, assignment, first, start)
-    }
-
-    invariant every marker: Marker {
-      reels.sum(reel => times_marked(reel.edits.events, list.timebase, marker))
-        == marked_within(list.events, list.timebase, marker, first, start)
+    invariant every content: Content {
+      times_in_reels(reels, list.timebase, content)
+        == times_within(list.events, list.timebase, content, first, start)
     }
 
     title = concat([list.title, " REEL {at + 1}"])
@@ -262,54 +190,21 @@ fn share_out(list: EditList, first: Frame, ends: [Frame]) -> List<List<Event>> {
   proved require ends.is_sorted(), every end in ends { first <= end }
   proved require is_clear(list.events, first), every end in ends { is_clear(list.events, end) }
   claim result.size == ends.size
-  claim every at in 0..ends.size { are_pieces(result[at], list.timebase) }
   claim every at in 0..ends.size {
-    every assignment: Assignment {
-      times_assigned(result[at], assignment)
-        == times_within(list.events, assignment, start_of(at, first, ends), ends[at])
-    }
-  }
-
-  claim every at in 0..ends.size {
-    every marker: Marker {
-      times_marked(result[at], list.timebase, marker)
-        == marked_within(list.events, list.timebase, marker, start_of(at, first, ends), ends[at])
-    }
+    are_parts(result[at], list.events, list.timebase, start_of(at, first, ends), ends[at])
   }
 
   var shares = List.filled(ends.size, List<Event>())
   for done, event in list.events {
     invariant shares.size == ends.size
-    invariant every at in 0..ends.size { are_pieces(shares[at], list.timebase) }
     invariant every at in 0..ends.size {
-      every assignment: Assignment {
-        times_assigned(shares[at], assignment)
-          == times_within(list.events[..done], assignment, start_of(at, first, ends), ends[at])
-      }
-    }
-
-    invariant every at in 0..ends.size {
-      every marker: Marker {
-        times_marked(shares[at], list.timebase, marker) == marked_within(
-          list.events[..done],
-          list.timebase,
-          marker,
-          start_of(at, first, ends),
-          ends[at],
-        )
-      }
+      are_parts(shares[at], list.events[..done], list.timebase, start_of(at, first, ends), ends[at])
     }
 
     share(edit shares, event, list.timebase, first, ends)
   }
 
   shares
-}
-
-spec fn are_pieces(pieces: [Event], timebase: Timebase) -> Bool {
-  every piece in pieces {
-    writable.is_event(piece, timebase) and piece.end < timebase.frames_per_day()
-  }
 }
 
 // Adds each part of the event to its reel's share.
@@ -348,28 +243,6 @@ fn share(
   }
 }
 
-spec fn gains_part(
-  after: [Event],
-  before: [Event],
-  event: Event,
-  timebase: Timebase,
-  start: Int,
-  end: Int,
-) -> Bool {
-  (if are_pieces(before, timebase) and are_pieces([event], timebase) {
-    are_pieces(after, timebase)
-  })
-    and (every marker: Marker {
-      times_marked(after, timebase, marker)
-        == times_marked(before, timebase, marker)
-          + marked_within([event], timebase, marker, start, end)
-    })
-    and every assignment: Assignment {
-      times_assigned(after, assignment)
-        == times_assigned(before, assignment) + times_within([event], assignment, start, end)
-    }
-}
-
 // Returns the part of an event that lies in a reel. A part that begins later than its event begins
 // with a cut, since the dissolve is over by then.
 fn trim(event: Event, timebase: Timebase, reel_start: Frame, reel_end: Frame) -> Event? {
@@ -380,14 +253,13 @@ fn trim(event: Event, timebase: Timebase, reel_start: Frame, reel_end: Frame) ->
     writable.is_event(piece, timebase)
   }
 
-  claim every marker: Marker {
-    (if result is some(piece) { times_in(piece, timebase, marker) } else { 0 })
-      == if reel_start <= marker.frame < reel_end { times_in(event, timebase, marker) } else { 0 }
-  }
-
-  claim every assignment: Assignment {
-    (result is some(piece) and assigns(piece, assignment))
-      == (assigns(event, assignment) and reel_start <= assignment.frame < reel_end)
+  claim every content: Content {
+    (if result is some(piece) { times_in(piece, timebase, content) } else { 0 })
+      == if reel_start <= content.frame() < reel_end {
+        times_in(event, timebase, content)
+      } else {
+        0
+      }
   }
 
   start = max(event.start, reel_start)

@@ -1,6 +1,44 @@
-// Compares a cut by length with any other whose reels fit in that length.
+// Terms for how events are shared among reels, and lemmas that compare a cut by length with any
+// other whose reels fit in that length.
 
 part of reels
+
+spec fn fit_a_list(events: [Event], timebase: Timebase) -> Bool {
+  every event in events {
+    writable.is_event(event, timebase) and event.end < timebase.frames_per_day()
+  }
+}
+
+// The parts hold just what the events do from `start` to `end`, and can be a list's events.
+spec fn are_parts(
+  parts: [Event],
+  events: [Event],
+  timebase: Timebase,
+  start: Int,
+  end: Int,
+) -> Bool {
+  fit_a_list(parts, timebase) and every content: Content {
+    times_held(parts, timebase, content) == times_within(events, timebase, content, start, end)
+  }
+}
+
+spec fn gains_part(
+  after: [Event],
+  before: [Event],
+  event: Event,
+  timebase: Timebase,
+  start: Int,
+  end: Int,
+) -> Bool {
+  (if fit_a_list(before, timebase) and fit_a_list([event], timebase) {
+    fit_a_list(after, timebase)
+  })
+    and every content: Content {
+      times_held(after, timebase, content)
+        == times_held(before, timebase, content)
+          + times_within([event], timebase, content, start, end)
+    }
+}
 
 pub spec fn is_cut_within(cut: [Reel], events: [Event], longest: Int) -> Bool {
   span_episode(cut, events)
