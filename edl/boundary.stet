@@ -67,24 +67,22 @@ pub spec fn is_longest_uncut(list: EditList, uncut: Uncut) -> Bool {
     and stretches_fit(list.events, uncut.end - uncut.start)
 }
 
-// Each reel starts where the one before it ends.
-pub spec fn start_of(at: Int, first: Int, ends: [Frame]) -> Int {
-  if 0 < at <= ends.size { ends[at - 1] } else { first }
-}
-
-// Returns where each reel ends, if each is as long as it can be without passing `longest` frames.
-// If a stretch that can't be cut is longer than that, it fails with the longest.
-internal fn ends_by_length(list: EditList, episode: Span, longest: Int) -> List<Frame> fails Uncut {
+// Returns the episode's start and then each reel's end, if each is as long as it can be within
+// `longest` frames. If a stretch that can't be cut is longer than that, it fails with the longest.
+internal fn edges_by_length(list: EditList, episode: Span, longest: Int) -> List<Frame>
+    fails Uncut {
   proved require longest > 0, episode.start < episode.end
   proved require is_clear(list.events, episode.start), is_clear(list.events, episode.end)
   claim succeeds == stretches_fit(list.events, longest)
   claim if fails uncut { is_longest_uncut(list, uncut) }
   claim if succeeds {
-    result.last() == episode.end
-      and episode.end - start_of(result.size - 1, episode.start, result) <= longest
-      and (every at in 0..result.size { start_of(at, episode.start, result) < result[at] })
-      and every at in 0..result.size - 1 {
-        is_last_clear(list.events, start_of(at, episode.start, result) + longest, result[at])
+    result.size > 1
+      and result[0] == episode.start
+      and result.last() == episode.end
+      and episode.end - result[result.size - 2] <= longest
+      and (every at in 1..result.size { result[at - 1] < result[at] })
+      and every at in 1..result.size - 1 {
+        is_last_clear(list.events, result[at - 1] + longest, result[at])
       }
   }
 
@@ -99,22 +97,21 @@ internal fn ends_by_length(list: EditList, episode: Span, longest: Int) -> List<
   }
 
   proof runs_hold_stretches(list.events, barred, longest)
-  var ends = List<Frame>(), start = episode.start
+  var edges: List<Frame> = [episode.start], start = episode.start
   while episode.end - start > longest {
-    invariant start == start_of(ends.size, episode.start, ends) and start < episode.end
-    invariant every at in 0..ends.size {
-      start_of(at, episode.start, ends) < ends[at]
-        and is_last_clear(list.events, start_of(at, episode.start, ends) + longest, ends[at])
+    invariant edges.first() == episode.start and edges.last() == start and start < episode.end
+    invariant every at in 1..edges.size {
+      edges[at - 1] < edges[at] and is_last_clear(list.events, edges[at - 1] + longest, edges[at])
     }
 
     decreases episode.end - start
 
     prove not has_no_cut(list.events, start, start + longest + 1)
     start = place_back(barred, start + longest)
-    ends.push(start)
+    edges.push(start)
   }
 
-  ends + [episode.end]
+  edges + [episode.end]
 }
 
 // Returns the spans that can't be cut, in order. Each can be cut at its own start and end.

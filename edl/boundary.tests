@@ -100,30 +100,30 @@ test "boundaries in long events agree with that search" (shots: LongShots) {
   expect place_all(list, wanted) == wanted.map(frame => search(list, frame))
 }
 
-fn ends_of(list: EditList, longest: Int) -> List<Frame> {
-  ends_by_length(list, list.span() else panic("the list has events"), longest)
+fn edges_of(list: EditList, longest: Int) -> List<Frame> {
+  edges_by_length(list, list.span() else panic("the list has events"), longest)
 }
 
 test "a reel ends before a dissolve that it can't hold, however near the dissolve's end is" {
   list =
     reader.parse("000 A V C 00:00:00:00 00:00:00:10 00:00:00:00 00:00:00:10\n{picture}", :fps30)
-  expect ends_of(list, 19) == [10, 29, 40]
-  expect ends_of(list, 20) == [20, 40]
-  expect ends_of(list, 10) == [10, 20, 30, 40]
-  expect ends_of(list, 9) fails Uncut { start: 10, end: 20, .. }
+  expect edges_of(list, 19) == [0, 10, 29, 40]
+  expect edges_of(list, 20) == [0, 20, 40]
+  expect edges_of(list, 10) == [0, 10, 20, 30, 40]
+  expect edges_of(list, 9) fails Uncut { start: 10, end: 20, .. }
 }
 
 test "a reel ends on the last whole source frame that it can reach" {
   list = list_of([Shot { start: 101, end: 112, speed: each(60, -60, 300) }])
-  expect ends_of(list, 7) == [105, 112]
-  expect ends_of(list, 6) == [105, 109, 112]
-  expect ends_of(list, 3) fails Uncut { start: 101, end: 105, .. }
+  expect edges_of(list, 7) == [101, 105, 112]
+  expect edges_of(list, 6) == [101, 105, 109, 112]
+  expect edges_of(list, 3) fails Uncut { start: 101, end: 105, .. }
 }
 
 test "a length that's too short fails with the longest stretch, and not the first" {
   list = list_of([Shot { start: 0, end: 8, speed: 60 }, Shot { start: 20, end: 44, speed: 20 }])
-  expect ends_of(list, each(1, 11)) fails Uncut { start: 20, end: 32, .. }
-  expect ends_of(list, 12) == [12, 20, 32, 44]
+  expect edges_of(list, each(1, 11)) fails Uncut { start: 20, end: 32, .. }
+  expect edges_of(list, 12) == [0, 12, 20, 32, 44]
 }
 
 // Lists every frame that can be cut at, and walks along them.
@@ -140,13 +140,13 @@ fn expect_walk(list: EditList, longest: Int) {
     if here - (ends.last() else span.start) > longest { ends.push(before) }
   }
 
-  found = ends_by_length(list, span, longest) catch stretch {
+  found = edges_by_length(list, span, longest) catch stretch {
     expect widest.end - widest.start > longest
     expect stretch == Uncut { timebase: list.timebase, start: widest.start, end: widest.end }
     return
   }
 
-  expect widest.end - widest.start <= longest and found == ends + [span.end]
+  expect widest.end - widest.start <= longest and found == [span.start] + ends + [span.end]
 }
 
 test "the ends for each length agree with a walk, frame by frame" (sketches: List<PacedSketch>) {

@@ -3,7 +3,7 @@
 part proofs/reels
 
 import ./assignment { frame_ahead }
-import ./boundary { Uncut, is_clear, is_nearest_clear, splits_dissolve, splits_frame, start_of }
+import ./boundary { Uncut, is_clear, is_nearest_clear, splits_dissolve, splits_frame }
 import ./contents { Content, times_held, times_in, times_within }
 import ./labels
 import ./list { EditList, Event }
@@ -121,8 +121,7 @@ pub fn split(list: EditList, wanted: [Int]) -> List<Reel> fails BadSplit {
     boundary.keeps_order(list.events, wanted[at - 1], placed[at - 1], wanted[at], placed[at])
   }
 
-  ends = placed + [span.end]
-  cut_at(list, span.start, ends)
+  cut_at(list, [span.start] + placed + [span.end])
 }
 
 pub fn split_by_length(list: EditList, longest: Int) -> List<Reel> fails BadSplit {
@@ -133,20 +132,16 @@ pub fn split_by_length(list: EditList, longest: Int) -> List<Reel> fails BadSpli
   span = list.span() else fail :no_events
   if longest < 1 { fail :no_length }
 
-  ends = boundary.ends_by_length(list, span, longest) catch uncut { fail :too_short(uncut) }
-  cut_at(list, span.start, ends)
+  edges = boundary.edges_by_length(list, span, longest) catch uncut { fail :too_short(uncut) }
+  cut_at(list, edges)
 }
 
-fn cut_at(list: EditList, first: Frame, ends: [Frame]) -> List<Reel> {
-  proved require ends.size > 0,
-    first <= ends[0],
-    every at in 1..ends.size { ends[at - 1] <= ends[at] }
-  proved require is_clear(list.events, first), every end in ends { is_clear(list.events, end) }
-  claim result.size == ends.size
-  claim every at in 0..ends.size {
-    result[at].end == ends[at] and result[at].start == if at == 0 { first } else { ends[at - 1] }
-  }
-
+// Returns a reel from each edge to the next.
+fn cut_at(list: EditList, edges: [Frame]) -> List<Reel> {
+  proved require edges.size > 1, every at in 1..edges.size { edges[at - 1] <= edges[at] }
+  proved require every edge in edges { is_clear(list.events, edge) }
+  claim result.size == edges.size - 1
+  claim every at, reel in result { reel.start == edges[at] and reel.end == edges[at + 1] }
   claim every reel in result {
     reel.edits.timebase == list.timebase
       and reel.edits.comments == list.comments
@@ -155,30 +150,22 @@ fn cut_at(list: EditList, first: Frame, ends: [Frame]) -> List<Reel> {
 
   claim every content: Content {
     times_in_reels(result, list.timebase, content)
-      == times_within(list.events, list.timebase, content, first, ends[ends.size - 1])
+      == times_within(list.events, list.timebase, content, edges[0], edges[result.size])
   }
 
-  var reels = List<Reel>(), start = first
-  shares = share_out(list, first, ends)
+  var reels = List<Reel>()
+  shares = share_out(list, edges)
   for at, events in take shares {
-    invariant reels.size == at
-      and first <= start
-      and start == if at == 0 { first } else { ends[at - 1] }
+    invariant reels.size == at and edges[0] <= edges[at]
     invariant every content: Content {
       times_in_reels(reels, list.timebase, content)
-        == times_within(list.events, list.timebase, content, first, start)
+        == times_within(list.events, list.timebase, content, edges[0], edges[at])
     }
 
     title = concat([list.title, " REEL {at + 1}"])
     proof writable.reels_have_titles(list.title, signed_decimal(at + 1))
-    end = ends[at]
-    reels.push(Reel {
-      start,
-      end,
-      edits: EditList.new(copy title.trim(), list.timebase, list.comments, events),
-    })
-
-    start = end
+    edits = EditList.new(copy title.trim(), list.timebase, list.comments, events)
+    reels.push(Reel { start: edges[at], end: edges[at + 1], edits })
   }
 
   reels
@@ -186,60 +173,41 @@ fn cut_at(list: EditList, first: Frame, ends: [Frame]) -> List<Reel> {
 
 // Returns the events of each reel. An event visits only the reels that it reaches, since a short
 // length can give as many reels as there are frames.
-fn share_out(list: EditList, first: Frame, ends: [Frame]) -> List<List<Event>> {
-  proved require ends.is_sorted(), every end in ends { first <= end }
-  proved require is_clear(list.events, first), every end in ends { is_clear(list.events, end) }
-  claim result.size == ends.size
-  claim every at in 0..ends.size {
-    are_parts(result[at], list.events, list.timebase, start_of(at, first, ends), ends[at])
-  }
+fn share_out(list: EditList, edges: [Frame]) -> List<List<Event>> {
+  proved require edges.size > 1,
+    edges.is_sorted(),
+    every edge in edges { is_clear(list.events, edge) }
+  claim are_shares(result, list.events, list.timebase, edges)
 
-  var shares = List.filled(ends.size, List<Event>())
+  var shares = List.filled(edges.size - 1, List<Event>())
   for done, event in list.events {
-    invariant shares.size == ends.size
-    invariant every at in 0..ends.size {
-      are_parts(shares[at], list.events[..done], list.timebase, start_of(at, first, ends), ends[at])
-    }
+    invariant are_shares(shares, list.events[..done], list.timebase, edges)
 
-    share(edit shares, event, list.timebase, first, ends)
+    share(edit shares, event, list.timebase, edges)
   }
 
   shares
 }
 
 // Adds each part of the event to its reel's share.
-fn share(
-  edit shares: [List<Event>],
-  event: Event,
-  timebase: Timebase,
-  first: Frame,
-  ends: [Frame],
-) {
-  proved require shares.size == ends.size, ends.is_sorted(), every end in ends { first <= end }
-  proved require is_clear([event], first), every end in ends { is_clear([event], end) }
-  claim every at in 0..ends.size {
-    gains_part(shares[at], (old shares)[at], event, timebase, start_of(at, first, ends), ends[at])
+fn share(edit shares: [List<Event>], event: Event, timebase: Timebase, edges: [Frame]) {
+  proved require edges.size == shares.size + 1, edges.is_sorted()
+  proved require every edge in edges { is_clear([event], edge) }
+  claim every at in 0..shares.size {
+    gains_part(shares[at], (old shares)[at], event, timebase, edges[at], edges[at + 1])
   }
 
-  for at in ends.partition_point(end => end <= event.start)..ends.size {
+  for at in edges[1..].partition_point(end => end <= event.start)..shares.size {
     invariant every done in 0..at {
-      gains_part(
-        shares[done],
-        (old shares)[done],
-        event,
-        timebase,
-        start_of(done, first, ends),
-        ends[done],
-      )
+      gains_part(shares[done], (old shares)[done], event, timebase, edges[done], edges[done + 1])
     }
 
-    start = if at == 0 { first } else { ends[at - 1] }
-    if start >= event.end {
-      prove every later in at..ends.size { event.end <= start_of(later, first, ends) }
+    if edges[at] >= event.end {
+      prove every later in at..edges.size { event.end <= edges[later] }
       return
     }
 
-    if trim(event, timebase, start, ends[at]) is some(piece) { shares[at].push(piece) }
+    if trim(event, timebase, edges[at], edges[at + 1]) is some(part) { shares[at].push(part) }
   }
 }
 
@@ -248,13 +216,13 @@ fn share(
 fn trim(event: Event, timebase: Timebase, reel_start: Frame, reel_end: Frame) -> Event? {
   proved require not splits_dissolve(event, reel_start), not splits_dissolve(event, reel_end)
   proved require not splits_frame(event, reel_start)
-  claim if result is some(piece) { piece.end <= event.end }
-  claim if result is some(piece) and writable.is_event(event, timebase) {
-    writable.is_event(piece, timebase)
+  claim if result is some(part) { part.end <= event.end }
+  claim if result is some(part) and writable.is_event(event, timebase) {
+    writable.is_event(part, timebase)
   }
 
   claim every content: Content {
-    (if result is some(piece) { times_in(piece, timebase, content) } else { 0 })
+    (if result is some(part) { times_in(part, timebase, content) } else { 0 })
       == if reel_start <= content.frame() < reel_end {
         times_in(event, timebase, content)
       } else {

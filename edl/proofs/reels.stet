@@ -9,16 +9,13 @@ spec fn fit_a_list(events: [Event], timebase: Timebase) -> Bool {
   }
 }
 
-// The parts hold just what the events do from `start` to `end`, and can be a list's events.
-spec fn are_parts(
-  parts: [Event],
-  events: [Event],
-  timebase: Timebase,
-  start: Int,
-  end: Int,
-) -> Bool {
-  fit_a_list(parts, timebase) and every content: Content {
-    times_held(parts, timebase, content) == times_within(events, timebase, content, start, end)
+// Each share holds just what the events do from its edge to the next, and can be a list's events.
+spec fn are_shares(shares: [[Event]], events: [Event], timebase: Timebase, edges: [Frame]) -> Bool {
+  edges.size == shares.size + 1 and every at in 0..shares.size {
+    fit_a_list(shares[at], timebase) and every content: Content {
+      times_held(shares[at], timebase, content)
+        == times_within(events, timebase, content, edges[at], edges[at + 1])
+    }
   }
 }
 
