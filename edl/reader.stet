@@ -2,8 +2,9 @@
 
 import ./format { Entry, Listing }
 import ./labels { Label }
+import ./line_kinds
 import ./list { Dissolve, EditList, Event, Source }
-import ./problem { BadList, Keyword, Reason }
+import ./problem { BadList, Reason }
 import ./speeds { Speed }
 import ./timecode { Frame, Timebase, Timecode }
 import ./tracks { Track }
@@ -76,13 +77,13 @@ pub fn parse(text: [u8], timebase: Timebase) -> EditList fails BadList {
   claim if fails bad { format.is_at_fault(text, timebase, bad.line) }
 
   var reader = Reader { record_timebase: timebase }
-  plain = with_plain_line_ends(text)
+  plain = line_kinds.with_plain_line_ends(text)
   lines = plain.split('\n').list()
   prove lines == format.lines_of(text)
   for index, line in lines {
     invariant format.listing_of(lines[..index], timebase) is some(listing) and reader.holds(listing)
 
-    reader.read_line(index + 1, without_margins(line)) catch reason {
+    reader.read_line(index + 1, line_kinds.without_margins(line)) catch reason {
       proof format.stays_refused(lines, index + 1, timebase)
       fail BadList { line: index + 1, reason }
     }
@@ -100,27 +101,6 @@ pub fn parse(text: [u8], timebase: Timebase) -> EditList fails BadList {
   EditList.new(reader.title else [], reader.record_timebase, reader.comments, events)
 }
 
-const byte_order_mark: [u8] = [0xef, 0xbb, 0xbf]
-const dos_end_of_file: [u8] = [0x1a]
-
-fn with_plain_line_ends(text: [u8]) -> List<u8> {
-  body = text.strip_suffix(dos_end_of_file) else text
-  body.replace("\r\n", "\n").replace("\r", "\n")
-}
-
-// Where files were joined, their marks begin a line in the middle, and mustn't hide its keyword.
-fn without_margins(line: [u8]) -> [u8] {
-  claim result == format.content_of(line)
-
-  var text = line.trim()
-  loop {
-    invariant text.trim() == text and format.content_of(text) == format.content_of(line)
-
-    rest = text.strip_prefix(byte_order_mark) else text.strip_prefix(dos_end_of_file)
-    text = (rest else return text).trim()
-  }
-}
-
 fn Reader.read_line(edit self, line_number: Int, line: [u8]) fails Reason {
   claim every listing: Listing {
     if (old self).holds(listing) {
@@ -135,70 +115,26 @@ fn Reader.read_line(edit self, line_number: Int, line: [u8]) fails Reason {
   if line.has(0) { fail :not_text }
 
   words = line.words().list()
-  first = words.first() else return
-  if line.strip_prefix("TITLE:") is some(title) {
-    if @title is not none { fail :second_title }
-    if ends_like_an_event(title.trim().words().list()) { fail :hidden_event }
-    @title = copy title.trim()
-  } else if line.strip_prefix("FCM:") is some(mode) {
-    @read_frame_mode(mode)
-  } else if first == "AUD" {
-    @read_audio_channels(words[1..])
-  } else if first == "M2" {
-    @read_speed_line(words)
-  } else if line.starts_with("SPLIT:") {
-    fail :unsupported_effect
-  } else if is_event(line, first) {
-    @read_row(line_number, words)
-  } else if keyword_like(line) is some(keyword) {
-    fail :damaged_keyword(keyword)
-  } else if ends_like_an_event(words) and not is_commented_out(line) {
-    fail :hidden_event
-  } else if @rows.is_empty() or is_table_line(line) {
-    @comments.push(copy line)
-  } else {
-    @rows[@rows.size - 1].comments.push(copy line)
+  match line_kinds.kind_of(line, words) {
+    :blank => {}
+    :title(title) => @read_title(title.trim())
+    :frame_mode(mode) => @read_frame_mode(mode)
+    :channels => @read_audio_channels(words[1..])
+    :speed => @read_speed_line(words)
+    :event => @read_row(line_number, words)
+    :comment if not @rows.is_empty() => @rows[@rows.size - 1].comments.push(copy line)
+    :comment | :table_line => @comments.push(copy line)
+    :split_edit => fail :unsupported_effect
+    :damaged_keyword(keyword) => fail :damaged_keyword(keyword)
+    :hidden_event => fail :hidden_event
   }
 }
 
-// A comment needs no asterisk. But a line without one that has an event's four timecodes is a
-// damaged event, and taking that for a comment would lose its frames.
-fn is_event(line: [u8], first_word: [u8]) -> Bool {
-  if first_word.starts_with("*") { return false }
-  first_word.all(byte => byte.is_digit()) or timecode.count_in(line) >= 4
+fn Reader.read_title(edit self, title: [u8]) fails Reason {
+  if @title is not none { fail :second_title }
+  if line_kinds.ends_like_an_event(title.words().list()) { fail :hidden_event }
+  @title = copy title
 }
-
-// Returns the keyword that a line seems to begin with. AUD also begins words such as AUDIO, but an
-// AUD line has no other letters.
-fn keyword_like(line: [u8]) -> Keyword? {
-  claim (result is not none) == format.begins_like_a_keyword(line)
-
-  if line.starts_with_no_case_ascii("FCM") { return :frame_mode }
-  if line.starts_with_no_case_ascii("M2") { return :speed }
-  if line.starts_with_no_case_ascii("SPLIT:") { return :split }
-  if line.starts_with_no_case_ascii("AUD") and not line[3..].any(byte => byte.is_letter()) {
-    return :channels
-  }
-
-  none
-}
-
-// Where a line end is lost, the event after it becomes the end of a title or a comment.
-fn ends_like_an_event(words: [[u8]]) -> Bool {
-  claim result == format.end_in_timecodes(words)
-
-  words.size >= 4 and words[words.size - 4..].all(word => Timecode.from_text(word) is not none)
-}
-
-fn is_commented_out(line: [u8]) -> Bool {
-  claim result == format.is_commented_out(line)
-
-  first = line.trim_start_chars("*").words().first() else return false
-  first.all(byte => byte.is_digit())
-}
-
-// The table of full source names usually closes a list, but it's about every event.
-fn is_table_line(line: [u8]) -> Bool { line.starts_with(">>> SOURCE") }
 
 fn Reader.read_frame_mode(edit self, mode: [u8]) fails Reason {
   claim every listing: Listing {
