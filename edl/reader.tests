@@ -1,3 +1,6 @@
+import ./list { Dissolve, Event, Source }
+import ./problem { Reason }
+
 const one_second = "00:00:00:00 00:00:01:00 01:00:00:00 01:00:01:00"
 
 fn refusal(text: Str, timebase: Timebase = :fps30) -> BadList? {
