@@ -214,17 +214,6 @@ fn mark(edit ends: [Frame], within: Span, event: Event, cycle: Int) {
   }
 }
 
-spec fn is_outside(spans: [Span], frame: Int) -> Bool {
-  every span in spans { not span.start < frame < span.end }
-}
-
-spec fn are_apart(spans: [Span]) -> Bool {
-  every later in 0..spans.size {
-    spans[later].start <= spans[later].end
-      and every earlier in 0..later { spans[earlier].end <= spans[later].start }
-  }
-}
-
 // One span's end may be inside another, from another track, and then they count as one.
 fn joined(spans: [Span]) -> List<Span> {
   proved require spans.is_sorted_by(span => span.start)
@@ -270,19 +259,4 @@ fn place_back(barred: [Span], wanted: Frame) -> Frame {
 
   run = barred.get(barred.partition_point(span => span.end <= wanted)) else return wanted
   min(wanted, run.start)
-}
-
-pub proof fn stays_between(events: [Event], wanted: Int, chosen: Int, low: Int, high: Int) {
-  require is_nearest_clear(events, wanted, chosen)
-  require is_clear(events, low), is_clear(events, high), low <= wanted <= high
-  claim low <= chosen <= high
-
-  // Each end is clear, so `chosen` is at least as near as it is.
-  prove (chosen - wanted).abs() <= wanted - low
-  prove (chosen - wanted).abs() <= high - wanted
-}
-
-pub proof fn keeps_order(events: [Event], a: Int, chosen_a: Int, b: Int, chosen_b: Int) {
-  require a <= b, is_nearest_clear(events, a, chosen_a), is_nearest_clear(events, b, chosen_b)
-  claim chosen_a <= chosen_b
 }

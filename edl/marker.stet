@@ -1,5 +1,7 @@
 // Says where a list's markers stand, for the claims about reels. None of it is built.
 
+part proofs/marker
+
 import ./assignment { after_label, cut_comment, cut_comments, is_source_file, name_after }
 import ./list { Event }
 import ./timecode { Timebase }
@@ -30,25 +32,4 @@ pub spec fn frame_named(comment: [u8], timebase: Timebase) -> Int? {
 
   rest = try after_label("LOC:", comment)
   timecode.frame_named(try rest.word_list().first(), timebase)
-}
-
-pub proof fn markers_name_nothing(comment: [u8], timebase: Timebase) {
-  claim if frame_named(comment, timebase) is not none {
-    name_after("FROM ", comment) is none
-      and name_after("TO ", comment) is none
-      and not is_source_file(comment)
-  }
-}
-
-pub proof fn cuts_keep_markers(comments: [[u8]], timebase: Timebase) {
-  claim every marker: Marker {
-    if frame_named(marker.comment, timebase) is not none {
-      copies_of(marker, cut_comments(comments)) == copies_of(marker, comments)
-    }
-  }
-
-  if comments.last() is some(last) {
-    cuts_keep_markers(comments[..comments.size - 1], timebase)
-    assignment.copy_keeps_name(last, "TO ", "FROM ")
-  }
 }

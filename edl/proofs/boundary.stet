@@ -1,7 +1,19 @@
 // Shows that the marks of each event's first cycle, carried on, bar just the frames that it splits,
-// and that no stretch without a cut is longer than the longest barred span.
+// that no stretch without a cut is longer than the longest barred span, and that boundaries keep
+// their order as they move.
 
 part of boundary
+
+spec fn is_outside(spans: [Span], frame: Int) -> Bool {
+  every span in spans { not span.start < frame < span.end }
+}
+
+spec fn are_apart(spans: [Span]) -> Bool {
+  every later in 0..spans.size {
+    spans[later].start <= spans[later].end
+      and every earlier in 0..later { spans[earlier].end <= spans[later].start }
+  }
+}
 
 spec fn is_split(events: [Event], frame: Int) -> Bool {
   events.any(event => splits_frame(event, frame))
@@ -76,4 +88,19 @@ proof fn runs_hold_stretches(events: [Event], barred: [Span], length: Int) {
   prove every start: Frame { not has_no_cut(events, start, start + length + 1) } by {
     cases is_clear(events, start + 1)
   }
+}
+
+pub proof fn stays_between(events: [Event], wanted: Int, chosen: Int, low: Int, high: Int) {
+  require is_nearest_clear(events, wanted, chosen)
+  require is_clear(events, low), is_clear(events, high), low <= wanted <= high
+  claim low <= chosen <= high
+
+  // Each end is clear, so `chosen` is at least as near as it is.
+  prove (chosen - wanted).abs() <= wanted - low
+  prove (chosen - wanted).abs() <= high - wanted
+}
+
+pub proof fn keeps_order(events: [Event], a: Int, chosen_a: Int, b: Int, chosen_b: Int) {
+  require a <= b, is_nearest_clear(events, a, chosen_a), is_nearest_clear(events, b, chosen_b)
+  claim chosen_a <= chosen_b
 }
