@@ -1,8 +1,7 @@
 // Says what a list means, frame by frame, for the claims about it. None of it is built.
 
-part proofs/assignment
-
 import ./list { Event, Source }
+import ./naming { from_clip, incoming_files, source_files, to_clip }
 import ./speeds
 import ./tracks { Track }
 
@@ -58,72 +57,7 @@ pub spec fn playing_clip(event: Event) -> [[u8]] {
   if event.dissolve is none { from_clip(event.comments) } else { to_clip(event.comments) }
 }
 
-pub spec fn from_clip(comments: [[u8]]) -> [[u8]] {
-  comments.filter_map(comment => name_after("FROM ", comment))
-}
-
-pub spec fn to_clip(comments: [[u8]]) -> [[u8]] {
-  comments.filter_map(comment => name_after("TO ", comment))
-}
-
 // A cut has one source, so every file that its comments give is taken for that one's.
 pub spec fn playing_files(event: Event) -> [[u8]] {
   if event.dissolve is none { source_files(event.comments) } else { incoming_files(event.comments) }
-}
-
-pub spec fn source_files(comments: [[u8]]) -> [[u8]] { comments.filter(is_source_file) }
-
-pub spec fn is_source_file(comment: [u8]) -> Bool {
-  after_label("SOURCE FILE:", comment) is not none
-}
-
-// A dissolve's files, apart from those whose nearest name above is the outgoing clip's.
-pub spec fn incoming_files(comments: [[u8]]) -> [[u8]] {
-  last = comments.last() else return []
-  above = comments[..comments.size - 1]
-  incoming_files(above)
-    + if is_source_file(last) and not last_name_is_from(above) { [last] } else { [] }
-}
-
-pub spec fn last_name_is_from(comments: [[u8]]) -> Bool {
-  last = comments.last() else return false
-  name_after("FROM ", last) is not none
-    or (name_after("TO ", last) is none and last_name_is_from(comments[..comments.size - 1]))
-}
-
-// A label stands at the start of a comment, after its asterisk and any blanks.
-pub spec fn after_label(label: [u8], comment: [u8]) -> [u8]? {
-  body = comment.strip_prefix("*") else comment
-  body.trim_start_chars(ascii_set(" \t\n\r\u{c}")).strip_prefix(label)
-}
-
-// Returns the rest of a comment whose label begins with `direction`.
-pub spec fn name_after(direction: [u8], comment: [u8]) -> [u8]? {
-  name = try after_label(direction, comment)
-  is_label =
-    name.starts_with("CLIP NAME:") or name.starts_with("CLIP:") or name.starts_with("FILE:")
-  if is_label { name } else { none }
-}
-
-// A dissolve's comments, as they read under a cut to its incoming clip.
-pub spec fn cut_comments(comments: [[u8]]) -> [[u8]] {
-  last = comments.last() else return []
-  above = comments[..comments.size - 1]
-  is_outgoing =
-    name_after("FROM ", last) is not none or (is_source_file(last) and last_name_is_from(above))
-  cut_comments(above) + if is_outgoing { [] } else { [cut_comment(last)] }
-}
-
-pub spec fn cut_comment(comment: [u8]) -> [u8] {
-  copied_comment(comment, "TO ", "FROM ") else comment
-}
-
-// The comments whose label begins with `direction`, as they read with `new_direction` in its place.
-pub spec fn copied_comments(comments: [[u8]], direction: [u8], new_direction: [u8]) -> [[u8]] {
-  comments.filter_map(comment => copied_comment(comment, direction, new_direction))
-}
-
-pub spec fn copied_comment(comment: [u8], direction: [u8], new_direction: [u8]) -> [u8]? {
-  name = try name_after(direction, comment)
-  comment[..comment.size - name.size - direction.size] + new_direction + name
 }

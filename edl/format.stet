@@ -2,8 +2,9 @@
 
 part proofs/format
 
-import ./assignment { copied_comments, cut_comments, from_clip, playing_clip, to_clip }
+import ./assignment { playing_clip }
 import ./list { EditList, Event, Source }
+import ./naming { copied_comments, cut_comments, from_clip, to_clip }
 import ./speeds
 import ./timecode { Timebase, Timecode, code_in, frame_named, timecodes_in }
 import ./tracks { Track, are_letters, channel_names, is_channel, letters_name }
@@ -474,7 +475,7 @@ pub spec fn clip_faded(entries: [Entry], at: Int) -> [[u8]] {
 pub spec fn files_played(entries: [Entry], at: Int) -> [[u8]] {
   comments = shared_comments(entries, at)
   is_cut = entries.get(at)?.dissolve_frames is none
-  if is_cut { assignment.source_files(comments) } else { assignment.incoming_files(comments) }
+  if is_cut { naming.source_files(comments) } else { naming.incoming_files(comments) }
 }
 
 pub spec fn names_clips(entries: [Entry], at: Int, event: Event) -> Bool {

@@ -3,10 +3,8 @@
 // Under a cut, FROM names the clip that plays. Under a dissolve it names the one that fades out,
 // and TO the one that plays on. SOURCE FILE goes by the nearest of those names above it.
 
-import ./assignment {
-  copied_comment, copied_comments, cut_comments, from_clip, name_after, to_clip,
-}
 import ./marker
+import ./naming { copied_comment, copied_comments, cut_comments, from_clip, name_after, to_clip }
 import ./timecode { Frame, Timebase }
 
 pub table Label | prefix: Str {
@@ -36,14 +34,14 @@ pub fn copy_names(comments: [List<u8>], label: Label, new_label: Label) -> List<
 // Returns a dissolve's comments as they should read under a cut to its incoming clip.
 pub fn for_cut(comments: [List<u8>]) -> List<List<u8>> {
   claim from_clip(result) == to_clip(comments)
-  claim assignment.source_files(result) == assignment.incoming_files(comments)
+  claim naming.source_files(result) == naming.incoming_files(comments)
   claim result == cut_comments(comments)
 
-  proof assignment.cuts_keep_names(comments)
+  proof naming.cuts_keep_names(comments)
   var kept = List<List<u8>>(), is_under_from = false
   for at, comment in comments {
     invariant kept == cut_comments(comments[..at])
-    invariant is_under_from == assignment.last_name_is_from(comments[..at])
+    invariant is_under_from == naming.last_name_is_from(comments[..at])
 
     if name_in(comment, :from) is not none {
       is_under_from = true
@@ -83,7 +81,7 @@ fn name_in(comment: [u8], label: Label) -> [u8]? {
 }
 
 fn after_label(label: [u8], comment: [u8]) -> [u8]? {
-  claim result == assignment.after_label(label, comment)
+  claim result == naming.after_label(label, comment)
 
   (comment.strip_prefix("*") else comment).trim_start().strip_prefix(label)
 }

@@ -2,8 +2,8 @@
 
 part proofs/marker
 
-import ./assignment { after_label, cut_comment, cut_comments, is_source_file, name_after }
 import ./list { Event }
+import ./naming { after_label, cut_comment, cut_comments, is_source_file, name_after }
 import ./timecode { Timebase }
 
 // A LOC comment, and the frame of its event that it goes with.

@@ -8,6 +8,7 @@ import ./contents { Content, times_held, times_in, times_within }
 import ./labels
 import ./list { EditList, Event }
 import ./marker { Marker, copies_of, frame_in }
+import ./naming
 import ./speeds
 import ./timecode { Frame, Timebase }
 import ./writable
@@ -266,7 +267,7 @@ fn trim(event: Event, timebase: Timebase, reel_start: Frame, reel_end: Frame) ->
 
 // Returns an event's comments without the markers that go with its other parts.
 fn comments_within(event: Event, timebase: Timebase, start: Frame, end: Frame) -> List<List<u8>> {
-  claim assignment.name_the_same(result, event.comments)
+  claim naming.name_the_same(result, event.comments)
   claim if writable.are_event_comments(event.comments) { writable.are_event_comments(result) }
   claim every marker: Marker {
     if frame_in(event, timebase, marker.comment) is some(frame) {
@@ -277,7 +278,7 @@ fn comments_within(event: Event, timebase: Timebase, start: Frame, end: Frame) -
 
   var kept = List<List<u8>>()
   for at, comment in event.comments {
-    invariant assignment.name_the_same(kept, event.comments[..at])
+    invariant naming.name_the_same(kept, event.comments[..at])
     invariant if writable.are_event_comments(event.comments) { writable.are_event_comments(kept) }
     invariant every marker: Marker {
       if frame_in(event, timebase, marker.comment) is some(frame) {

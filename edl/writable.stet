@@ -2,9 +2,9 @@
 
 part proofs/writable
 
-import ./assignment { copied_comment, copied_comments, cut_comments, is_direction }
 import ./format { Entry, Listing, after_mark, content_of, kind_of }
 import ./list { Event, Source }
+import ./naming { copied_comment, copied_comments, cut_comments, is_direction }
 import ./timecode { Timebase }
 import ./tracks
 import ./words { has_no_break, is_line, is_word }

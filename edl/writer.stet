@@ -6,6 +6,7 @@ import ./assignment
 import ./format { Entry, Listing }
 import ./labels
 import ./list { EditList, Event, Source }
+import ./naming
 import ./speeds
 import ./timecode { Frame, Timebase }
 import ./tracks { Channel, Track }

@@ -102,7 +102,7 @@ proof fn comments_name_clips(entries: [Entry], at: Int, event: Event) {
   claim names_clips(entries, at, event)
 
   shares_names(entries, at)
-  assignment.cuts_keep_names(shared_comments(entries, at))
+  naming.cuts_keep_names(shared_comments(entries, at))
 }
 
 proof fn shares_names(entries: [Entry], at: Int) {
@@ -115,17 +115,10 @@ proof fn shares_names(entries: [Entry], at: Int) {
     from_clip(comments) == clip_faded(entries, at)
   }
 
-  assignment.copies_keep_names(
-    own_comments(entries, at - 1),
-    playing_label(entries, at - 1),
-    "FROM ",
-  )
-  assignment.copies_keep_names(own_comments(entries, at + 1), "FROM ", playing_label(entries, at))
-  assignment.names_add_up(copied_down(entries, at), own_comments(entries, at))
-  assignment.names_add_up(
-    copied_down(entries, at) + own_comments(entries, at),
-    copied_up(entries, at),
-  )
+  naming.copies_keep_names(own_comments(entries, at - 1), playing_label(entries, at - 1), "FROM ")
+  naming.copies_keep_names(own_comments(entries, at + 1), "FROM ", playing_label(entries, at))
+  naming.names_add_up(copied_down(entries, at), own_comments(entries, at))
+  naming.names_add_up(copied_down(entries, at) + own_comments(entries, at), copied_up(entries, at))
 }
 
 pub proof fn no_table_line_is_lost(text: [u8], given: Timebase, list: EditList) {

@@ -19,6 +19,6 @@ pub proof fn cuts_keep_markers(comments: [[u8]], timebase: Timebase) {
 
   if comments.last() is some(last) {
     cuts_keep_markers(comments[..comments.size - 1], timebase)
-    assignment.copy_keeps_name(last, "TO ", "FROM ")
+    naming.copy_keeps_name(last, "TO ", "FROM ")
   }
 }

@@ -131,7 +131,7 @@ proof fn copy_is_a_comment(comment: [u8], direction: [u8], new_direction: [u8]) 
   }
 
   if copied_comment(comment, direction, new_direction) is some(line)
-      and assignment.name_after(direction, comment) is some(name) {
+      and naming.name_after(direction, comment) is some(name) {
     prove is_line(line)
     margin = comment[..comment.size - name.size - direction.size]
     prove comment == margin + direction + name and line == margin + new_direction + name

@@ -288,8 +288,7 @@ spec fn carries_on(previous: Event, event: Event) -> Bool {
     and previous.end == event.start
     and event.dissolve is some(mix)
     and assignment.is_ahead(mix.outgoing, previous.source, previous.end - previous.start)
-    and assignment.playing_clip(previous).is_empty()
-      == assignment.from_clip(event.comments).is_empty()
+    and assignment.playing_clip(previous).is_empty() == naming.from_clip(event.comments).is_empty()
 }
 
 spec fn has_tracks(entry: Entry, event: Event) -> Bool {
@@ -411,7 +410,7 @@ proof fn stand_for_one_more(
 spec fn copies_no_names(entries: [Entry], at: Int) -> Bool {
   if format.shares_clip(entries, at) {
     format.own_clip(entries, at - 1).is_empty()
-      == assignment.from_clip(format.own_comments(entries, at)).is_empty()
+      == naming.from_clip(format.own_comments(entries, at)).is_empty()
   }
 }
 

@@ -1,8 +1,6 @@
 // Lemmas about the names in comments that are copied or joined.
 
-part of assignment
-
-pub spec fn is_direction(text: [u8]) -> Bool { text == "FROM " or text == "TO " }
+part of naming
 
 pub proof fn copy_keeps_name(comment: [u8], direction: [u8], new_direction: [u8]) {
   require is_direction(direction), is_direction(new_direction)
@@ -49,13 +47,4 @@ pub proof fn cuts_keep_names(comments: [[u8]]) {
 pub proof fn names_add_up(a: [[u8]], b: [[u8]]) {
   claim from_clip(a + b) == from_clip(a) + from_clip(b)
   claim to_clip(a + b) == to_clip(a) + to_clip(b)
-}
-
-// Either could stand for the other, even with more comments after it.
-pub spec fn name_the_same(a: [[u8]], b: [[u8]]) -> Bool {
-  from_clip(a) == from_clip(b)
-    and to_clip(a) == to_clip(b)
-    and source_files(a) == source_files(b)
-    and incoming_files(a) == incoming_files(b)
-    and last_name_is_from(a) == last_name_is_from(b)
 }
