@@ -60,19 +60,6 @@ export fn frames_to_timecode(frames: Int, timebase: Timebase) -> Text fails Time
   timecode.format(frames, timebase)
 }
 
-pub proof fn every_frame_comes_back(frames: Int, base: Timebase) {
-  require 0 <= frames < base.frames_per_day()
-  claim timecode_to_frames(frames_to_timecode(frames, base), base) == frames
-}
-
-pub proof fn every_timecode_comes_back(text: [u8], base: Timebase) {
-  claim if timecode_to_frames(text, base) returns frames {
-    timecode.have_same_digits(frames_to_timecode(frames, base), text)
-  }
-
-  timecode.digits_come_back(text, base)
-}
-
 // Reads a list. A list never states its frame rate, so `timebase` gives that. It also says whether
 // the timecodes are drop-frame, unless the list has an FCM line or semicolons.
 export fn parse(text: [u8], timebase: Timebase) -> EditList fails BadList {

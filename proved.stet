@@ -4,6 +4,21 @@ import ./dubbing { EditList, Reel, Timebase }
 import ./edl/contents { Content, times_within }
 import ./edl/format
 import ./edl/reels as cutting
+import ./edl/timecode
+
+// **Timecodes become frame counts and come back exactly,** in either direction.
+pub proof fn every_frame_comes_back(frames: Int, timebase: Timebase) {
+  require 0 <= frames < timebase.frames_per_day()
+  claim dubbing.timecode_to_frames(dubbing.frames_to_timecode(frames, timebase), timebase) == frames
+}
+
+pub proof fn every_timecode_comes_back(text: [u8], timebase: Timebase) {
+  claim if dubbing.timecode_to_frames(text, timebase) returns frames {
+    timecode.have_same_digits(dubbing.frames_to_timecode(frames, timebase), text)
+  }
+
+  timecode.digits_come_back(text, timebase)
+}
 
 // **What's written reads back the same,** whichever mode the caller expects.
 pub fn every_list_comes_back(edits: EditList, given: Timebase) -> Bool {
