@@ -4,12 +4,17 @@ import ./format { Entry }
 import ./labels { Label }
 import ./list { Dissolve, Event }
 import ./problem { BadList, Reason }
-import ./rows { Row, are_read_from, leads_into }
+import ./rows { Row, are_read_from, dissolves_from }
 import ./timecode { Timebase }
 import ./tracks
 
-// Most dissolves follow a cut with no frames, which is only there to name the outgoing source.
-fn is_only_a_lead(row: Row) -> Bool { row.transition == :cut and row.start == row.end }
+// Most dissolves follow a lead, which is a cut of no frames that only names the outgoing source.
+fn is_lead(rows: [Row], at: Int) -> Bool {
+  0 <= at < rows.size - 1
+    and rows[at].transition == :cut
+    and rows[at].start == rows[at].end
+    and rows[at + 1].transition is :dissolve(_)
+}
 
 pub fn to_events(rows: [Row], timebase: Timebase, entries: ProofOnly<List<Entry>>) -> List<Event>
     fails BadList {
@@ -36,8 +41,8 @@ pub fn to_events(rows: [Row], timebase: Timebase, entries: ProofOnly<List<Entry>
     invariant every done in 0..at { format.is_sound(entries, done) }
     invariant format.give_events(entries, format.event_positions(entries, at), events)
 
-    // Anywhere else, such a cut is refused, since it means that a dissolve's line has been lost.
-    if is_only_a_lead(row) and rows.get(at + 1)?.transition is some(:dissolve(_)) { continue }
+    // Any other cut of no frames is refused, since it means that a dissolve's line has been lost.
+    if is_lead(rows, at) { continue }
     events.push(to_event(row, rows.get(at - 1), event_comments(rows, at, entries)) catch reason {
       fail BadList { line: row.line, reason }
     })
@@ -73,8 +78,7 @@ fn event_comments(rows: [Row], at: Size, entries: ProofOnly<List<Entry>>) -> Lis
 fn own_comments(rows: [Row], at: Size) -> List<List<u8>> {
   proved require at < rows.size
 
-  has_lead = at > 0 and is_only_a_lead(rows[at - 1]) and rows[at].transition is :dissolve(_)
-  if has_lead { rows[at - 1].comments + rows[at].comments } else { rows[at].comments }
+  if is_lead(rows, at - 1) { rows[at - 1].comments + rows[at].comments } else { rows[at].comments }
 }
 
 // Whether the line fades out the clip that the line above plays. A cut of no frames plays none, and
@@ -88,8 +92,8 @@ fn shares_clip(rows: [Row], at: Int) -> Bool {
 fn playing_label(row: Row) -> Label { labels.for_playing(row.transition is :cut) }
 
 spec fn is_above(row: read Row?, entry: Entry?) -> Bool {
-  if row is some(lead) {
-    entry is some(before) and lead.is_read_from(before)
+  if row is some(above) {
+    entry is some(before) and above.is_read_from(before)
   } else {
     entry is none
   }
@@ -120,11 +124,11 @@ fn to_event(row: Row, previous: read Row?, take comments: List<List<u8>>) -> Eve
 
   :dissolve(frames) = row.transition else return event
 
-  lead = previous else fail :dissolve_from_nothing
-  if not leads_into(lead, row) { fail :dissolve_from_nothing }
+  before = previous else fail :dissolve_from_nothing
+  if not dissolves_from(row, before) { fail :dissolve_from_nothing }
   if frames > event.length() { fail :dissolve_too_long }
   if frames > 0 {
-    event.dissolve = Dissolve { outgoing: lead.source.after(lead.end - lead.start), frames }
+    event.dissolve = Dissolve { outgoing: before.source.after(before.end - before.start), frames }
   }
 
   event

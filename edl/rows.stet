@@ -167,7 +167,7 @@ fn Row.add_channels(edit self, channels: [[u8]]) {
 }
 
 fn is_one_event(first: Row, second: Row) -> Bool {
-  first.number == second.number and leads_into(first, second)
+  first.number == second.number and dissolves_from(second, first)
 }
 
 fn Reader.read_speed_line(edit self, words: [[u8]]) fails Reason {
@@ -280,16 +280,16 @@ fn read_timecode(text: [u8], timebase: Timebase) -> Frame fails Reason {
 }
 
 // A dissolve takes its outgoing source from the line before it.
-pub fn leads_into(lead: Row, row: Row) -> Bool {
+pub fn dissolves_from(row: Row, above: Row) -> Bool {
   claim every before: Entry {
     every entry: Entry {
-      if lead.is_read_from(before) and row.is_read_from(entry) {
+      if above.is_read_from(before) and row.is_read_from(entry) {
         result == entry.dissolves_from(before)
       }
     }
   }
 
   row.transition is :dissolve(_)
-    and lead.end == row.start
-    and tracks.are_same(lead.tracks, row.tracks)
+    and above.end == row.start
+    and tracks.are_same(above.tracks, row.tracks)
 }

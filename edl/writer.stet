@@ -44,18 +44,18 @@ pub fn write(list: EditList) -> List<u8> {
     // The lines so far read back as the events so far.
     invariant stand_for(writer.listing().entries, list.events[..at])
 
-    has_lead = list.events.get(at - 1) is some(previous) and is_lead(previous, event)
-    if not has_lead { writer.add_blank_line() }
-    writer.add_event(event, has_lead, proof_only(list.events[..at]))
+    carries_on = list.events.get(at - 1) is some(previous) and can_carry_on(previous, event)
+    if not carries_on { writer.add_blank_line() }
+    writer.add_event(event, carries_on, proof_only(list.events[..at]))
   }
 
   proof finds_the_lines(writer.lines, writer.listing())
   writer.text
 }
 
-// Whether `previous` can be the first line of the event's dissolve. Giving that a line of its own
-// too would make three lines with one number, which other programs don't expect.
-fn is_lead(previous: Event, event: Event) -> Bool {
+// Whether the event's dissolve can carry on from `previous`, and so needs no lead. Giving it one
+// would make three lines with one number, which other programs don't expect.
+fn can_carry_on(previous: Event, event: Event) -> Bool {
   previous.number == event.number
     and previous.tracks == event.tracks
     and previous.end == event.start
@@ -124,44 +124,45 @@ fn Writer.declare(edit self, timebase: Timebase) {
   @declared = timebase
 }
 
-// With `has_lead`, the event before it stands as the first line of its dissolve.
-fn Writer.add_event(edit self, event: Event, has_lead: Bool, written: ProofOnly<List<Event>>) {
+// With `carries_on`, the event before it stands as the first line of its dissolve, in place of a
+// lead, which is a cut of no frames.
+fn Writer.add_event(edit self, event: Event, carries_on: Bool, written: ProofOnly<List<Event>>) {
   require event.end < @record_timebase.frames_per_day()
   proved require @is_readable(), writable.is_event(event, @record_timebase)
   proved require stand_for(@listing().entries, written)
-  proved require if has_lead {
-    written.last() is some(previous) and carries_on(previous, event)
+  proved require if carries_on {
+    written.last() is some(previous) and follows_straight_on(previous, event)
   }
 
   claim @is_readable() and have_same_heading(@listing(), (old self).listing())
   claim stand_for(@listing().entries, written + [event])
 
   spec before = @listing().entries
-  @add_rows(event, has_lead)
-  @add_speeds(event, has_lead, proof_only(before))
+  @add_rows(event, carries_on)
+  @add_speeds(event, carries_on, proof_only(before))
   for at, comment in event.comments {
-    invariant are_added(before, @listing().entries, event, has_lead, event.comments[..at])
-    invariant have_speeds(@listing().entries, event, has_lead)
+    invariant are_added(before, @listing().entries, event, carries_on, event.comments[..at])
+    invariant have_speeds(@listing().entries, event, carries_on)
 
     @add_comment(comment)
   }
 
-  proof stand_for_one_more(before, written, @listing().entries, event, has_lead)
+  proof stand_for_one_more(before, written, @listing().entries, event, carries_on)
 }
 
-fn Writer.add_rows(edit self, event: Event, has_lead: Bool) {
+fn Writer.add_rows(edit self, event: Event, carries_on: Bool) {
   require event.end < @record_timebase.frames_per_day()
   proved require @is_readable(), writable.is_event(event, @record_timebase)
-  proved require if has_lead {
+  proved require if carries_on {
     @listing().entries.last() is some(entry) and has_tracks(entry, event)
   }
 
   claim @is_readable() and have_same_heading(@listing(), (old self).listing())
-  claim are_added((old self).listing().entries, @listing().entries, event, has_lead, [])
+  claim are_added((old self).listing().entries, @listing().entries, event, carries_on, [])
   claim have_no_speeds(@listing().entries, (old self).listing().entries.size)
 
   spelling = tracks.spell(event.tracks)
-  if event.dissolve is some(mix) and not has_lead {
+  if event.dissolve is some(mix) and not carries_on {
     @add_row(event, spelling.letters, mix.outgoing, none, 0)
   }
 
@@ -174,7 +175,7 @@ fn Writer.add_rows(edit self, event: Event, has_lead: Bool) {
   prove event.tracks.has(extra) and not entries[entries.size - 1].is_on(extra)
   prove if entries.size > 1 {
     format.are_one_event(entries[entries.size - 2], entries[entries.size - 1])
-      == (event.dissolve is not none and not has_lead)
+      == (event.dissolve is not none and not carries_on)
   }
 
   @add_channels(spelling.extra_channels)
@@ -201,16 +202,16 @@ fn Writer.add_channels(edit self, channels: [Channel]) {
 }
 
 // An event that stands as a dissolve's first line already has its own M2 line.
-fn Writer.add_speeds(edit self, event: Event, has_lead: Bool, before: ProofOnly<List<Entry>>) {
+fn Writer.add_speeds(edit self, event: Event, carries_on: Bool, before: ProofOnly<List<Entry>>) {
   proved require @is_readable(), writable.is_event(event, @record_timebase)
-  proved require are_added(before, @listing().entries, event, has_lead, [])
+  proved require are_added(before, @listing().entries, event, carries_on, [])
   proved require have_no_speeds(@listing().entries, before.size)
   claim @is_readable() and have_same_heading(@listing(), (old self).listing())
-  claim are_added(before, @listing().entries, event, has_lead, [])
-  claim have_speeds(@listing().entries, event, has_lead)
+  claim are_added(before, @listing().entries, event, carries_on, [])
+  claim have_speeds(@listing().entries, event, carries_on)
 
   var needs_line = not event.source.is_at_normal_speed()
-  if event.dissolve is some(mix) and not has_lead and not mix.outgoing.is_at_normal_speed() {
+  if event.dissolve is some(mix) and not carries_on and not mix.outgoing.is_at_normal_speed() {
     @add_speed(mix.outgoing)
 
     // If that fits both lines and stood alone, it would be taken for the dissolve's.

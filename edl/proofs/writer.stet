@@ -283,7 +283,7 @@ spec fn stand_for(entries: [Entry], events: [Event]) -> Bool {
     }
 }
 
-spec fn carries_on(previous: Event, event: Event) -> Bool {
+spec fn follows_straight_on(previous: Event, event: Event) -> Bool {
   previous.tracks == event.tracks
     and previous.end == event.start
     and event.dissolve is some(mix)
@@ -326,10 +326,10 @@ spec fn are_added(
   before: [Entry],
   after: [Entry],
   event: Event,
-  has_lead: Bool,
+  carries_on: Bool,
   comments: [[u8]],
 ) -> Bool {
-  needs_lead = event.dissolve is not none and not has_lead
+  needs_lead = event.dissolve is not none and not carries_on
   after.size == before.size + (if needs_lead { 2 } else { 1 })
     and after[..before.size] == before
     and is_main_line(after[after.size - 1], event, comments)
@@ -343,10 +343,10 @@ spec fn have_no_speeds(entries: [Entry], from: Int) -> Bool {
 }
 
 // The event's one or two entries, which are the last, play at its speeds.
-spec fn have_speeds(entries: [Entry], event: Event, has_lead: Bool) -> Bool {
+spec fn have_speeds(entries: [Entry], event: Event, carries_on: Bool) -> Bool {
   entries.last() is some(entry)
     and entry.playing_speed() == event.source.speed
-    and if event.dissolve is some(mix) and not has_lead {
+    and if event.dissolve is some(mix) and not carries_on {
       entries.size > 1 and entries[entries.size - 2].playing_speed() == mix.outgoing.speed
     }
 }
@@ -365,13 +365,13 @@ proof fn stand_for_one_more(
   written: [Event],
   after: [Entry],
   event: Event,
-  has_lead: Bool,
+  carries_on: Bool,
 ) {
-  require stand_for(before, written), are_added(before, after, event, has_lead, event.comments)
-  require have_speeds(after, event, has_lead)
+  require stand_for(before, written), are_added(before, after, event, carries_on, event.comments)
+  require have_speeds(after, event, carries_on)
   require not event.tracks.is_empty(), tracks.is_in_order(event.tracks)
-  require if has_lead {
-    written.last() is some(previous) and carries_on(previous, event)
+  require if carries_on {
+    written.last() is some(previous) and follows_straight_on(previous, event)
   }
 
   claim stand_for(after, written + [event])
@@ -379,7 +379,7 @@ proof fn stand_for_one_more(
   last = after.size - 1
   above = format.entry_above(after, last)
   needs_no_excuse(after[last], event.source)
-  if event.dissolve is some(mix) and not has_lead {
+  if event.dissolve is some(mix) and not carries_on {
     needs_no_excuse(after[last - 1], mix.outgoing)
     speeds.starts_in_place(mix.outgoing.frame, mix.outgoing.timebase, mix.outgoing.speed)
   }
@@ -398,10 +398,10 @@ proof fn stand_for_one_more(
 
   // The new lines and the old ones give each other no names.
   prove format.own_comments(after, last) == event.comments
-  prove format.shares_clip(after, last) == has_lead
+  prove format.shares_clip(after, last) == carries_on
   needs_no_copies(after, last)
   prove format.event_comments(after, last) == event.comments
-  prove if format.shares_clip(after, before.size) { has_lead }
+  prove if format.shares_clip(after, before.size) { carries_on }
   prove every at in 0..before.size {
     format.event_comments(after, at) == format.event_comments(before, at)
   }
