@@ -72,9 +72,9 @@ export fn parse(text: [u8], timebase: Timebase) -> EditList fails BadList {
     format.no_line_is_lost(text, timebase, result)
   }
 
-  // **No clip loses its name, or gets another's.** `split` keeps the names of every frame.
-  claim if succeeds { format.names_every_clip(text, timebase, result) } by {
-    format.no_name_is_lost(text, timebase, result)
+  // **No clip loses its name or its source file, or gets another's.** `split` keeps those too.
+  claim if succeeds { format.has_every_name_and_file(text, timebase, result) } by {
+    format.no_name_or_file_is_lost(text, timebase, result)
   }
 
   // **The source table belongs to the whole list.** `split` gives each reel the list's comments.
@@ -113,7 +113,7 @@ spec fn are_reels_of(cut: [Reel], edits: EditList) -> Bool {
       timebase(reel.edits) == edits.timebase and comments(reel.edits) == edits.comments
     })
     // **No dissolve is cut in two,** and nor is a source frame.
-    and (every reel in cut { reels.cuts_no_dissolve(reel, events(edits)) })
+    and (every reel in cut { reels.has_clear_ends(reel, events(edits)) })
     // **Each reel has just the frames and markers of its own stretch of the episode.**
     and (every reel in cut { reels.is_share(reel, edits) })
     // **No frame or marker is lost, repeated or made up.**

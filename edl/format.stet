@@ -478,7 +478,7 @@ pub spec fn files_played(entries: [Entry], at: Int) -> [[u8]] {
   if is_cut { naming.source_files(comments) } else { naming.incoming_files(comments) }
 }
 
-pub spec fn names_clips(entries: [Entry], at: Int, event: Event) -> Bool {
+pub spec fn has_names_and_files(entries: [Entry], at: Int, event: Event) -> Bool {
   playing_clip(event) == clip_played(entries, at)
     and assignment.playing_files(event) == files_played(entries, at)
     and if event.dissolve is not none { from_clip(event.comments) == clip_faded(entries, at) }
@@ -486,9 +486,9 @@ pub spec fn names_clips(entries: [Entry], at: Int, event: Event) -> Bool {
 
 // Each event has just the names and files that the text gives the clips that it plays and fades
 // out.
-pub spec fn names_every_clip(text: [u8], given: Timebase, list: EditList) -> Bool {
+pub spec fn has_every_name_and_file(text: [u8], given: Timebase, list: EditList) -> Bool {
   entries = listing_of(lines_of(text), given)?.entries else return false
   positions = event_positions(entries, entries.size)
   list.events.size == positions.size
-    and every index, at in positions { names_clips(entries, at, list.events[index]) }
+    and every index, at in positions { has_names_and_files(entries, at, list.events[index]) }
 }

@@ -37,7 +37,7 @@ pub fn for_cut(comments: [List<u8>]) -> List<List<u8>> {
   claim naming.source_files(result) == naming.incoming_files(comments)
   claim result == cut_comments(comments)
 
-  proof naming.cuts_keep_names(comments)
+  proof naming.cuts_keep_names_and_files(comments)
   var kept = List<List<u8>>(), is_under_from = false
   for at, comment in comments {
     invariant kept == cut_comments(comments[..at])

@@ -72,7 +72,7 @@ pub spec fn copied_comment(comment: [u8], direction: [u8], new_direction: [u8]) 
 }
 
 // Either could stand for the other, even with more comments after it.
-pub spec fn name_the_same(a: [[u8]], b: [[u8]]) -> Bool {
+pub spec fn have_same_names_and_files(a: [[u8]], b: [[u8]]) -> Bool {
   from_clip(a) == from_clip(b)
     and to_clip(a) == to_clip(b)
     and source_files(a) == source_files(b)

@@ -81,7 +81,8 @@ pub spec fn span_episode(reels: [Reel], events: [Event]) -> Bool {
     and events.any(event => event.end == last.end)
 }
 
-pub spec fn cuts_no_dissolve(reel: Reel, events: [Event]) -> Bool {
+// Neither end is inside a dissolve, or where an event is partway through a source frame.
+pub spec fn has_clear_ends(reel: Reel, events: [Event]) -> Bool {
   reel.start <= reel.end and is_clear(events, reel.start) and is_clear(events, reel.end)
 }
 
@@ -267,7 +268,7 @@ fn trim(event: Event, timebase: Timebase, reel_start: Frame, reel_end: Frame) ->
 
 // Returns an event's comments without the markers that go with its other parts.
 fn comments_within(event: Event, timebase: Timebase, start: Frame, end: Frame) -> List<List<u8>> {
-  claim naming.name_the_same(result, event.comments)
+  claim naming.have_same_names_and_files(result, event.comments)
   claim if writable.are_event_comments(event.comments) { writable.are_event_comments(result) }
   claim every marker: Marker {
     if frame_in(event, timebase, marker.comment) is some(frame) {
@@ -278,7 +279,7 @@ fn comments_within(event: Event, timebase: Timebase, start: Frame, end: Frame) -
 
   var kept = List<List<u8>>()
   for at, comment in event.comments {
-    invariant naming.name_the_same(kept, event.comments[..at])
+    invariant naming.have_same_names_and_files(kept, event.comments[..at])
     invariant if writable.are_event_comments(event.comments) { writable.are_event_comments(kept) }
     invariant every marker: Marker {
       if frame_in(event, timebase, marker.comment) is some(frame) {

@@ -83,26 +83,26 @@ proof fn events_have_every_entry(entries: [Entry], count: Int, events: [Event]) 
   }
 }
 
-pub proof fn no_name_is_lost(text: [u8], given: Timebase, list: EditList) {
+pub proof fn no_name_or_file_is_lost(text: [u8], given: Timebase, list: EditList) {
   require describes(text, given, list)
-  claim names_every_clip(text, given, list)
+  claim has_every_name_and_file(text, given, list)
 
   entries = listing_of(lines_of(text), given)?.entries else []
   positions = event_positions(entries, entries.size)
   prove every index in 0..positions.size {
-    names_clips(entries, positions[index], list.events[index])
+    has_names_and_files(entries, positions[index], list.events[index])
   } by {
-    comments_name_clips(entries, positions[index], list.events[index])
+    comments_give_names_and_files(entries, positions[index], list.events[index])
   }
 }
 
-proof fn comments_name_clips(entries: [Entry], at: Int, event: Event) {
+proof fn comments_give_names_and_files(entries: [Entry], at: Int, event: Event) {
   require 0 <= at < entries.size, entries[at].gives(entry_above(entries, at), event)
   require event.comments == event_comments(entries, at)
-  claim names_clips(entries, at, event)
+  claim has_names_and_files(entries, at, event)
 
   shares_names(entries, at)
-  naming.cuts_keep_names(shared_comments(entries, at))
+  naming.cuts_keep_names_and_files(shared_comments(entries, at))
 }
 
 proof fn shares_names(entries: [Entry], at: Int) {

@@ -32,12 +32,12 @@ pub proof fn copies_keep_names(comments: [[u8]], direction: [u8], new_direction:
   }
 }
 
-pub proof fn cuts_keep_names(comments: [[u8]]) {
+pub proof fn cuts_keep_names_and_files(comments: [[u8]]) {
   claim from_clip(cut_comments(comments)) == to_clip(comments)
   claim source_files(cut_comments(comments)) == incoming_files(comments)
 
   if comments.last() is some(last) {
-    cuts_keep_names(comments[..comments.size - 1])
+    cuts_keep_names_and_files(comments[..comments.size - 1])
     copy_keeps_name(last, "TO ", "FROM ")
     has_one_label(last)
     has_one_label(cut_comment(last))

@@ -41,7 +41,7 @@ pub spec fn is_cut_within(cut: [Reel], events: [Event], longest: Int) -> Bool {
   span_episode(cut, events)
     and (every at in 1..cut.size { cut[at - 1].end == cut[at].start })
     and every reel in cut {
-      cuts_no_dissolve(reel, events) and reel.end - reel.start <= longest
+      has_clear_ends(reel, events) and reel.end - reel.start <= longest
     }
 }
 
