@@ -352,7 +352,7 @@ pub spec fn own_clip(entries: [Entry], at: Int) -> [[u8]] {
   if is_cut { from_clip(own_comments(entries, at)) } else { to_clip(own_comments(entries, at)) }
 }
 
-pub spec fn playing_label(entries: [Entry], at: Int) -> [u8] {
+pub spec fn playing_direction(entries: [Entry], at: Int) -> [u8] {
   if entries.get(at)?.dissolve_frames is none { "FROM " } else { "TO " }
 }
 
@@ -366,12 +366,12 @@ pub spec fn copied_down(entries: [Entry], at: Int) -> [[u8]] {
     return []
   }
 
-  copied_comments(own_comments(entries, at - 1), playing_label(entries, at - 1), "FROM ")
+  copied_comments(own_comments(entries, at - 1), playing_direction(entries, at - 1), "FROM ")
 }
 
 pub spec fn copied_up(entries: [Entry], at: Int) -> [[u8]] {
   if not (shares_clip(entries, at + 1) and own_clip(entries, at).is_empty()) { return [] }
-  copied_comments(own_comments(entries, at + 1), "FROM ", playing_label(entries, at))
+  copied_comments(own_comments(entries, at + 1), "FROM ", playing_direction(entries, at))
 }
 
 // A dissolve of no frames has a cut's comments, once it has shared its names.

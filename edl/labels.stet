@@ -7,28 +7,33 @@ import ./marker
 import ./naming { copied_comment, copied_comments, cut_comments, from_clip, name_after, to_clip }
 import ./timecode { Frame, Timebase }
 
-pub table Label | prefix: Str {
-  from          | "FROM "
-  to            | "TO "
+// How the label of a clip's name begins. LOC: and SOURCE FILE: are labels too, but have none.
+pub table Direction | prefix: Str {
+  from              | "FROM "
+  to                | "TO "
 }
 
-// Returns the label that names a line's own source.
-pub fn for_playing(is_cut: Bool) -> Label {
+// Returns the direction that names a line's own source.
+pub fn playing_direction(is_cut: Bool) -> Direction {
   if is_cut { :from } else { :to }
 }
 
-pub fn has_name(comments: [List<u8>], label: Label) -> Bool {
+pub fn has_name(comments: [List<u8>], direction: Direction) -> Bool {
   claim result
-    == not (if label == :from { from_clip(comments) } else { to_clip(comments) }).is_empty()
+    == not (if direction == :from { from_clip(comments) } else { to_clip(comments) }).is_empty()
 
-  comments.any(comment => name_in(comment, label) is not none)
+  comments.any(comment => name_in(comment, direction) is not none)
 }
 
-// Returns the comments that have `label`, each with `new_label` in its place.
-pub fn copy_names(comments: [List<u8>], label: Label, new_label: Label) -> List<List<u8>> {
-  claim result == copied_comments(comments, label.prefix, new_label.prefix)
+// Returns the comments that have `direction`, each with `new_direction` in its place.
+pub fn copy_names(
+  comments: [List<u8>],
+  direction: Direction,
+  new_direction: Direction,
+) -> List<List<u8>> {
+  claim result == copied_comments(comments, direction.prefix, new_direction.prefix)
 
-  comments.filter_map(comment => relabel(comment, label, new_label))
+  comments.filter_map(comment => with_direction(comment, direction, new_direction))
 }
 
 // Returns a dissolve's comments as they should read under a cut to its incoming clip.
@@ -45,7 +50,7 @@ pub fn for_cut(comments: [List<u8>]) -> List<List<u8>> {
 
     if name_in(comment, :from) is not none {
       is_under_from = true
-    } else if relabel(comment, :to, :from) is some(name) {
+    } else if with_direction(comment, :to, :from) is some(name) {
       is_under_from = false
       kept.push(name)
     } else if not (is_under_from and after_label("SOURCE FILE:", comment) is not none) {
@@ -64,19 +69,19 @@ pub fn marked_frame(comment: [u8], timebase: Timebase) -> Frame? {
   timecode.parse(try rest.words().first(), timebase) catch _ { return none }
 }
 
-// Returns none for a comment that doesn't have `label`.
-fn relabel(comment: [u8], label: Label, new_label: Label) -> List<u8>? {
-  claim result == copied_comment(comment, label.prefix, new_label.prefix)
+// Returns none for a comment that doesn't have `direction`.
+fn with_direction(comment: [u8], direction: Direction, new_direction: Direction) -> List<u8>? {
+  claim result == copied_comment(comment, direction.prefix, new_direction.prefix)
 
-  name = try name_in(comment, label)
-  concat([comment[..comment.size - name.size - label.prefix.size], new_label.prefix, name])
+  name = try name_in(comment, direction)
+  concat([comment[..comment.size - name.size - direction.prefix.size], new_direction.prefix, name])
 }
 
-// Returns what follows the FROM or TO of a comment that has `label`.
-fn name_in(comment: [u8], label: Label) -> [u8]? {
-  claim result == name_after(label.prefix, comment)
+// Returns what follows the FROM or TO of a comment that has `direction`.
+fn name_in(comment: [u8], direction: Direction) -> [u8]? {
+  claim result == name_after(direction.prefix, comment)
 
-  name = try after_label(label.prefix, comment)
+  name = try after_label(direction.prefix, comment)
   if is_clip_name(name) { name } else { none }
 }
 

@@ -1,7 +1,7 @@
 // Turns a list's rows into its events, and copies the names of the clips that two of them share.
 
 import ./format { Entry }
-import ./labels { Label }
+import ./labels { Direction }
 import ./list { Dissolve, Event }
 import ./problem { BadList, Reason }
 import ./rows { Row, are_read_from, dissolves_from }
@@ -57,15 +57,15 @@ fn event_comments(rows: [Row], at: Size, entries: ProofOnly<List<Entry>>) -> Lis
   claim result == format.event_comments(entries, at)
 
   own = own_comments(rows, at)
-  label = playing_label(rows[at])
+  direction = playing_direction(rows[at])
   from_above = if shares_clip(rows, at) and not labels.has_name(own, :from) {
-    labels.copy_names(own_comments(rows, at - 1), playing_label(rows[at - 1]), :from)
+    labels.copy_names(own_comments(rows, at - 1), playing_direction(rows[at - 1]), :from)
   } else {
     []
   }
 
-  from_below = if shares_clip(rows, at + 1) and not labels.has_name(own, label) {
-    labels.copy_names(rows[at + 1].comments, :from, label)
+  from_below = if shares_clip(rows, at + 1) and not labels.has_name(own, direction) {
+    labels.copy_names(rows[at + 1].comments, :from, direction)
   } else {
     []
   }
@@ -89,7 +89,7 @@ fn shares_clip(rows: [Row], at: Int) -> Bool {
     and rows[at - 1].start < rows[at - 1].end
 }
 
-fn playing_label(row: Row) -> Label { labels.for_playing(row.transition is :cut) }
+fn playing_direction(row: Row) -> Direction { labels.playing_direction(row.transition is :cut) }
 
 spec fn is_above(row: read Row?, entry: Entry?) -> Bool {
   if row is some(above) {

@@ -65,7 +65,7 @@ fn can_carry_on(previous: Event, event: Event) -> Bool {
 
 // If just one of the two names the clip that they'd share, a reader gives its names to the other.
 fn would_copy_names(previous: Event, event: Event) -> Bool {
-  labels.has_name(previous.comments, labels.for_playing(previous.dissolve is none))
+  labels.has_name(previous.comments, labels.playing_direction(previous.dissolve is none))
     != labels.has_name(event.comments, :from)
 }
 

@@ -115,8 +115,12 @@ proof fn shares_names(entries: [Entry], at: Int) {
     from_clip(comments) == clip_faded(entries, at)
   }
 
-  naming.copies_keep_names(own_comments(entries, at - 1), playing_label(entries, at - 1), "FROM ")
-  naming.copies_keep_names(own_comments(entries, at + 1), "FROM ", playing_label(entries, at))
+  naming.copies_keep_names(
+    own_comments(entries, at - 1),
+    playing_direction(entries, at - 1),
+    "FROM ",
+  )
+  naming.copies_keep_names(own_comments(entries, at + 1), "FROM ", playing_direction(entries, at))
   naming.names_add_up(copied_down(entries, at), own_comments(entries, at))
   naming.names_add_up(copied_down(entries, at) + own_comments(entries, at), copied_up(entries, at))
 }

@@ -94,13 +94,13 @@ proof fn entries_give_comments(entries: [Entry], at: Int) {
   require every entry in entries { are_event_comments(entry.comments) }
   claim are_event_comments(format.event_comments(entries, at))
 
-  label = format.playing_label(entries, at)
+  direction = format.playing_direction(entries, at)
   copies_are_event_comments(
     format.own_comments(entries, at - 1),
-    format.playing_label(entries, at - 1),
+    format.playing_direction(entries, at - 1),
     "FROM ",
   )
-  copies_are_event_comments(format.own_comments(entries, at + 1), "FROM ", label)
+  copies_are_event_comments(format.own_comments(entries, at + 1), "FROM ", direction)
   cuts_keep_comments(format.shared_comments(entries, at))
 }
 
