@@ -1,7 +1,7 @@
 // Says what a list means, frame by frame, for the claims about it. None of it is built.
 
 import ./list { Event, Source }
-import ./naming { from_clip, incoming_files, source_files, to_clip }
+import ./naming { from_names, incoming_files, source_files, to_names }
 import ./speeds
 import ./tracks { Track }
 
@@ -10,29 +10,29 @@ pub data Assignment {
   track: Track,
   frame: Int,
   source: Source,
-  clip: Clip,
+  names: ClipNames,
   // The SOURCE FILE comments that go with that source.
   files: List<List<u8>>,
   blend: Blend?,
 }
 
 // In a dissolve, the frame that's fading out, and how far the dissolve has gone.
-pub data Blend { outgoing: Source, clip: Clip, step: Int, steps: Int }
+pub data Blend { outgoing: Source, names: ClipNames, step: Int, steps: Int }
 
 // What the comments call a source, such as `CLIP NAME: calle.mov` and `FILE: /calle.mov`.
-pub type Clip = List<List<u8>>
+pub type ClipNames = List<List<u8>>
 
 pub spec fn assigns(event: Event, assignment: Assignment) -> Bool {
   offset = assignment.frame - event.start
   event.tracks.has(assignment.track)
     and event.start <= assignment.frame < event.end
     and is_ahead(assignment.source, event.source, offset)
-    and assignment.clip == playing_clip(event)
+    and assignment.names == playing_names(event)
     and assignment.files == playing_files(event)
     and if event.dissolve is some(mix) and offset < mix.frames {
       assignment.blend is some(blend)
         and is_ahead(blend.outgoing, mix.outgoing, offset)
-        and blend.clip == from_clip(event.comments)
+        and blend.names == from_names(event.comments)
         and blend.step == offset
         and blend.steps == mix.frames
     } else {
@@ -53,8 +53,8 @@ pub spec fn frame_ahead(origin: Source, offset: Int) -> Int {
 }
 
 // Under a cut, FROM names the clip that plays. Under a dissolve, it names the one that fades out.
-pub spec fn playing_clip(event: Event) -> [[u8]] {
-  if event.dissolve is none { from_clip(event.comments) } else { to_clip(event.comments) }
+pub spec fn playing_names(event: Event) -> [[u8]] {
+  if event.dissolve is none { from_names(event.comments) } else { to_names(event.comments) }
 }
 
 // A cut has one source, so every file that its comments give is taken for that one's.

@@ -58,7 +58,7 @@ pub fn find_flaws(list: EditList) -> List<Finding> {
       if used.has(done) and not _rest.has(done) { is_reported(findings, list.events, done) }
     }
 
-    found = check_track(track, clips_on(list.events, track), span.start, span.end)
+    found = check_track(track, fills_on(list.events, track), span.start, span.end)
     prove is_reported(found, list.events, track)
     findings.append(found)
   }
@@ -77,77 +77,78 @@ fn used_tracks(events: [Event]) -> Set<Track> {
   used
 }
 
-type Clip { index: Size, start: Frame, end: Frame } where start < end
+// The frames that an event fills on one track, and its position in the list.
+type Fill { index: Size, start: Frame, end: Frame } where start < end
 
-spec fn times_filled(clips: [Clip], frame: Int) -> Int {
-  clips.count(clip => clip.start <= frame < clip.end)
+spec fn times_filled(fills: [Fill], frame: Int) -> Int {
+  fills.count(fill => fill.start <= frame < fill.end)
 }
 
-fn clips_on(events: [Event], track: Track) -> List<Clip> {
-  claim result.is_sorted_by(clip => clip.start)
-  claim every clip in result {
-    events.any(event => event.start == clip.start and event.end == clip.end)
+fn fills_on(events: [Event], track: Track) -> List<Fill> {
+  claim result.is_sorted_by(fill => fill.start)
+  claim every fill in result {
+    events.any(event => event.start == fill.start and event.end == fill.end)
   }
 
   claim every frame: Int {
     times_filled(result, frame) == events_at(events, track, frame)
   }
 
-  var clips = List<Clip>()
+  var fills = List<Fill>()
   for index, event in events {
     if event.tracks.has(track) {
-      clips.push(Clip { index, start: event.start, end: event.end })
+      fills.push(Fill { index, start: event.start, end: event.end })
     }
   }
 
-  clips.sorted_by(clip => clip.start)
+  fills.sorted_by(fill => fill.start)
 }
 
-// A clip that overlaps several others is reported once, against the one that lasts longest. That
+// An event that overlaps several others is reported once, against the one that lasts longest. That
 // covers all of its shared frames, and keeps the report from growing as the square of the list.
-fn check_track(track: Track, clips: [Clip], start: Frame, end: Frame) -> List<Finding> {
-  proved require clips.is_sorted_by(clip => clip.start)
-  proved require every clip in clips { start <= clip.start and clip.end <= end }
+fn check_track(track: Track, fills: [Fill], start: Frame, end: Frame) -> List<Finding> {
+  proved require fills.is_sorted_by(fill => fill.start)
+  proved require every fill in fills { start <= fill.start and fill.end <= end }
   claim every finding in result { finding.track == track }
   claim every frame: Int {
     gaps_at(result, track, frame)
-      == if start <= frame < end and times_filled(clips, frame) == 0 { 1 } else { 0 }
+      == if start <= frame < end and times_filled(fills, frame) == 0 { 1 } else { 0 }
   }
 
   claim every frame: Int {
-    overlaps_at(result, track, frame) == max(times_filled(clips, frame) - 1, 0)
+    overlaps_at(result, track, frame) == max(times_filled(fills, frame) - 1, 0)
   }
 
   var findings = List<Finding>(), filled_to = start, longest: Size = 0
-  for at, clip in clips {
+  for at, fill in fills {
     invariant if at == 0 { filled_to == start } else { start <= filled_to <= end }
     invariant every frame: Int {
-      if frame >= filled_to or frame < start { times_filled(clips[..at], frame) == 0 }
+      if frame >= filled_to or frame < start { times_filled(fills[..at], frame) == 0 }
     }
 
     invariant every frame: Int {
-      if at > 0 and clips[at - 1].start <= frame < filled_to {
-        times_filled(clips[..at], frame) > 0
+      if at > 0 and fills[at - 1].start <= frame < filled_to {
+        times_filled(fills[..at], frame) > 0
       }
     }
 
     invariant every frame: Int {
       gaps_at(findings, track, frame)
-        == if start <= frame < filled_to and times_filled(clips[..at], frame) == 0 { 1 } else { 0 }
+        == if start <= frame < filled_to and times_filled(fills[..at], frame) == 0 { 1 } else { 0 }
     }
 
     invariant every frame: Int {
-      overlaps_at(findings, track, frame) == max(times_filled(clips[..at], frame) - 1, 0)
+      overlaps_at(findings, track, frame) == max(times_filled(fills[..at], frame) - 1, 0)
     }
 
-    if clip.start > filled_to {
-      findings.push(Finding { flaw: :gap, track, start: filled_to, end: clip.start })
-    } else if clip.start < filled_to {
-      flaw = Flaw.overlap(Clash { earlier: longest, later: clip.index })
-      findings.push(Finding { flaw, track, start: clip.start, end: min(clip.end, filled_to) })
+    if fill.start > filled_to {
+      findings.push(Finding { flaw: :gap, track, start: filled_to, end: fill.start })
+    } else if fill.start < filled_to {
+      flaw = Flaw.overlap(Clash { earlier: longest, later: fill.index })
+      findings.push(Finding { flaw, track, start: fill.start, end: min(fill.end, filled_to) })
     }
 
-    if clip.end > filled_to { (filled_to, longest) = (clip.end, clip.index) }
+    if fill.end > filled_to { (filled_to, longest) = (fill.end, fill.index) }
   }
 
   if filled_to < end {

@@ -2,9 +2,9 @@
 
 part proofs/format
 
-import ./assignment { playing_clip }
+import ./assignment { playing_names }
 import ./list { EditList, Event, Source }
-import ./naming { copied_comments, cut_comments, from_clip, to_clip }
+import ./naming { copied_comments, cut_comments, from_names, to_names }
 import ./speeds
 import ./timecode { Timebase, Timecode, code_in, frame_named, timecodes_in }
 import ./tracks { Track, are_letters, channel_names, is_channel, letters_name }
@@ -347,9 +347,9 @@ pub spec fn shares_clip(entries: [Entry], at: Int) -> Bool {
 }
 
 // What an entry's own comments call the clip that it plays.
-pub spec fn own_clip(entries: [Entry], at: Int) -> [[u8]] {
+pub spec fn own_names(entries: [Entry], at: Int) -> [[u8]] {
   is_cut = entries.get(at)?.dissolve_frames is none
-  if is_cut { from_clip(own_comments(entries, at)) } else { to_clip(own_comments(entries, at)) }
+  if is_cut { from_names(own_comments(entries, at)) } else { to_names(own_comments(entries, at)) }
 }
 
 pub spec fn playing_direction(entries: [Entry], at: Int) -> [u8] {
@@ -362,7 +362,7 @@ pub spec fn shared_comments(entries: [Entry], at: Int) -> [[u8]] {
 }
 
 pub spec fn copied_down(entries: [Entry], at: Int) -> [[u8]] {
-  if not (shares_clip(entries, at) and from_clip(own_comments(entries, at)).is_empty()) {
+  if not (shares_clip(entries, at) and from_names(own_comments(entries, at)).is_empty()) {
     return []
   }
 
@@ -370,7 +370,7 @@ pub spec fn copied_down(entries: [Entry], at: Int) -> [[u8]] {
 }
 
 pub spec fn copied_up(entries: [Entry], at: Int) -> [[u8]] {
-  if not (shares_clip(entries, at + 1) and own_clip(entries, at).is_empty()) { return [] }
+  if not (shares_clip(entries, at + 1) and own_names(entries, at).is_empty()) { return [] }
   copied_comments(own_comments(entries, at + 1), "FROM ", playing_direction(entries, at))
 }
 
@@ -457,18 +457,18 @@ pub spec fn has_source_table(text: [u8], list: EditList) -> Bool {
 }
 
 // A line's own names for a clip stand. Without any, it has those of the line that shares the clip.
-pub spec fn clip_played(entries: [Entry], at: Int) -> [[u8]] {
-  own = own_clip(entries, at)
+pub spec fn names_played(entries: [Entry], at: Int) -> [[u8]] {
+  own = own_names(entries, at)
   if own.is_empty() and shares_clip(entries, at + 1) {
-    from_clip(own_comments(entries, at + 1))
+    from_names(own_comments(entries, at + 1))
   } else {
     own
   }
 }
 
-pub spec fn clip_faded(entries: [Entry], at: Int) -> [[u8]] {
-  own = from_clip(own_comments(entries, at))
-  if own.is_empty() and shares_clip(entries, at) { own_clip(entries, at - 1) } else { own }
+pub spec fn names_faded(entries: [Entry], at: Int) -> [[u8]] {
+  own = from_names(own_comments(entries, at))
+  if own.is_empty() and shares_clip(entries, at) { own_names(entries, at - 1) } else { own }
 }
 
 // A dissolve of no frames still has an outgoing clip, whose files aren't played.
@@ -479,9 +479,9 @@ pub spec fn files_played(entries: [Entry], at: Int) -> [[u8]] {
 }
 
 pub spec fn has_names_and_files(entries: [Entry], at: Int, event: Event) -> Bool {
-  playing_clip(event) == clip_played(entries, at)
+  playing_names(event) == names_played(entries, at)
     and assignment.playing_files(event) == files_played(entries, at)
-    and if event.dissolve is not none { from_clip(event.comments) == clip_faded(entries, at) }
+    and if event.dissolve is not none { from_names(event.comments) == names_faded(entries, at) }
 }
 
 // Each event has just the names and files that the text gives the clips that it plays and fades

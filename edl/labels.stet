@@ -4,7 +4,7 @@
 // and TO the one that plays on. SOURCE FILE goes by the nearest of those names above it.
 
 import ./marker
-import ./naming { copied_comment, copied_comments, cut_comments, from_clip, name_after, to_clip }
+import ./naming { copied_comment, copied_comments, cut_comments, from_names, name_after, to_names }
 import ./timecode { Frame, Timebase }
 
 // How the label of a clip's name begins. LOC: and SOURCE FILE: are labels too, but have none.
@@ -20,7 +20,7 @@ pub fn playing_direction(is_cut: Bool) -> Direction {
 
 pub fn has_name(comments: [List<u8>], direction: Direction) -> Bool {
   claim result
-    == not (if direction == :from { from_clip(comments) } else { to_clip(comments) }).is_empty()
+    == not (if direction == :from { from_names(comments) } else { to_names(comments) }).is_empty()
 
   comments.any(comment => name_in(comment, direction) is not none)
 }
@@ -38,7 +38,7 @@ pub fn copy_names(
 
 // Returns a dissolve's comments as they should read under a cut to its incoming clip.
 pub fn for_cut(comments: [List<u8>]) -> List<List<u8>> {
-  claim from_clip(result) == to_clip(comments)
+  claim from_names(result) == to_names(comments)
   claim naming.source_files(result) == naming.incoming_files(comments)
   claim result == cut_comments(comments)
 

@@ -20,11 +20,11 @@ pub spec fn name_after(direction: [u8], comment: [u8]) -> [u8]? {
   if is_label { name } else { none }
 }
 
-pub spec fn from_clip(comments: [[u8]]) -> [[u8]] {
+pub spec fn from_names(comments: [[u8]]) -> [[u8]] {
   comments.filter_map(comment => name_after("FROM ", comment))
 }
 
-pub spec fn to_clip(comments: [[u8]]) -> [[u8]] {
+pub spec fn to_names(comments: [[u8]]) -> [[u8]] {
   comments.filter_map(comment => name_after("TO ", comment))
 }
 
@@ -73,8 +73,8 @@ pub spec fn copied_comment(comment: [u8], direction: [u8], new_direction: [u8]) 
 
 // Either could stand for the other, even with more comments after it.
 pub spec fn have_same_names_and_files(a: [[u8]], b: [[u8]]) -> Bool {
-  from_clip(a) == from_clip(b)
-    and to_clip(a) == to_clip(b)
+  from_names(a) == from_names(b)
+    and to_names(a) == to_names(b)
     and source_files(a) == source_files(b)
     and incoming_files(a) == incoming_files(b)
     and last_name_is_from(a) == last_name_is_from(b)

@@ -109,10 +109,14 @@ proof fn shares_names(entries: [Entry], at: Int) {
   require 0 <= at < entries.size
 
   spec comments = shared_comments(entries, at)
-  claim (if entries[at].dissolve_frames is none { from_clip(comments) } else { to_clip(comments) })
-    == clip_played(entries, at)
+  claim (if entries[at].dissolve_frames is none {
+    from_names(comments)
+  } else {
+    to_names(comments)
+  }) == names_played(entries, at)
+
   claim if entries[at].dissolve_frames is not none {
-    from_clip(comments) == clip_faded(entries, at)
+    from_names(comments) == names_faded(entries, at)
   }
 
   naming.copies_keep_names(

@@ -21,10 +21,10 @@ pub proof fn copies_keep_names(comments: [[u8]], direction: [u8], new_direction:
   require is_direction(direction), is_direction(new_direction)
 
   spec copies = copied_comments(comments, direction, new_direction)
-  spec clip = if direction == "FROM " { from_clip(comments) } else { to_clip(comments) }
-  claim from_clip(copies) == if new_direction == "FROM " { clip } else { [] }
-  claim to_clip(copies) == if new_direction == "TO " { clip } else { [] }
-  claim copies.size == clip.size
+  spec names = if direction == "FROM " { from_names(comments) } else { to_names(comments) }
+  claim from_names(copies) == if new_direction == "FROM " { names } else { [] }
+  claim to_names(copies) == if new_direction == "TO " { names } else { [] }
+  claim copies.size == names.size
 
   if comments.last() is some(last) {
     copies_keep_names(comments[..comments.size - 1], direction, new_direction)
@@ -33,7 +33,7 @@ pub proof fn copies_keep_names(comments: [[u8]], direction: [u8], new_direction:
 }
 
 pub proof fn cuts_keep_names_and_files(comments: [[u8]]) {
-  claim from_clip(cut_comments(comments)) == to_clip(comments)
+  claim from_names(cut_comments(comments)) == to_names(comments)
   claim source_files(cut_comments(comments)) == incoming_files(comments)
 
   if comments.last() is some(last) {
@@ -45,6 +45,6 @@ pub proof fn cuts_keep_names_and_files(comments: [[u8]]) {
 }
 
 pub proof fn names_add_up(a: [[u8]], b: [[u8]]) {
-  claim from_clip(a + b) == from_clip(a) + from_clip(b)
-  claim to_clip(a + b) == to_clip(a) + to_clip(b)
+  claim from_names(a + b) == from_names(a) + from_names(b)
+  claim to_names(a + b) == to_names(a) + to_names(b)
 }

@@ -288,7 +288,8 @@ spec fn follows_straight_on(previous: Event, event: Event) -> Bool {
     and previous.end == event.start
     and event.dissolve is some(mix)
     and assignment.is_ahead(mix.outgoing, previous.source, previous.end - previous.start)
-    and assignment.playing_clip(previous).is_empty() == naming.from_clip(event.comments).is_empty()
+    and assignment.playing_names(previous).is_empty()
+      == naming.from_names(event.comments).is_empty()
 }
 
 spec fn has_tracks(entry: Entry, event: Event) -> Bool {
@@ -409,8 +410,8 @@ proof fn stand_for_one_more(
 
 spec fn copies_no_names(entries: [Entry], at: Int) -> Bool {
   if format.shares_clip(entries, at) {
-    format.own_clip(entries, at - 1).is_empty()
-      == naming.from_clip(format.own_comments(entries, at)).is_empty()
+    format.own_names(entries, at - 1).is_empty()
+      == naming.from_names(format.own_comments(entries, at)).is_empty()
   }
 }
 
