@@ -149,6 +149,8 @@ fn partway_spans(list: EditList) -> List<Span> {
   for at in 0..ends.size {
     invariant ends.size == marks.size
       and every later in at..ends.size { ends[later] == marks[later] }
+
+    // Each frame so far has the marks of every event, however long ago that began.
     invariant every done in 0..at {
       is_latest_end(ends[done], list.events, first + done, done + 1)
     }

@@ -30,6 +30,7 @@ pub proof fn what_is_read(text: [u8], given: Timebase, listing: Listing, events:
 
   // No line has a break left in it, so neither has a title or a comment.
   body = (text.strip_suffix("\u{1a}") else text).replace("\r\n", "\n")
+  words.loses_every_return(body)
   words.parts_have_no_break(body.replace("\r", "\n"))
   lines_give_a_listing(format.lines_of(text), given)
 
