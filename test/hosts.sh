@@ -33,6 +33,14 @@ grep -q '^002  COCINA   V     C        03:00:03;00 03:12:02;02 01:10:01;00 01:22
   "$work/reels/reel-2.edl"
 grep -q '^\* FROM CLIP NAME: La discusión' "$work/reels/reel-2.edl"
 
+# Its example in C++, which prints the same reels.
+sed -n '/^```cpp$/,/^```$/p' README.md | grep -v '^```' >"$work/example.cpp"
+c++ -std=c++20 -I"$work/lib" -Ihosts/cpp "$work/example.cpp" "$work/lib/libdubbing.a" -pthread \
+  -o "$work/example"
+"$work/example" <examples/episode.edl >"$work/printed" 2>"$work/error"
+echo '2 gaps or overlaps' | diff - "$work/error"
+cat "$work"/reels/reel-[12].edl | cmp - "$work/printed"
+
 # Its example of a cut by length, where ten minutes would end inside the dissolve.
 "$work/cut_reels" 30 examples/episode.edl "$work/tens" --longest 17982 >"$work/printed"
 diff - "$work/printed" <<'END'
