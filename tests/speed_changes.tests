@@ -39,18 +39,12 @@ test "a slow shot plays each frame twice, and is cut between two of them" {
 }
 
 test "a freeze is cut anywhere, and both parts hold its frame" {
-  expect cut_and_read_back(list_of([street_cut, "M2 CALLE 0 00:00:10:00"]), ["01:00:04:01"])
-      .map(lines_below_heading)
-    == [
-      [
-        "001 CALLE V C 00:00:10:00 00:00:10:00 01:00:00:00 01:00:04:01",
-        "M2 CALLE 000.0 00:00:10:00",
-      ],
-      [
-        "001 CALLE V C 00:00:10:00 00:00:10:00 01:00:04:01 01:00:10:00",
-        "M2 CALLE 000.0 00:00:10:00",
-      ],
-    ]
+  reels = cut_and_read_back(list_of([street_cut, "M2 CALLE 0 00:00:10:00"]), ["01:00:04:01"])
+  freeze = "M2 CALLE 000.0 00:00:10:00"
+  expect reels.map(lines_below_heading) == [
+    ["001 CALLE V C 00:00:10:00 00:00:10:00 01:00:00:00 01:00:04:01", freeze],
+    ["001 CALLE V C 00:00:10:00 00:00:10:00 01:00:04:01 01:00:10:00", freeze],
+  ]
 }
 
 test "a shot that plays backwards may pass midnight" {
@@ -63,13 +57,11 @@ test "a shot that plays backwards may pass midnight" {
 }
 
 test "a boundary goes to a frame that the events on every track allow" {
-  expect lines_below_heading(
-    cut_and_read_back(list_of([street_cut, street_at_uneven_speed]), ["01:00:03:00"])[1]
-  )
-    == [
-      "001 CALLE V C 00:00:14:23 00:00:29:20 01:00:02:12 01:00:10:00",
-      "M2 CALLE 047.6 00:00:14:23",
-    ]
+  alone = list_of([street_cut, street_at_uneven_speed])
+  expect lines_below_heading(cut_and_read_back(alone, ["01:00:03:00"])[1]) == [
+    "001 CALLE V C 00:00:14:23 00:00:29:20 01:00:02:12 01:00:10:00",
+    "M2 CALLE 047.6 00:00:14:23",
+  ]
 
   edits = list_of([street_cut, street_at_uneven_speed, music, "M2 MUSICA 025.0 00:00:00:00"])
   expect lines_below_heading(cut_and_read_back(edits, ["01:00:03:00"])[1]) == [
